@@ -1,0 +1,37 @@
+// The rectangle of cells that the grains lie in. Cells are numbered in rows from the top left.
+import shading { Vec2, vec2 }
+
+pub const width = 192
+pub const height = 120
+pub const cell_count = width * height
+
+pub type Cell = Int where 0 <= it < cell_count
+pub type Column = Int where 0 <= it < width
+pub type Row = Int where 0 <= it < height
+
+// A list that has one item for each cell.
+pub type PerCell<T> = List<T> where it.size == cell_count
+
+pub fn cell_at(x: Column, y: Row) -> Cell { y * width + x }
+pub fn column(cell: Cell) -> Column { cell % width }
+pub fn row(cell: Cell) -> Row { cell / width }
+
+// Two cells are neighbors if they share a side.
+pub spec fn are_neighbors(a: Cell, b: Cell) -> Bool {
+  (column(a) - column(b)).abs() + (row(a) - row(b)).abs() == 1
+}
+
+// Places are measured in cells, from the grid's top left corner.
+pub fn center(cell: Cell) -> Vec2 { vec2(F32(column(cell)) + 0.5, F32(row(cell)) + 0.5) }
+
+// The cell that a place is in, or the nearest one if the place is outside the grid.
+pub fn cell_near(place: Vec2) -> Cell {
+  cell_at(
+    place.x.floor().to_int_clamped(0, width - 1),
+    place.y.floor().to_int_clamped(0, height - 1),
+  )
+}
+
+expect center(cell_at(3, 2)) == vec2(3.5, 2.5)
+expect cell_near(vec2(3.9, 2.9)) == cell_at(3, 2)
+expect cell_near(vec2(-5, 500)) == cell_at(0, height - 1)

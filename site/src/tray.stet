@@ -1,0 +1,113 @@
+// The tray of grains, which keeps the world's rules. Other modules can only move a grain by calling
+// `step`, so the claims here hold whatever they do.
+import ./grid { Cell, PerCell, are_neighbors, cell_count }
+import ./plan { Plan }
+import ./walls { Walls }
+
+// A color as CSS writes it, 0xrrggbb.
+pub type Color = u32
+pub type Picture = PerCell<Color>
+
+// A grain is known by the cell that it had in the first picture.
+pub type Grain = Cell
+
+pub spec fn are_distinct(cells: [Cell]) -> Bool {
+  every i in 0..cells.size, j in 0..i { cells[i] != cells[j] }
+}
+
+// `grains` says which grain is in each cell. `colors` and `destinations` are listed by grain.
+pub type Tray {
+  pub readonly grains: PerCell<Grain>,
+  pub readonly colors: Picture,
+  pub readonly destinations: PerCell<Cell>,
+  pub walls: Walls,
+}
+  // No grain is in two cells.
+  claim are_distinct(@grains)
+  // The tray shows exactly as many grains of each color as the first picture had.
+  claim is_permutation(@grains.map(grain => @colors[grain]), @colors)
+  // No two grains share a destination.
+  claim are_distinct(@destinations)
+
+// Fills a tray with a picture. Each grain's destination is where it already is.
+pub fn Tray.new(first: Picture) -> Tray {
+  claim result.colors == first and result.picture() == first
+
+  cells = List.filled_by(cell_count, cell => Cell(cell))
+  Tray { grains: cells, colors: first, destinations: cells, walls: Walls() }
+}
+
+// The color that each cell shows now.
+pub fn Tray.picture(self) -> Picture {
+  claim every color: Color { result.count_of(color) == @colors.count_of(color) }
+
+  @grains.map(grain => @colors[grain])
+}
+
+// The destination of the grain that's in this cell.
+pub fn Tray.destination_from(self, cell: Cell) -> Cell { @destinations[@grains[cell]] }
+
+pub fn Tray.delivered_count(self) -> Int {
+  claim (result == cell_count) == every cell: Cell { @destination_from(cell) == cell }
+
+  var count = 0
+  for cell in 0..cell_count {
+    invariant 0 <= count <= cell
+    invariant (count == cell) == every done in 0..cell { @destination_from(done) == done }
+
+    if @destination_from(cell) == cell { count += 1 }
+  }
+
+  count
+}
+
+pub fn Tray.address(edit self, take destinations: PerCell<Cell>) {
+  proved require are_distinct(destinations)
+  claim identical(self, Tray { ..old self, destinations })
+
+  @destinations = destinations
+}
+
+// The cell that this one swaps with, or else itself. A swap goes ahead if each of the two cells
+// names the other, and they're neighbors with no wall between them.
+spec fn partner(cell: Cell, plan: Plan, walls: Walls) -> Cell {
+  claim result == cell or (plan.partners[cell] == result and plan.partners[result] == cell)
+
+  other = plan.partners[cell]
+  is_agreed = plan.partners[other] == cell
+  if is_agreed and are_neighbors(cell, other) and not walls.separate(cell, other) {
+    other
+  } else {
+    cell
+  }
+}
+
+// Makes the plan's legal swaps, all at once.
+pub fn Tray.step(edit self, plan: Plan) {
+  spec before = old @grains
+  claim identical(self, Tray { ..old self, grains: @grains })
+  claim every cell: Cell { @grains[cell] == before[partner(cell, plan, @walls)] }
+
+  // If a grain has moved, it has gone to a neighbor, through no wall, and in exchange for the grain
+  // that was there. So it has taken part in just one swap.
+  claim every from: Cell, to: Cell {
+    if from != to and @grains[to] == before[from] {
+      are_neighbors(from, to) and not @walls.separate(from, to) and @grains[from] == before[to]
+    }
+  }
+
+  for cell in 0..cell_count {
+    invariant identical(self, Tray { ..old self, grains: @grains })
+    invariant is_permutation(@grains, before)
+    invariant every any_cell: Cell {
+      mate = partner(any_cell, plan, @walls)
+      @grains[any_cell] == before[if min(any_cell, mate) < cell { mate } else { any_cell }]
+    }
+
+    other = plan.partners[cell]
+    if cell < other and plan.partners[other] == cell and @walls.allow_swap(cell, other) {
+      prove partner(cell, plan, @walls) == other and partner(other, plan, @walls) == cell
+      @grains.swap(cell, other)
+    }
+  }
+}
