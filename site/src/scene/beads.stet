@@ -1,0 +1,107 @@
+// How the grains look. A grain jumps from cell to cell, and its bead glides after it on the GPU.
+// A bead is a square tile once it's delivered, and until then it's round, with a tail.
+import gpu
+import graphics { Fragment, RenderPass }
+import shading { Quad, Rgb, Rgba, Vec2, exp, mix, saturate, smoothstep, srgb, vec2 }
+import ../grid { cell_count }
+import ../tray { Tray }
+
+// `rest` goes from 0 to 1 as the bead turns into a tile, and `spark` fades from 1 after that.
+data Bead { color: Rgb, head: Vec2, tail: Vec2, rest: F32 = 1, spark: F32 = 0 }
+
+// They're listed by grain.
+pub type Beads { items: gpu.Buffer<Bead> }
+
+pub fn Beads.new(tray: Tray) -> Beads {
+  beads = List.filled_by(cell_count, grain => Bead {
+    color: srgb(tray.colors[grain]),
+    head: grid.center(grain),
+    tail: grid.center(grain),
+  })
+
+  Beads { items: gpu.Buffer.of(beads) }
+}
+
+// A report is a grain's cell, with this bit set if that's its destination.
+const delivered_bit: u32 = 1 << 16
+
+fn reports_from(tray: Tray) -> List<u32> {
+  var reports = List.filled(cell_count, u32(0))
+  for cell, grain in tray.grains {
+    reports[grain] = u32(cell) | (if tray.destinations[grain] == cell { delivered_bit } else { 0 })
+  }
+
+  reports
+}
+
+// Moves the beads after their grains. Their lag is counted in steps, so that at any speed a bead
+// stays too close to its grain to cut the corner of a wall.
+pub fn Beads.follow(edit self, tray: Tray, steps: F32, seconds: F32) {
+  reports = gpu.Buffer.of(reports_from(tray))
+  (head_pull, tail_pull) = (1 - exp(-steps / 1.3), 1 - exp(-steps / 4))
+  @items.each((grain, edit bead) => {
+    report = reports.items()[grain]
+    cell = report % delivered_bit
+    place = vec2(F32(cell % grid.width), F32(cell / grid.width)) + 0.5
+    bead.head = bead.head.mix(place, head_pull)
+    bead.tail = bead.tail.mix(bead.head, tail_pull)
+    bead.settle(report >= delivered_bit, seconds)
+  })
+}
+
+// A grain often passes through its destination, so a bead takes a moment to believe it.
+fn Bead.settle(edit self, is_delivered: Bool, seconds: F32) {
+  rest = saturate(@rest + seconds * (if is_delivered { 3 } else { -10 }))
+  @spark = if @rest < 1 and rest == 1 { 1 } else { @spark * exp(seconds * -5) }
+  @rest = rest
+}
+
+// `pixel` is the size of one of the screen's pixels, in cells.
+pub fn Beads.draw(self, edit pass: RenderPass, pixel_size: F32) {
+  // A blot of each bead's color lies under them all, so that no black holes open between them.
+  pass.draw_quads(
+    @items,
+    :replace,
+    bead => Quad.square(bead.head, mix(0.95, 0.5, bead.rest)),
+    (_, bead) => (bead.color * 0.42).opaque(),
+  )
+
+  // The quick ones go on top, so that a stream shows against the crowd that it's passing through.
+  for is_quick in [false, true] {
+    pass.draw_quads(
+      @items,
+      :alpha,
+      bead => if (bead.speed() > 0.5) == is_quick {
+        bead.quad()
+      } else {
+        Quad.square(bead.head, 0)
+      },
+      (pixel, bead) => bead.color_at(pixel, pixel_size),
+    )
+  }
+}
+
+// This is 0 for a bead that's only being jostled, and 1 for one that moves at nearly every step.
+fn Bead.speed(self) -> F32 { smoothstep(0.7, 2.2, (@head - @tail).length()) }
+
+fn Bead.streak(self) -> Vec2 { (@tail - @head) * @speed() }
+
+fn Bead.quad(self) -> Quad {
+  if @speed() > 0.01 { Quad.stroke(@head, @head + @streak(), 0.6) } else { Quad.square(@head, 0.6) }
+}
+
+fn Bead.color_at(self, pixel: Fragment, pixel_size: F32) -> Rgba {
+  from_head = pixel.position_2d() - @head
+  streak = @streak()
+  along = saturate(from_head.dot(streak) / (streak.length_squared() + 0.001))
+  offset = from_head - streak * along
+
+  // A circle is a square whose corners are rounded as far as they'll go.
+  corner = mix(0.52, 0.2, @rest)
+  outside = (offset.abs() - (0.52 - corner)).max(Vec2.zero()).length() - corner + along * 0.3
+  coverage = smoothstep(pixel_size * 0.7, pixel_size * -0.7, outside) * (1 - along * along * 0.7)
+
+  // The light comes from the top left.
+  shine = 1.04 - offset.dot(vec2(0.5, 0.8)) * mix(0.6, 0.22, @rest) + @speed() * 0.2
+  (@color * (shine + @spark * 0.9) + @spark * 0.06).with_alpha(coverage)
+}
