@@ -2,10 +2,12 @@
 import browser
 import gpu
 import graphics
-import ./pictures/paint
-import ./pictures/sunset
+import ./pictures/gallery
 import ./scene/scene { Scene }
-import ./tray { Tray }
+import ./world { World }
+
+// On a slow device the world slows down, since catching up would make the next frame later still.
+const longest_frame_ms = 34.0
 
 var screen: HTMLCanvasElement? = none
 var has_gpu: Bool? = none
@@ -23,15 +25,27 @@ task find_gpu {
   }
 }
 
+// The world outlasts the GPU, so a delivery carries on from where it was.
 task play {
-  run while @has_gpu == true and @screen is some(canvas)
-
-  tray = Tray(paint.picture_of(sunset.color_at))
-  var scene = Scene(tray)
+  var world = World(gallery.paint_all())
   loop {
-    _ = await Window.next_frame()
+    await until @has_gpu == true and @screen is not none
+    if @screen is some(canvas) { await animate(edit world, canvas) }
+  }
+}
+
+fn animate(edit world: World, canvas: HTMLCanvasElement) {
+  var scene = Scene(world.delivery.tray)
+  var last_frame = await Window.next_frame()
+  loop {
+    now = await Window.next_frame()
+    if @has_gpu != true { return }
+    seconds = F32(min(now - last_frame, longest_frame_ms) / 1000)
+    last_frame = now
+
+    steps = world.advance(seconds)
+    scene.follow(world.delivery.tray, steps, seconds)
     graphics.resize_to_display(canvas)
-    scene.follow(tray, 1, 1.0 / 60)
     scene.draw(canvas)
   }
 }

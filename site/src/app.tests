@@ -13,6 +13,14 @@ fn open_with_gpu() -> BrowserTab {
   tab
 }
 
+// Drawing in software is slow, so only the last frames are drawn.
+fn run_for(tab: BrowserTab, time: Duration) {
+  tab.set_gpu_drawing(false)
+  wait(time)
+  tab.set_gpu_drawing(true)
+  wait(40ms)
+}
+
 // The color on the screen at a place that's measured in cells.
 fn color_at(tab: BrowserTab, x: F64, y: F64) -> TestColor {
   scale = tab.bounding_box(css("#tray")).width / F64(grid.width)
@@ -37,12 +45,21 @@ const probes: List<Cell> = [
 ]
 
 test "the page opens on the first picture, a grain to a cell" {
+  set_time_limit(120s)
   tab = open_with_gpu()
-  first = paint.picture_of(sunset.color_at)
+  first = gallery.paint_all()[0].picture
   for cell in probes { expect shows(tab, cell, first[cell]) }
 }
 
 test "a browser without WebGPU is told so" {
   tab = open_tab("/")
   expect tab.texts(role(:alert)) == ["This page needs a browser that has WebGPU."]
+}
+
+test "the grains set off" {
+  set_time_limit(120s)
+  tab = open_with_gpu()
+  run_for(tab, 8s)
+  first = gallery.paint_all()[0].picture
+  expect probes.count(cell => shows(tab, cell, first[cell])) <= 1
 }

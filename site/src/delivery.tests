@@ -1,0 +1,57 @@
+import ./grid { Cell, center }
+import ./helpers { divider }
+
+// It's dark on the left and light on the right, or the other way round.
+fn fade(is_flipped: Bool) -> Picture {
+  List.filled_by(cell_count, cell => {
+    x = grid.column(cell)
+    u32(if is_flipped { grid.width - 1 - x } else { x }) * 0x010101
+  })
+}
+
+// Nearly every grain has to cross the middle of the tray.
+fn crossing(take walls: Walls) -> Delivery {
+  var delivery = Delivery(fade(false))
+  delivery.set_walls(walls)
+  delivery.survey(atlas.map_count)
+  delivery.send_to(fade(true))
+  delivery
+}
+
+fn mean_distance(tray: Tray) -> F32 {
+  var total: F32 = 0
+  for cell in 0..cell_count {
+    total += (center(cell) - center(tray.destination_from(cell))).length()
+  }
+
+  total / cell_count
+}
+
+// How many grains began in the left half, and are now in the right.
+fn crossed_count(tray: Tray) -> Int {
+  var count = 0
+  for cell, grain in tray.grains {
+    if grid.column(grain) < 96 <= grid.column(cell) { count += 1 }
+  }
+
+  count
+}
+
+test "in the open, grains soon stream to within a few cells of their destinations" {
+  var delivery = crossing(Walls())
+  expect mean_distance(delivery.tray) > 90
+  for _ in 0..500 { delivery.step() }
+  expect mean_distance(delivery.tray) < 3
+}
+
+test "a narrow gap is a bottleneck, which is kept busy" {
+  var delivery = crossing(divider(96, [10, 11, 12, 13]))
+  for _ in 0..300 { delivery.step() }
+  expect 300 < crossed_count(delivery.tray) <= 4 * 300
+}
+
+test "no grain gets through a wall that has no gap" {
+  var delivery = crossing(divider(96, []))
+  for _ in 0..100 { delivery.step() }
+  expect crossed_count(delivery.tray) == 0
+}
