@@ -2,9 +2,12 @@
 import browser
 import gpu
 import graphics
+import site
 import ./pictures/gallery
 import ./scene/scene { Scene }
 import ./world { World }
+
+const config = site.Config { wasm: ["site/src/delivery"] }
 
 // On a slow device the world slows down, since catching up would make the next frame later still.
 const longest_frame_ms = 34.0
@@ -35,7 +38,7 @@ task play {
 }
 
 fn animate(edit world: World, canvas: HTMLCanvasElement) {
-  var scene = Scene(world.delivery.tray)
+  var scene = Scene(world.exhibits[0].picture)
   var last_frame = await Window.next_frame()
   loop {
     now = await Window.next_frame()
@@ -44,7 +47,7 @@ fn animate(edit world: World, canvas: HTMLCanvasElement) {
     last_frame = now
 
     steps = world.advance(seconds)
-    scene.follow(world.delivery.tray, steps, seconds)
+    scene.follow(world.delivery.reports(), steps, seconds)
     graphics.resize_to_display(canvas)
     scene.draw(canvas)
   }

@@ -1,52 +1,125 @@
-// Gets the grains to their destinations, by planning each of the tray's steps.
+// Gets the grains to their destinations, by planning each of the tray's steps. This is the
+// heavy work, so the page runs it as Wasm, which is why its methods are marked `export`.
 import ./atlas { Atlas }
-import ./floor { Floor }
-import ./grid { cell_count }
+import ./chambers { Chambers }
+import ./floor { Floor, unreachable }
+import ./front { Front }
+import ./grid { Cell, PerCell, cell_count }
 import ./matching
 import ./plan { Plan }
+import ./reports { Report, reports_from }
 import ./traffic { Traffic }
 import ./tray { Picture, Tray }
 import ./walls { Walls }
 
-pub type Delivery {
-  pub readonly tray: Tray,
+// While they're streaming, all the grains move at once, and a blurred picture appears. Then a front
+// sets it, cell by cell.
+type Phase = streaming(Progress) | setting(Front)
+
+pub unique type Delivery {
+  tray: Tray,
+  // Where each grain is making for, which is its destination unless it's stranded.
+  goals: PerCell<Cell>,
   floor: Floor,
+  phase: Phase = :streaming(Progress {}),
   atlas: Atlas = Atlas(),
   traffic: Traffic = Traffic(),
   // How many of the atlas's maps were drawn before the floor last changed.
   stale_maps: Size = atlas.map_count,
 }
 
-pub fn Delivery.new(first: Picture) -> Delivery {
+export fn Delivery.new(first: Picture) -> Delivery {
   tray = Tray(first)
-  Delivery { floor: Floor(tray.walls), tray }
+  Delivery { goals: tray.destinations, floor: Floor(tray.walls), tray }
 }
+
+export fn Delivery.reports(self) -> PerCell<Report> { reports_from(@tray) }
 
 // Sends the grains to their places in another picture, from wherever they are.
-pub fn Delivery.send_to(edit self, second: Picture) {
+export fn Delivery.send_to(edit self, second: Picture) {
   @tray.address(matching.destinations(@tray.colors, second))
+  @start_streaming()
 }
 
-pub fn Delivery.set_walls(edit self, take walls: Walls) {
+export fn Delivery.set_walls(edit self, take walls: Walls) {
   @tray.walls = walls
+  @start_streaming()
+}
+
+// Opens any cells that the front has closed.
+fn Delivery.start_streaming(edit self) {
+  @phase = :streaming(Progress {})
+  @goals = @tray.destinations
   @floor = Floor(@tray.walls)
   @stale_maps = atlas.map_count
 }
 
 // Brings up to this many maps up to date.
-pub fn Delivery.survey(edit self, most_maps: Size) {
+export fn Delivery.survey(edit self, most_maps: Size) {
   for _ in 0..min(most_maps, @stale_maps) {
     @atlas.redraw_next(@floor)
     @stale_maps -= 1
   }
 }
 
-pub fn Delivery.step(edit self) {
-  for cell in 0..cell_count {
-    @traffic.set_wish(cell, @atlas.way(@floor, cell, @tray.destination_from(cell)))
+// Whether every grain that can reach its destination is there, and nothing more will move.
+export fn Delivery.is_finished(self) -> Bool {
+  @phase is :setting(front) and front.open_cells().is_empty()
+}
+
+export fn Delivery.step(edit self) {
+  var plan = Plan()
+  if @phase is :streaming(_) { @plan_streaming(edit plan) } else { @plan_setting(edit plan) }
+  @tray.step(plan)
+}
+
+fn Delivery.plan_streaming(edit self, edit plan: Plan) {
+  var total_distance: F32 = 0
+  for cell, grain in @tray.grains {
+    way = @atlas.way(@floor, cell, @goals[grain])
+    @traffic.set_wish(cell, way)
+    total_distance += way.length()
   }
 
-  var plan = Plan()
   @traffic.plan_by_distance(@floor, edit plan)
-  @tray.step(plan)
+  if edit @phase is :streaming(progress) and progress.has_stalled(total_distance / cell_count) {
+    @end_streaming()
+  }
+}
+
+// Grains that are shut out have piled up against a wall by now. They stream on to borrowed places
+// before the picture is set.
+fn Delivery.end_streaming(edit self) {
+  chambers = Chambers.of(@floor)
+  goals = chambers.goals(@tray)
+  @phase = if goals == @goals { :setting(Front(chambers)) } else { :streaming(Progress {}) }
+  @goals = goals
+}
+
+fn Delivery.plan_setting(edit self, edit plan: Plan) {
+  if edit @phase is :setting(front) {
+    front.advance(cell => @goals[@tray.grains[cell]], edit @floor, edit plan)
+
+    // Closed cells are in the way as walls are, so the maps have to keep up with them.
+    @atlas.redraw_next(@floor)
+    @traffic.clear_wishes()
+    for cell in front.open_cells() {
+      @traffic.set_wish(cell, @atlas.way(@floor, cell, @goals[@tray.grains[cell]]))
+    }
+
+    @traffic.plan_by_seniority(@floor, edit plan, cell => front.depth(@goals[@tray.grains[cell]]))
+  }
+}
+
+// Streaming has stalled once a whole spell of steps has brought the grains hardly any nearer.
+const spell_steps = 50
+const least_gain: F32 = 0.15
+
+data Progress { steps: Size = 0, last_distance: F32 = unreachable }
+
+// Call this once a step, with the mean distance that the grains still have to go.
+fn Progress.has_stalled(edit self, distance: F32) -> Bool {
+  @steps += 1
+  @steps % spell_steps == 1
+    and (replace(edit @last_distance, distance) - distance).abs() < least_gain
 }

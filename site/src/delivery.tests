@@ -1,4 +1,5 @@
-import ./grid { Cell, center }
+import random
+import ./grid { center }
 import ./helpers { divider }
 
 // It's dark on the left and light on the right, or the other way round.
@@ -54,4 +55,59 @@ test "no grain gets through a wall that has no gap" {
   var delivery = crossing(divider(96, []))
   for _ in 0..100 { delivery.step() }
   expect crossed_count(delivery.tray) == 0
+}
+
+fn finish(edit delivery: Delivery, most_steps: Int) {
+  for _ in 0..most_steps {
+    if delivery.is_finished() { return }
+    delivery.step()
+  }
+
+  panic("the delivery didn't finish")
+}
+
+test "every grain is delivered, and then none moves" {
+  set_time_limit(120s)
+  var delivery = crossing(Walls())
+  finish(edit delivery, 1500)
+  delivery.step()
+  expect delivery.tray.delivered_count() == cell_count
+
+  // Four columns make a band, within which grains count as equally bright.
+  wanted = fade(true)
+  for cell, color in delivery.tray.picture() {
+    expect (color & 255) / 4 == (wanted[cell] & 255) / 4
+  }
+}
+
+test "grains that are shut out are delivered once a gap opens" {
+  set_time_limit(120s)
+  var delivery = crossing(divider(12, []))
+  finish(edit delivery, 4000)
+
+  // The first twelve columns' grains are shut in, and as many others are shut out.
+  expect delivery.tray.delivered_count() == cell_count - 2 * 12 * grid.height
+
+  delivery.set_walls(divider(12, List.filled_by(20, y => grid.Row(y))))
+  expect not delivery.is_finished()
+  delivery.survey(atlas.map_count)
+  finish(edit delivery, 4000)
+  expect delivery.tray.delivered_count() == cell_count
+}
+
+test "among scattered walls, each grain is delivered unless it's in another chamber" {
+  set_time_limit(240s)
+  var walls = Walls(), rng = random.new(1)
+  for cell in 0..cell_count {
+    (walls.right_of[cell], walls.below[cell]) = (rng.chance(0.25), rng.chance(0.25))
+  }
+
+  hearts = Chambers.of(Floor(walls)).hearts
+  var delivery = crossing(walls)
+  finish(edit delivery, 12_000)
+  expect 20_000 < delivery.tray.delivered_count() < cell_count
+  for cell in 0..cell_count {
+    destination = delivery.tray.destination_from(cell)
+    expect destination == cell or hearts[destination] != hearts[cell]
+  }
 }

@@ -21,6 +21,18 @@ pub spec fn are_neighbors(a: Cell, b: Cell) -> Bool {
   (column(a) - column(b)).abs() + (row(a) - row(b)).abs() == 1
 }
 
+pub spec fn are_distinct(cells: [Cell]) -> Bool {
+  every i in 0..cells.size, j in 0..i { cells[i] != cells[j] }
+}
+
+// All the cells, from the least key to the greatest.
+pub fn cells_by(key: fn(Cell) -> Int) -> PerCell<Cell> {
+  claim are_distinct(result)
+
+  keys = List.filled_by(cell_count, cell => key(cell))
+  List.filled_by(cell_count, cell => Cell(cell)).sorted_by(cell => keys[cell])
+}
+
 // Places are measured in cells, from the grid's top left corner.
 pub fn center(cell: Cell) -> Vec2 { vec2(F32(column(cell)) + 0.5, F32(row(cell)) + 0.5) }
 

@@ -2,8 +2,8 @@
 //
 // Both pictures' cells are put in order from dark to light, and paired off. So the darkest grains
 // go to the darkest places, however dark those are.
-import ./grid { Cell, PerCell, cell_count }
-import ./tray { Color, Picture, are_distinct }
+import ./grid { Cell, PerCell, are_distinct, cell_count, cells_by }
+import ./tray { Color, Picture }
 
 // Cells whose ranks are in the same band count as equally bright.
 const band_size = cell_count / 48
@@ -39,10 +39,3 @@ fn in_order(picture: Picture) -> PerCell<Cell> {
 
 // Where each cell comes in an order.
 fn ranks_in(order: PerCell<Cell>) -> PerCell<Cell> { cells_by(rank => order[rank]) }
-
-fn cells_by(key: fn(Cell) -> Int) -> PerCell<Cell> {
-  claim are_distinct(result)
-
-  keys = List.filled_by(cell_count, cell => key(cell))
-  List.filled_by(cell_count, cell => Cell(cell)).sorted_by(cell => keys[cell])
-}

@@ -8,6 +8,7 @@ import ./plan { Plan }
 
 // Luck adds up to this much to a swap's score, or takes it off, which shakes jams loose.
 const luck: F32 = 0.3
+const right_of_way: F32 = 0.8
 
 // For each cell, the way that its grain wants to go. The two axes have a list each, since in a
 // browser that's much quicker than a list of vectors.
@@ -23,6 +24,10 @@ pub fn Traffic.new() -> Traffic {
 
 pub fn Traffic.set_wish(edit self, cell: Cell, way: Vec2) {
   (@wish_x[cell], @wish_y[cell]) = (way.x, way.y)
+}
+
+pub fn Traffic.clear_wishes(edit self) {
+  for cell in 0..cell_count { @set_wish(cell, Vec2.zero()) }
 }
 
 // What one step would do for a grain. `progress` is 1 if it's straight toward where the grain wants
@@ -43,6 +48,19 @@ fn Traffic.move(self, cell: Cell, side: Side) -> Move {
 pub fn Traffic.plan_by_distance(edit self, floor: Floor, edit plan: Plan) {
   @plan_by(floor, edit plan, (mine, theirs) => {
     mine.progress + theirs.progress * (theirs.distance + 0.5) / (mine.distance + 0.5)
+  })
+}
+
+// A senior grain can push past a junior one, which sweeps the eddies toward the most junior.
+pub fn Traffic.plan_by_seniority(
+  edit self,
+  floor: Floor,
+  edit plan: Plan,
+  seniority: fn(Cell) -> F32,
+) {
+  @plan_by(floor, edit plan, (mine, theirs) => {
+    is_senior = seniority(mine.cell) > seniority(theirs.cell)
+    mine.progress + theirs.progress + (if is_senior { right_of_way } else { -right_of_way })
   })
 }
 

@@ -1,6 +1,6 @@
 // The tray of grains, which keeps the world's rules. Other modules can only move a grain by calling
 // `step`, so the claims here hold whatever they do.
-import ./grid { Cell, PerCell, are_neighbors, cell_count }
+import ./grid { Cell, PerCell, are_distinct, are_neighbors, cell_count }
 import ./plan { Plan }
 import ./walls { Walls }
 
@@ -10,10 +10,6 @@ pub type Picture = PerCell<Color>
 
 // A grain is known by the cell that it had in the first picture.
 pub type Grain = Cell
-
-pub spec fn are_distinct(cells: [Cell]) -> Bool {
-  every i in 0..cells.size, j in 0..i { cells[i] != cells[j] }
-}
 
 // `grains` says which grain is in each cell. `colors` and `destinations` are listed by grain.
 pub type Tray {

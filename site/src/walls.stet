@@ -2,7 +2,7 @@
 import ./grid { Cell, PerCell, are_neighbors, cell_count, column, row, width }
 
 // Each cell records whether there's a wall to its right, and whether there's one below it.
-pub type Walls { pub readonly right_of: PerCell<Bool>, pub readonly below: PerCell<Bool> }
+pub data Walls { right_of: PerCell<Bool>, below: PerCell<Bool> }
 
 pub fn Walls.new() -> Walls {
   claim every a: Cell, b: Cell { not result.separate(a, b) }

@@ -34,7 +34,7 @@ pub fn World.advance(edit self, seconds: F32) -> F32 {
   steps = seconds * @steps_per_second()
   @steps_owed += steps
   while @steps_owed >= 1 {
-    @delivery.step()
+    if not @delivery.is_finished() { @delivery.step() }
     @steps_owed -= 1
   }
 

@@ -4,7 +4,8 @@ import gpu
 import graphics { Fragment, RenderPass }
 import shading { Quad, Rgb, Rgba, Vec2, exp, mix, saturate, smoothstep, srgb, vec2 }
 import ../grid { cell_count }
-import ../tray { Tray }
+import ../reports { Report, cell_in, is_delivered }
+import ../tray { Picture }
 
 // `rest` goes from 0 to 1 as the bead turns into a tile, and `spark` fades from 1 after that.
 data Bead { color: Rgb, head: Vec2, tail: Vec2, rest: F32 = 1, spark: F32 = 0 }
@@ -12,9 +13,9 @@ data Bead { color: Rgb, head: Vec2, tail: Vec2, rest: F32 = 1, spark: F32 = 0 }
 // They're listed by grain.
 pub type Beads { items: gpu.Buffer<Bead> }
 
-pub fn Beads.new(tray: Tray) -> Beads {
+pub fn Beads.new(first: Picture) -> Beads {
   beads = List.filled_by(cell_count, grain => Bead {
-    color: srgb(tray.colors[grain]),
+    color: srgb(first[grain]),
     head: grid.center(grain),
     tail: grid.center(grain),
   })
@@ -22,36 +23,24 @@ pub fn Beads.new(tray: Tray) -> Beads {
   Beads { items: gpu.Buffer.of(beads) }
 }
 
-// A report is a grain's cell, with this bit set if that's its destination.
-const delivered_bit: u32 = 1 << 16
-
-fn reports_from(tray: Tray) -> List<u32> {
-  var reports = List.filled(cell_count, u32(0))
-  for cell, grain in tray.grains {
-    reports[grain] = u32(cell) | (if tray.destinations[grain] == cell { delivered_bit } else { 0 })
-  }
-
-  reports
-}
-
 // Moves the beads after their grains. Their lag is counted in steps, so that at any speed a bead
 // stays too close to its grain to cut the corner of a wall.
-pub fn Beads.follow(edit self, tray: Tray, steps: F32, seconds: F32) {
-  reports = gpu.Buffer.of(reports_from(tray))
+pub fn Beads.follow(edit self, reports: [Report], steps: F32, seconds: F32) {
+  latest = gpu.Buffer.of(reports)
   (head_pull, tail_pull) = (1 - exp(-steps / 1.3), 1 - exp(-steps / 4))
   @items.each((grain, edit bead) => {
-    report = reports.items()[grain]
-    cell = report % delivered_bit
+    report = latest.items()[grain]
+    cell = cell_in(report)
     place = vec2(F32(cell % grid.width), F32(cell / grid.width)) + 0.5
     bead.head = bead.head.mix(place, head_pull)
     bead.tail = bead.tail.mix(bead.head, tail_pull)
-    bead.settle(report >= delivered_bit, seconds)
+    bead.settle(is_delivered(report), seconds)
   })
 }
 
 // A grain often passes through its destination, so a bead takes a moment to believe it.
-fn Bead.settle(edit self, is_delivered: Bool, seconds: F32) {
-  rest = saturate(@rest + seconds * (if is_delivered { 3 } else { -10 }))
+fn Bead.settle(edit self, is_home: Bool, seconds: F32) {
+  rest = saturate(@rest + seconds * (if is_home { 3 } else { -10 }))
   @spark = if @rest < 1 and rest == 1 { 1 } else { @spark * exp(seconds * -5) }
   @rest = rest
 }

@@ -3,7 +3,8 @@ import browser
 import graphics { Frame }
 import shading { Camera2d, Vec2, gray, vec2 }
 import ../grid
-import ../tray { Tray }
+import ../reports { Report }
+import ../tray { Picture }
 import ./beads { Beads }
 
 const camera = Camera2d { top_left: Vec2.zero(), size: vec2(grid.width, grid.height) }
@@ -11,11 +12,11 @@ const camera = Camera2d { top_left: Vec2.zero(), size: vec2(grid.width, grid.hei
 // All that's kept on the GPU. It can be made again from the tray, should the GPU be lost.
 pub type Scene { beads: Beads }
 
-pub fn Scene.new(tray: Tray) -> Scene { Scene { beads: Beads(tray) } }
+pub fn Scene.new(first: Picture) -> Scene { Scene { beads: Beads(first) } }
 
 // Catches up with a tray that has had this many steps, over this many seconds.
-pub fn Scene.follow(edit self, tray: Tray, steps: F32, seconds: F32) {
-  @beads.follow(tray, steps, seconds)
+pub fn Scene.follow(edit self, reports: [Report], steps: F32, seconds: F32) {
+  @beads.follow(reports, steps, seconds)
 }
 
 pub fn Scene.draw(self, canvas: HTMLCanvasElement) {

@@ -1,0 +1,43 @@
+// Walls can split the tray into chambers, and no grain can get from one to another.
+import shading { vec2 }
+import ./floor { Floor, unreachable }
+import ./grid { Cell, PerCell, cell_count, center }
+import ./matching { brightness }
+import ./tray { Grain, Tray }
+
+// A chamber is known by its heart, which is its nearest cell to the middle of the tray. A cell's
+// depth is its distance from that heart, going round walls.
+pub data Chambers { hearts: PerCell<Cell>, depths: PerCell<F32> }
+
+pub fn Chambers.of(floor: Floor) -> Chambers {
+  var hearts = List.filled(cell_count, Cell(0))
+  var depths: PerCell<F32> = List.filled(cell_count, unreachable)
+  middle = vec2(grid.width, grid.height) / 2
+  for heart in grid.cells_by(cell => (center(cell) - middle).length().to_int_clamped()) {
+    if depths[heart] != unreachable { continue }
+    for cell in floor.flood(heart, edit depths) { hearts[cell] = heart }
+  }
+
+  Chambers { hearts, depths }
+}
+
+// Where each grain should go for now. That's its destination, unless it's stranded in the wrong
+// chamber. A chamber has just as many cells whose own grains are shut out as it has stranded
+// grains, so each of those borrows one, of as like a brightness as it can.
+pub fn Chambers.goals(self, tray: Tray) -> PerCell<Cell> {
+  var stranded = List<Stranded>()
+  for cell, grain in tray.grains {
+    (is_in, belongs_in) = (@hearts[cell], @hearts[tray.destinations[grain]])
+    if is_in == belongs_in { continue }
+    stranded.push(Stranded { grain, is_in, belongs_in, brightness: brightness(tray.colors[grain]) })
+  }
+
+  // A grain's number settles ties, so that the answer stays the same as the grains move about.
+  borrowers = stranded.sorted_by(one => (one.is_in, one.brightness, one.grain))
+  lenders = stranded.sorted_by(one => (one.belongs_in, one.brightness, one.grain))
+  var goals = tray.destinations
+  for k, borrower in borrowers { goals[borrower.grain] = tray.destinations[lenders[k].grain] }
+  goals
+}
+
+data Stranded { grain: Grain, is_in: Cell, belongs_in: Cell, brightness: Int }

@@ -1,0 +1,20 @@
+// Where a grain is and whether it's delivered, in one word that's cheap to send to the GPU.
+import ./grid { Cell, PerCell, cell_count }
+import ./tray { Tray }
+
+pub type Report = u32
+
+const delivered_bit: u32 = 1 << 16
+
+// They're listed by grain.
+pub fn reports_from(tray: Tray) -> PerCell<Report> {
+  var reports = List.filled(cell_count, Report(0))
+  for cell, grain in tray.grains {
+    reports[grain] = u32(cell) | (if tray.destinations[grain] == cell { delivered_bit } else { 0 })
+  }
+
+  reports
+}
+
+pub fn cell_in(report: Report) -> u32 { report % delivered_bit }
+pub fn is_delivered(report: Report) -> Bool { report >= delivered_bit }
