@@ -38,7 +38,7 @@ task play {
 }
 
 fn animate(edit world: World, canvas: HTMLCanvasElement) {
-  var scene = Scene(world.exhibits[0].picture)
+  var scene = Scene(world.exhibits[0].picture, world.walls)
   var last_frame = await Window.next_frame()
   loop {
     now = await Window.next_frame()

@@ -51,6 +51,18 @@ test "the page opens on the first picture, a grain to a cell" {
   for cell in probes { expect shows(tab, cell, first[cell]) }
 }
 
+fn is_wall(tab: BrowserTab, x: F64, y: F64) -> Bool {
+  seen = color_at(tab, x, y)
+  seen.r == 255 and (seen.g - 249).abs() <= 2 and (seen.b - 236).abs() <= 2
+}
+
+test "the first walls are drawn, with their gates open" {
+  set_time_limit(120s)
+  tab = open_with_gpu()
+  expect is_wall(tab, 10, 60) and is_wall(tab, 150, 60)
+  expect not is_wall(tab, 33, 60) and not is_wall(tab, 10, 62)
+}
+
 test "a browser without WebGPU is told so" {
   tab = open_tab("/")
   expect tab.texts(role(:alert)) == ["This page needs a browser that has WebGPU."]

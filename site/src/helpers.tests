@@ -1,3 +1,5 @@
+import ./chambers { Chambers }
+import ./floor { Floor }
 import ./grid { Column, Row, cell_at }
 import ./walls { Walls }
 
@@ -10,3 +12,5 @@ pub fn divider(x: Column, gaps: [Row]) -> Walls {
 
   walls
 }
+
+pub fn chamber_count(walls: Walls) -> Int { Set.of(Chambers.of(Floor(walls)).hearts).size }

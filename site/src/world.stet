@@ -1,7 +1,9 @@
 // What the viewer watches: which pictures are in play, and how fast the steps come.
 import shading { mix, smoothstep }
 import ./delivery { Delivery }
+import ./layouts { Layout }
 import ./pictures/gallery { Exhibit }
+import ./walls { Walls }
 
 // The first picture lies still for this many seconds, so that it can be seen.
 const opening_pause: F32 = 1.5
@@ -13,6 +15,7 @@ const maps_per_frame = 6
 pub type World {
   pub readonly exhibits: List<Exhibit>,
   pub readonly delivery: Delivery,
+  pub readonly walls: Walls,
   clock: F32 = -opening_pause,
   steps_owed: F32 = 0,
 }
@@ -22,7 +25,9 @@ pub fn World.new(take exhibits: List<Exhibit>) -> World {
 
   var delivery = Delivery(exhibits[0].picture)
   delivery.send_to(exhibits[1].picture)
-  World { exhibits, delivery }
+  walls = Layout.gates.walls()
+  delivery.set_walls(walls)
+  World { exhibits, delivery, walls }
 }
 
 // Moves the world on by one frame. Returns how many steps that was worth, which may be a fraction.

@@ -1,0 +1,75 @@
+// Builds walls along a stroke, and knocks them down. Places are measured in cells.
+import shading { Vec2, saturate, vec2 }
+import ./grid { cell_at, height, width }
+import ./walls { Walls }
+
+// A corner where cells meet. Each piece of wall runs from one post to the next.
+pub data Post { x: Int, y: Int } where 0 <= x <= width and 0 <= y <= height
+
+pub fn Post.place(self) -> Vec2 { vec2(F32(@x), F32(@y)) }
+
+fn post_near(place: Vec2) -> Post {
+  Post { x: place.x.round().to_int_clamped(0, width), y: place.y.round().to_int_clamped(0, height) }
+}
+
+// Builds an unbroken wall, as a staircase that keeps close to the line.
+pub fn build(edit walls: Walls, from: Vec2, to: Vec2) {
+  (start, end) = (post_near(from), post_near(to))
+  (across, down) = ((end.x - start.x).abs(), (end.y - start.y).abs())
+  var post = start
+  while post != end {
+    (gone_across, gone_down) = ((post.x - start.x).abs(), (post.y - start.y).abs())
+    next = if (2 * gone_across + 1) * down < (2 * gone_down + 1) * across {
+      Post { ..post, x: post.x + (end.x - post.x).clamp(-1, 1) }
+    } else {
+      Post { ..post, y: post.y + (end.y - post.y).clamp(-1, 1) }
+    }
+
+    build_piece(edit walls, post, next)
+    post = next
+  }
+}
+
+// The tray's rim needs no wall.
+fn build_piece(edit walls: Walls, a: Post, b: Post) {
+  (x, y) = (min(a.x, b.x), min(a.y, b.y))
+  if a.x == b.x and 0 < x < width { walls.right_of[cell_at(x - 1, y)] = true }
+  if a.y == b.y and 0 < y < height { walls.below[cell_at(x, y - 1)] = true }
+}
+
+// Removes each piece whose middle is within `radius` of the line.
+pub fn knock_down(edit walls: Walls, from: Vec2, to: Vec2, radius: F32) {
+  for cell in 0..grid.cell_count {
+    if walls.right_of[cell]
+        and distance_to_line(grid.center(cell) + vec2(0.5, 0), from, to) < radius {
+      walls.right_of[cell] = false
+    }
+
+    if walls.below[cell] and distance_to_line(grid.center(cell) + vec2(0, 0.5), from, to) < radius {
+      walls.below[cell] = false
+    }
+  }
+}
+
+// The line may have no length.
+pub fn distance_to_line(place: Vec2, from: Vec2, to: Vec2) -> F32 {
+  along = saturate((place - from).dot(to - from) / ((to - from).length_squared() + 0.0001))
+  (place - from.mix(to, along)).length()
+}
+
+// The two ends of each piece of wall.
+pub fn pieces(walls: Walls) -> List<(Post, Post)> {
+  var found = List<(Post, Post)>()
+  for cell in 0..grid.cell_count {
+    (x, y) = (grid.column(cell), grid.row(cell))
+    if walls.right_of[cell] {
+      found.push((Post { x: x + 1, y }, Post { x: x + 1, y: y + 1 }))
+    }
+
+    if walls.below[cell] {
+      found.push((Post { x, y: y + 1 }, Post { x: x + 1, y: y + 1 }))
+    }
+  }
+
+  found
+}
