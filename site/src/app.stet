@@ -1,10 +1,16 @@
-// The page, which draws the tray on each frame.
+// The page. On each frame it passes the viewer's commands to the world, moves it on, and draws it.
 import browser
 import gpu
 import graphics
 import site
+import widgets/tooltips { Tooltips }
+import ./controls
+import ./keys
 import ./pictures/gallery
+import ./scene/marks { Ring }
 import ./scene/scene { Scene }
+import ./sidebar { Sidebar }
+import ./toolbar { Toolbar }
 import ./world { World }
 
 const config = site.Config { wasm: ["site/src/delivery"] }
@@ -38,7 +44,7 @@ task play {
 }
 
 fn animate(edit world: World, canvas: HTMLCanvasElement) {
-  var scene = Scene(world.exhibits[0].picture, world.walls)
+  var scene = Scene(world)
   var last_frame = await Window.next_frame()
   loop {
     now = await Window.next_frame()
@@ -46,25 +52,37 @@ fn animate(edit world: World, canvas: HTMLCanvasElement) {
     seconds = F32(min(now - last_frame, longest_frame_ms) / 1000)
     last_frame = now
 
-    steps = world.advance(seconds)
-    scene.follow(world.delivery.reports(), steps, seconds)
+    for command in controls.take_commands() { world.obey(command) }
+    steps = world.advance(if controls.is_paused { 0 } else { seconds * controls.speed.factor })
+    scene.follow(world, steps, seconds)
     graphics.resize_to_display(canvas)
-    scene.draw(canvas)
+    scene.draw(canvas, controls.pointer.map(center => Ring {
+      center,
+      radius: controls.tool.radius,
+    }))
   }
 }
 
 view Page() {
-  <main class="dark">
+  <main class="dark" on.keydown={keys.press(event)}>
     <div class="stage">
       <canvas
         id="tray"
         role="img"
-        aria-label="A tray of colored grains"
+        aria-label="A tray of colored grains, which are sorting themselves into a picture"
         on.mount={@screen = element}
+        on.pointerdown={controls.press(event)}
+        on.pointermove={controls.move(event)}
+        on.pointerup={controls.release(event)}
+        on.pointercancel={controls.release(event)}
+        on.pointerleave={controls.leave()}
       ></canvas>
       if @has_gpu == false {
         <p role="alert">"This page needs a browser that has WebGPU."</p>
       }
     </div>
+    <Toolbar/>
+    <Sidebar/>
+    <Tooltips/>
   </main>
 }

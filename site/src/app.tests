@@ -7,18 +7,22 @@ with test_tabs
 fn open_with_gpu() -> BrowserTab {
   tab = open_blank_tab()
   tab.add_gpu()
-  tab.resize(1000, 640)
+  tab.resize(1200, 700)
+  tab.set_frame_rate(30)
+  tab.set_gpu_drawing(false)
   tab.visit("/")
-  wait(50ms)
+  wait(200ms)
   tab
 }
 
-// Drawing in software is slow, so only the last frames are drawn.
-fn run_for(tab: BrowserTab, time: Duration) {
-  tab.set_gpu_drawing(false)
-  wait(time)
+// Drawing in software is slow, so a frame is only drawn when a test is about to look at it.
+fn draw_frame(tab: BrowserTab) {
   tab.set_gpu_drawing(true)
-  wait(40ms)
+  wait(34ms)
+  tab.set_gpu_drawing(false)
+
+  // On a blank canvas, every test that something has gone would pass.
+  expect color_at(tab, 96.5, 30.5).b > 0
 }
 
 // The color on the screen at a place that's measured in cells.
@@ -45,9 +49,10 @@ const probes: List<Cell> = [
 ]
 
 test "the page opens on the first picture, a grain to a cell" {
-  set_time_limit(120s)
+  set_time_limit(240s)
   tab = open_with_gpu()
   first = gallery.paint_all()[0].picture
+  draw_frame(tab)
   for cell in probes { expect shows(tab, cell, first[cell]) }
 }
 
@@ -57,10 +62,58 @@ fn is_wall(tab: BrowserTab, x: F64, y: F64) -> Bool {
 }
 
 test "the first walls are drawn, with their gates open" {
-  set_time_limit(120s)
+  set_time_limit(240s)
   tab = open_with_gpu()
+  draw_frame(tab)
   expect is_wall(tab, 10, 60) and is_wall(tab, 150, 60)
   expect not is_wall(tab, 33, 60) and not is_wall(tab, 10, 62)
+}
+
+// The places are measured in cells.
+fn point_at(tab: BrowserTab, x: F64, y: F64) {
+  scale = tab.bounding_box(css("#tray")).width / F64(grid.width)
+  tab.point_at(css("#tray"), x * scale, y * scale)
+}
+
+fn drag(tab: BrowserTab, from: (F64, F64), to: (F64, F64)) {
+  point_at(tab, from.0, from.1)
+  tab.pointer_down()
+  point_at(tab, to.0, to.1)
+  tab.pointer_up()
+}
+
+test "dragging draws a wall, the gap tool opens it, and a layout replaces it" {
+  set_time_limit(240s)
+  tab = open_with_gpu()
+  drag(tab, (30.0, 10.0), (30.0, 50.0))
+  point_at(tab, 60, 50)
+  draw_frame(tab)
+  expect is_wall(tab, 30, 20) and is_wall(tab, 30, 40) and not is_wall(tab, 45, 50)
+
+  tab.press("g")
+  expect tab.texts(css(".hint")) == ["Drag across a wall to open a gap."]
+  drag(tab, (20.0, 20.0), (40.0, 20.0))
+  draw_frame(tab)
+  expect not is_wall(tab, 30, 20) and is_wall(tab, 30, 40)
+
+  // The brush is a white ring round the pointer.
+  expect color_at(tab, 44, 20).b > 220 and color_at(tab, 42, 20).b < 180
+
+  tab.click("Maze")
+  draw_frame(tab)
+  expect not is_wall(tab, 30, 40) and is_wall(tab, 48, 24)
+}
+
+test "a second finger doesn't join in a stroke" {
+  set_time_limit(240s)
+  tab = open_with_gpu()
+  scale = tab.bounding_box(css("#tray")).width / F64(grid.width)
+  tab.finger_down(css("#tray"), 20 * scale, 20 * scale)
+  tab.finger_down(css("#tray"), 100 * scale, 20 * scale, finger: 2)
+  tab.finger_move(css("#tray"), 100 * scale, 40 * scale, finger: 2)
+  tab.finger_move(css("#tray"), 20 * scale, 40 * scale)
+  draw_frame(tab)
+  expect is_wall(tab, 20, 30) and not is_wall(tab, 100, 30) and not is_wall(tab, 60, 20)
 }
 
 test "a browser without WebGPU is told so" {
@@ -68,10 +121,17 @@ test "a browser without WebGPU is told so" {
   expect tab.texts(role(:alert)) == ["This page needs a browser that has WebGPU."]
 }
 
-test "the grains set off" {
-  set_time_limit(120s)
+test "the grains wait while the world is paused, and then set off" {
+  set_time_limit(240s)
   tab = open_with_gpu()
-  run_for(tab, 8s)
   first = gallery.paint_all()[0].picture
+  tab.click("Pause")
+  wait(4s)
+  draw_frame(tab)
+  expect probes.all(cell => shows(tab, cell, first[cell]))
+
+  tab.click("Play")
+  wait(8s)
+  draw_frame(tab)
   expect probes.count(cell => shows(tab, cell, first[cell])) <= 1
 }

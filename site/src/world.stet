@@ -1,7 +1,9 @@
 // What the viewer watches: which pictures are in play, and how fast the steps come.
-import shading { mix, smoothstep }
+import shading { Vec2, mix, smoothstep }
+import ./commands { Command, Tool }
 import ./delivery { Delivery }
 import ./layouts { Layout }
+import ./masonry
 import ./pictures/gallery { Exhibit }
 import ./walls { Walls }
 
@@ -15,7 +17,9 @@ const maps_per_frame = 6
 pub type World {
   pub readonly exhibits: List<Exhibit>,
   pub readonly delivery: Delivery,
-  pub readonly walls: Walls,
+  pub readonly walls: Walls = Walls(),
+  // This goes up whenever the walls change.
+  pub readonly walls_edition: Size = 0,
   clock: F32 = -opening_pause,
   steps_owed: F32 = 0,
 }
@@ -25,9 +29,33 @@ pub fn World.new(take exhibits: List<Exhibit>) -> World {
 
   var delivery = Delivery(exhibits[0].picture)
   delivery.send_to(exhibits[1].picture)
-  walls = Layout.gates.walls()
-  delivery.set_walls(walls)
-  World { exhibits, delivery, walls }
+  var world = World { exhibits, delivery }
+  world.set_walls(Layout.gates.walls())
+  world
+}
+
+pub fn World.obey(edit self, command: Command) {
+  match command {
+    :stroke(tool, from, to) => @apply_tool(tool, from, to)
+    :lay_out(layout) => @set_walls(layout.walls())
+  }
+}
+
+fn World.apply_tool(edit self, tool: Tool, from: Vec2, to: Vec2) {
+  var walls = @walls
+  match tool {
+    :wall => masonry.build(edit walls, from, to)
+    :gap => masonry.knock_down(edit walls, from, to, tool.radius)
+  }
+
+  @set_walls(walls)
+}
+
+fn World.set_walls(edit self, take walls: Walls) {
+  if walls == @walls { return }
+  @delivery.set_walls(walls)
+  @walls = walls
+  @walls_edition += 1
 }
 
 // Moves the world on by one frame. Returns how many steps that was worth, which may be a fraction.
@@ -47,4 +75,4 @@ pub fn World.advance(edit self, seconds: F32) -> F32 {
 }
 
 // The steps start slowly, while everything's on the move, and quicken as the traffic thins.
-fn World.steps_per_second(self) -> F32 { mix(12, 100, smoothstep(0, 15, @clock)) }
+fn World.steps_per_second(self) -> F32 { mix(12, 130, smoothstep(0, 20, @clock)) }

@@ -1,34 +1,42 @@
-// Draws the tray, which fills the canvas.
+// Draws the world, whose tray fills the canvas.
 import browser
 import graphics { Frame }
 import shading { Camera2d, Vec2, gray, vec2 }
 import ../grid
-import ../reports { Report }
-import ../tray { Picture }
-import ../walls { Walls }
+import ../world { World }
 import ./beads { Beads }
+import ./marks { Ring, draw_rings }
 import ./rails { Rails }
 
 const camera = Camera2d { top_left: Vec2.zero(), size: vec2(grid.width, grid.height) }
 
-// All that's kept on the GPU. It can be made again from the tray, should the GPU be lost.
-pub type Scene { beads: Beads, rails: Rails }
+// All that's kept on the GPU. It can be made again from the world, should the GPU be lost.
+pub type Scene { beads: Beads, rails: Rails, walls_edition: Size }
 
-pub fn Scene.new(first: Picture, walls: Walls) -> Scene {
-  Scene { beads: Beads(first), rails: Rails(walls) }
+pub fn Scene.new(world: World) -> Scene {
+  Scene {
+    beads: Beads(world.exhibits[0].picture),
+    rails: Rails(world.walls),
+    walls_edition: world.walls_edition,
+  }
 }
 
-// Catches up with a tray that has had this many steps, over this many seconds.
-pub fn Scene.follow(edit self, reports: [Report], steps: F32, seconds: F32) {
-  @beads.follow(reports, steps, seconds)
+// Catches up with a world that has had this many steps, over this many seconds.
+pub fn Scene.follow(edit self, world: World, steps: F32, seconds: F32) {
+  if @walls_edition != world.walls_edition {
+    (@rails, @walls_edition) = (Rails(world.walls), world.walls_edition)
+  }
+
+  @beads.follow(world.delivery.reports(), steps, seconds)
 }
 
-pub fn Scene.draw(self, canvas: HTMLCanvasElement) {
+pub fn Scene.draw(self, canvas: HTMLCanvasElement, brush: Ring?) {
   frame = Frame(canvas)
   pixel_size = camera.size.y / F32(frame.height)
   frame.render_to_screen(gray(0.01), (edit pass) => {
     pass.camera = camera
     @beads.draw(edit pass, pixel_size)
     @rails.draw(edit pass, pixel_size)
+    if brush is some(ring) { draw_rings(edit pass, [ring], pixel_size) }
   })
 }

@@ -1,0 +1,57 @@
+// The state of the page's controls, and the commands that are waiting for the next frame.
+import shading { Vec2, vec2 }
+import ./commands { Command, Tool }
+import ./grid
+
+pub table Speed | title: Str | factor: F32 {
+  slow          | "Slow"     | 0.2
+  normal        | "Normal"   | 1
+  fast          | "Fast"     | 2
+}
+
+pub var tool = Tool.wall
+pub var speed = Speed.normal
+pub var is_paused = false
+
+// Where the pointer is, in cells, while it's over the tray or dragging.
+pub var pointer: Vec2? = none
+
+// Only one pointer draws at a time, or a second finger would be joined to the first by a wall.
+var drawing_pointer: Int? = none
+
+var waiting = List<Command>()
+
+pub fn choose_tool(chosen: Tool) { @tool = chosen }
+pub fn choose_speed(chosen: Speed) { @speed = chosen }
+pub fn toggle_pause() { @is_paused = not @is_paused }
+
+pub fn send(take command: Command) { @waiting.push(command) }
+pub fn take_commands() -> List<Command> { replace(edit @waiting, []) }
+
+fn place_of(event: PointerEvent) -> Vec2 {
+  share = vec2(F32(event.x / max(event.width, 1.0)), F32(event.y / max(event.height, 1.0)))
+  share * vec2(grid.width, grid.height)
+}
+
+pub fn press(event: PointerEvent) {
+  if @drawing_pointer is not none or event.button != 0 { return }
+  (@drawing_pointer, @pointer) = (event.id, place_of(event))
+  send(:stroke(@tool, place_of(event), place_of(event)))
+}
+
+pub fn move(event: PointerEvent) {
+  if @drawing_pointer is some(id) {
+    if id != event.id { return }
+    send(:stroke(@tool, @pointer else place_of(event), place_of(event)))
+  }
+
+  @pointer = place_of(event)
+}
+
+pub fn release(event: PointerEvent) {
+  if @drawing_pointer == event.id { @drawing_pointer = none }
+}
+
+pub fn leave() {
+  if @drawing_pointer is none { @pointer = none }
+}

@@ -1,0 +1,22 @@
+// The keyboard's shortcuts. Each one's button shows it in a tooltip.
+import widgets/shortcuts { Command, Listener }
+import ./commands { Tool }
+import ./controls
+
+type Shortcut = choose(Tool) | pause
+
+live bindings = Tool.all.map(tool => Command {
+  id: Shortcut.choose(tool),
+  label: tool.title,
+  keys: tool.key,
+}) + [Command { id: Shortcut.pause, label: "Pause", keys: "p" }]
+
+var listener = Listener()
+
+pub fn press(event: KeyEvent) {
+  shortcut = @listener.press(event, @bindings) else return
+  match shortcut {
+    :choose(tool) => controls.choose_tool(tool)
+    :pause => controls.toggle_pause()
+  }
+}

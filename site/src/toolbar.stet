@@ -1,0 +1,50 @@
+// The buttons under the tray.
+import icons { Icon }
+import ./commands { Tool }
+import ./controls { Speed }
+
+pub view Toolbar() {
+  <div class="toolbar">
+    <div class="segmented" role="group" aria-label="Tool">
+      for tool in Tool.all {
+        <button
+          aria-pressed={controls.tool == tool}
+          data-tip={tool.hint}
+          data-tip-keys={tool.key.upper_ascii()}
+          on.click={controls.choose_tool(tool)}
+        >
+          match tool {
+            :wall => <Icon name={icons.pencil_line}/>
+            :gap => <Icon name={icons.eraser}/>
+          }
+          {tool.title}
+        </button>
+      }
+    </div>
+    <p class="muted hint">{controls.tool.hint}</p>
+    <Pace/>
+  </div>
+}
+
+view Pace() {
+  live label = if controls.is_paused { "Play" } else { "Pause" }
+
+  <div class="row">
+    <button
+      class="icon"
+      aria-label={@label}
+      data-tip={@label}
+      data-tip-keys="P"
+      on.click={controls.toggle_pause()}
+    >
+      <Icon name={if controls.is_paused { icons.play } else { icons.pause }}/>
+    </button>
+    <div class="segmented" role="group" aria-label="Speed">
+      for speed in Speed.all {
+        <button aria-pressed={controls.speed == speed} on.click={controls.choose_speed(speed)}>
+          {speed.title}
+        </button>
+      }
+    </div>
+  </div>
+}
