@@ -1,12 +1,14 @@
 // What the viewer can ask of the world.
 import shading { Vec2 }
 import ./layouts { Layout }
+import ./smear
 
 // `radius` is how far the tool reaches, in cells.
-pub table Tool | title: Str | key: Str | radius: F32 | hint: Str {
-  wall         | "Wall"     | "w"      | 0.8         | "Drag on the picture to draw a wall."
-  gap          | "Gap"      | "g"      | 4           | "Drag across a wall to open a gap."
+pub table Tool | title: Str | key: Str | radius: F32        | hint: Str {
+  wall         | "Wall"     | "w"      | 0.8                | "Drag on the picture to draw a wall."
+  gap          | "Gap"      | "g"      | 4                  | "Drag across a wall to open a gap."
+  smear        | "Smear"    | "s"      | smear.brush_radius | "Drag through the picture to smear it."
 }
 
 // A stroke's ends are measured in cells.
-pub type Command = stroke(tool: Tool, from: Vec2, to: Vec2) | lay_out(Layout)
+pub type Command = stroke(tool: Tool, from: Vec2, to: Vec2) | lay_out(Layout) | shake

@@ -1,5 +1,6 @@
 // Gets the grains to their destinations, by planning each of the tray's steps. This is the
 // heavy work, so the page runs it as Wasm, which is why its methods are marked `export`.
+import shading { Vec2 }
 import ./atlas { Atlas }
 import ./chambers { Chambers }
 import ./floor { Floor, unreachable }
@@ -8,6 +9,7 @@ import ./grid { Cell, PerCell, cell_count }
 import ./matching
 import ./plan { Plan }
 import ./reports { Report, reports_from }
+import ./smear { Smear }
 import ./traffic { Traffic }
 import ./tray { Picture, Tray }
 import ./walls { Walls }
@@ -24,6 +26,7 @@ pub unique type Delivery {
   phase: Phase = :streaming(Progress {}),
   atlas: Atlas = Atlas(),
   traffic: Traffic = Traffic(),
+  smear: Smear = Smear(),
   // How many of the atlas's maps were drawn before the floor last changed.
   stale_maps: Size = atlas.map_count,
 }
@@ -44,6 +47,20 @@ export fn Delivery.send_to(edit self, second: Picture) {
 export fn Delivery.set_walls(edit self, take walls: Walls) {
   @tray.walls = walls
   @start_streaming()
+}
+
+export fn Delivery.smear_along(edit self, from: Vec2, to: Vec2) {
+  @smear.drag(@tray, from, to)
+  @stop_setting()
+}
+
+export fn Delivery.shake(edit self) {
+  @smear.shake(@tray)
+  @stop_setting()
+}
+
+fn Delivery.stop_setting(edit self) {
+  if @phase is :setting(_) { @start_streaming() }
 }
 
 // Opens any cells that the front has closed.
@@ -71,17 +88,19 @@ export fn Delivery.step(edit self) {
   var plan = Plan()
   if @phase is :streaming(_) { @plan_streaming(edit plan) } else { @plan_setting(edit plan) }
   @tray.step(plan)
+  @smear.tick()
 }
 
 fn Delivery.plan_streaming(edit self, edit plan: Plan) {
   var total_distance: F32 = 0
   for cell, grain in @tray.grains {
-    way = @atlas.way(@floor, cell, @goals[grain])
+    way = @atlas.way(@floor, cell, @smear.aim_of(grain) else @goals[grain])
     @traffic.set_wish(cell, way)
     total_distance += way.length()
   }
 
   @traffic.plan_by_distance(@floor, edit plan)
+  if @smear.is_active() { return }
   if edit @phase is :streaming(progress) and progress.has_stalled(total_distance / cell_count) {
     @end_streaming()
   }

@@ -1,5 +1,6 @@
 import random
-import ./grid { center }
+import shading { vec2 }
+import ./grid { cell_at, center }
 import ./helpers { divider }
 
 // It's dark on the left and light on the right, or the other way round.
@@ -110,4 +111,32 @@ test "among scattered walls, each grain is delivered unless it's in another cham
     destination = delivery.tray.destination_from(cell)
     expect destination == cell or hearts[destination] != hearts[cell]
   }
+}
+
+test "a smear drags grains along the stroke, leaves far ones alone, and heals" {
+  set_time_limit(120s)
+  var delivery = Delivery(fade(false))
+  finish(edit delivery, 100)
+  delivery.smear_along(vec2(30, 30), vec2(90, 30))
+  for _ in 0..150 { delivery.step() }
+  var shifts = List<Int>()
+  for cell, grain in delivery.tray.grains { shifts.push(grid.column(cell) - grid.column(grain)) }
+
+  // Other grains go back to make room, but hardly any of those go as far.
+  (forward, back) = (shifts.count(shift => shift > 25), shifts.count(shift => shift < -25))
+  expect forward > 50 and forward > 10 * back
+  expect delivery.tray.picture()[cell_at(0, 80)..] == fade(false)[cell_at(0, 80)..]
+
+  finish(edit delivery, 2000)
+  expect delivery.tray.delivered_count() == cell_count
+}
+
+test "neither a smear nor a shake carries a grain through a wall" {
+  var delivery = Delivery(fade(false))
+  delivery.set_walls(divider(96, []))
+  delivery.shake()
+  delivery.smear_along(vec2(60, 30), vec2(130, 30))
+  for _ in 0..100 { delivery.step() }
+  expect mean_distance(delivery.tray) > 10
+  expect crossed_count(delivery.tray) == 0
 }

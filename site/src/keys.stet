@@ -3,13 +3,17 @@ import widgets/shortcuts { Command, Listener }
 import ./commands { Tool }
 import ./controls
 
-type Shortcut = choose(Tool) | pause
+type Shortcut = choose(Tool) | shake | pause
 
 live bindings = Tool.all.map(tool => Command {
   id: Shortcut.choose(tool),
   label: tool.title,
   keys: tool.key,
-}) + [Command { id: Shortcut.pause, label: "Pause", keys: "p" }]
+})
+  + [
+    Command { id: Shortcut.shake, label: "Shake", keys: "x" },
+    Command { id: Shortcut.pause, label: "Pause", keys: "p" },
+  ]
 
 var listener = Listener()
 
@@ -17,6 +21,7 @@ pub fn press(event: KeyEvent) {
   shortcut = @listener.press(event, @bindings) else return
   match shortcut {
     :choose(tool) => controls.choose_tool(tool)
+    :shake => controls.send(:shake)
     :pause => controls.toggle_pause()
   }
 }

@@ -16,11 +16,16 @@ pub view Toolbar() {
           match tool {
             :wall => <Icon name={icons.pencil_line}/>
             :gap => <Icon name={icons.eraser}/>
+            :smear => <Icon name={icons.pointer}/>
           }
           {tool.title}
         </button>
       }
     </div>
+    <button data-tip="Scatter the grains" data-tip-keys="X" on.click={controls.send(:shake)}>
+      <Icon name={icons.vibrate}/>
+      "Shake"
+    </button>
     <p class="muted hint">{controls.tool.hint}</p>
     <Pace/>
   </div>

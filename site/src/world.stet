@@ -1,5 +1,5 @@
 // What the viewer watches: which pictures are in play, and how fast the steps come.
-import shading { Vec2, mix, smoothstep }
+import shading { mix, smoothstep }
 import ./commands { Command, Tool }
 import ./delivery { Delivery }
 import ./layouts { Layout }
@@ -36,18 +36,18 @@ pub fn World.new(take exhibits: List<Exhibit>) -> World {
 
 pub fn World.obey(edit self, command: Command) {
   match command {
-    :stroke(tool, from, to) => @apply_tool(tool, from, to)
+    :stroke(:wall, from, to) => @change_walls((edit walls) => masonry.build(edit walls, from, to))
+    :stroke(:gap, from, to) =>
+      @change_walls((edit walls) => masonry.knock_down(edit walls, from, to, Tool.gap.radius))
+    :stroke(:smear, from, to) => @delivery.smear_along(from, to)
     :lay_out(layout) => @set_walls(layout.walls())
+    :shake => @delivery.shake()
   }
 }
 
-fn World.apply_tool(edit self, tool: Tool, from: Vec2, to: Vec2) {
+fn World.change_walls(edit self, change: fn(edit Walls)) {
   var walls = @walls
-  match tool {
-    :wall => masonry.build(edit walls, from, to)
-    :gap => masonry.knock_down(edit walls, from, to, tool.radius)
-  }
-
+  change(edit walls)
   @set_walls(walls)
 }
 
