@@ -7,13 +7,19 @@ html, body { margin: 0; background: #0c0c14; }
 
 main {
   display: grid;
-  grid-template: "stage side" 1fr "toolbar side" auto / minmax(0, 1fr) 17rem;
+  grid-template: "headline side" auto "stage side" 1fr "toolbar side" auto / minmax(0, 1fr) 17rem;
   gap: 0.75rem 1.25rem;
   height: 100dvh;
   padding: 1.25rem;
   box-sizing: border-box;
   background: none;
 }
+
+.headline { grid-area: headline; display: flex; flex-wrap: wrap; justify-content: space-between; align-items: baseline; gap: 0 1rem; }
+.headline h2 { display: flex; align-items: center; gap: 0.5rem; margin: 0; font: 400 1.35rem/1.4 Georgia, "Times New Roman", serif; }
+.headline p { margin: 0; font-variant-numeric: tabular-nums; }
+.headline p:not(.warning) { color: var(--muted-foreground); }
+.headline.done p { color: var(--primary-text); font-weight: 600; }
 
 /* The tray is as large as will fit, and always has the grid's proportions. */
 .stage { grid-area: stage; container-type: size; display: grid; place-items: center; }
@@ -34,12 +40,17 @@ main {
 aside { grid-area: side; display: flex; flex-direction: column; gap: 1.25rem; min-height: 0; overflow-y: auto; }
 aside section { display: grid; gap: 0.5rem; }
 h1 { margin: 0; font: 600 1.55rem/1.2 Georgia, "Times New Roman", serif; }
-h2 { margin: 0; font-size: 0.8rem; font-weight: 600; color: var(--muted-foreground); }
+aside h2 { margin: 0; font-size: 0.8rem; font-weight: 600; color: var(--muted-foreground); }
+.thumbnails { display: grid; grid-template-columns: repeat(auto-fill, minmax(5rem, 1fr)); gap: 0.4rem; }
+.thumbnails button { padding: 2px; border: 2px solid transparent; border-radius: 8px; background: none; opacity: 0.7; }
+.thumbnails button:hover { opacity: 1; }
+.thumbnails button[aria-pressed="true"] { border-color: var(--primary); opacity: 1; }
+.thumbnails canvas { display: block; width: 100%; border-radius: 4px; }
 .layouts { display: flex; flex-wrap: wrap; gap: 0.35rem; }
 
 /* A narrow or upright window has the controls below the tray, and scrolls. */
 @media (max-width: 700px), (max-aspect-ratio: 1) {
-  main { grid-template: "stage" "toolbar" "side" / minmax(0, 1fr); align-content: start; height: auto; padding: 0.6rem; }
+  main { grid-template: "headline" "stage" "toolbar" "side" / minmax(0, 1fr); align-content: start; height: auto; padding: 0.6rem; }
   .stage { aspect-ratio: 1.6; }
   .hint { flex-basis: 100%; order: 1; }
 }

@@ -5,13 +5,14 @@ import graphics
 import site
 import widgets/tooltips { Tooltips }
 import ./controls
+import ./headline { Headline }
 import ./keys
-import ./pictures/gallery
 import ./scene/marks { Ring }
 import ./scene/scene { Scene }
+import ./shelf
 import ./sidebar { Sidebar }
 import ./toolbar { Toolbar }
-import ./world { World }
+import ./world { Status, World }
 
 const config = site.Config { wasm: ["site/src/delivery"] }
 
@@ -20,6 +21,7 @@ const longest_frame_ms = 34.0
 
 var screen: HTMLCanvasElement? = none
 var has_gpu: Bool? = none
+var status = Status {}
 
 // A browser may take its GPU away, as after a long sleep, and then have none for a while.
 task find_gpu {
@@ -36,7 +38,7 @@ task find_gpu {
 
 // The world outlasts the GPU, so a delivery carries on from where it was.
 task play {
-  var world = World(gallery.paint_all())
+  var world = World(shelf.exhibits)
   loop {
     await until @has_gpu == true and @screen is not none
     if @screen is some(canvas) { await animate(edit world, canvas) }
@@ -54,6 +56,7 @@ fn animate(edit world: World, canvas: HTMLCanvasElement) {
 
     for command in controls.take_commands() { world.obey(command) }
     steps = world.advance(if controls.is_paused { 0 } else { seconds * controls.speed.factor })
+    @status = world.status()
     scene.follow(world, steps, seconds)
     graphics.resize_to_display(canvas)
     scene.draw(canvas, controls.pointer.map(center => Ring {
@@ -65,6 +68,7 @@ fn animate(edit world: World, canvas: HTMLCanvasElement) {
 
 view Page() {
   <main class="dark" on.keydown={keys.press(event)}>
+    <Headline status={@status}/>
     <div class="stage">
       <canvas
         id="tray"
@@ -82,7 +86,7 @@ view Page() {
       }
     </div>
     <Toolbar/>
-    <Sidebar/>
+    <Sidebar status={@status}/>
     <Tooltips/>
   </main>
 }

@@ -1,5 +1,7 @@
-import test_tabs { BrowserTab, TestColor, css, open_blank_tab, open_tab, role, wait }
+import test_tabs { BrowserTab, TestColor, becomes_true, css, open_blank_tab, open_tab, role, wait }
 import ./grid { Cell, cell_at }
+import ./matching
+import ./pictures/gallery
 import ./tray { Color }
 
 with test_tabs
@@ -114,6 +116,63 @@ test "a second finger doesn't join in a stroke" {
   tab.finger_move(css("#tray"), 20 * scale, 40 * scale)
   draw_frame(tab)
   expect is_wall(tab, 20, 30) and not is_wall(tab, 100, 30) and not is_wall(tab, 60, 20)
+}
+
+// What the tray shows once one exhibit has turned into another.
+fn finished(first: Int, second: Int) -> List<Color> {
+  exhibits = gallery.paint_all()
+  var shown = List.filled(grid.cell_count, Color(0))
+  for grain, cell in matching.destinations(exhibits[first].picture, exhibits[second].picture) {
+    shown[cell] = exhibits[first].picture[grain]
+  }
+
+  shown
+}
+
+fn summary(tab: BrowserTab) -> Text { tab.texts(css("#summary")).join("") }
+
+test "the chosen picture emerges in the first one's colors, and heals after a smear" {
+  set_time_limit(480s)
+  tab = open_with_gpu()
+  for label in [
+    "Start from Planet",
+    "Turn into Sunflower",
+    "No walls",
+    "Fast",
+    "Go on to the next picture",
+  ] {
+    tab.click(label)
+  }
+
+  draw_frame(tab)
+  expect tab.texts(css(".headline"))
+    == ["Planet into Sunflower 23,040 grains, each with an address"]
+  planet = gallery.paint_all()[3].picture
+  for cell in probes { expect shows(tab, cell, planet[cell]) }
+
+  wait(2s)
+  expect summary(tab).starts_with("On their way, with ")
+  expect becomes_true(20s, () => summary(tab).ends_with(" of 23,040 delivered"))
+  expect becomes_true(20s, () => summary(tab) == "Every pixel delivered")
+  wait(4s)
+  draw_frame(tab)
+  wanted = finished(3, 4)
+  for cell in probes { expect shows(tab, cell, wanted[cell]) }
+
+  // This drags the flower's dark middle out over its petals.
+  tab.click("Smear")
+  drag(tab, (96.0, 55.0), (140.0, 55.0))
+  wait(500ms)
+  draw_frame(tab)
+  petals = List.filled_by(12, k => cell_at(122 + k, 55))
+  expect petals.count(cell => shows(tab, cell, wanted[cell])) <= 6
+  expect becomes_true(20s, () => summary(tab) == "Every pixel delivered")
+}
+
+test "the thumbnails show the pictures" {
+  tab = open_tab("/")
+  seen = tab.color_at(css(`[aria-label="Turn into Sunset"] canvas`), 2, 2)
+  expect seen.b > seen.r > seen.g and seen.a == 255
 }
 
 test "a browser without WebGPU is told so" {

@@ -21,23 +21,29 @@ pub fn Chambers.of(floor: Floor) -> Chambers {
   Chambers { hearts, depths }
 }
 
-// Where each grain should go for now. That's its destination, unless it's stranded in the wrong
-// chamber. A chamber has just as many cells whose own grains are shut out as it has stranded
-// grains, so each of those borrows one, of as like a brightness as it can.
-pub fn Chambers.goals(self, tray: Tray) -> PerCell<Cell> {
-  var stranded = List<Stranded>()
+// A grain that's in one chamber, while its destination is in another.
+pub data Stranded { grain: Grain, is_in: Cell, belongs_in: Cell, brightness: Int }
+
+pub fn Chambers.stranded(self, tray: Tray) -> List<Stranded> {
+  var found = List<Stranded>()
   for cell, grain in tray.grains {
     (is_in, belongs_in) = (@hearts[cell], @hearts[tray.destinations[grain]])
     if is_in == belongs_in { continue }
-    stranded.push(Stranded { grain, is_in, belongs_in, brightness: brightness(tray.colors[grain]) })
+    found.push(Stranded { grain, is_in, belongs_in, brightness: brightness(tray.colors[grain]) })
   }
 
+  found
+}
+
+// Where each grain should go for now. That's its destination, unless it's stranded. A chamber has
+// just as many cells whose own grains are shut out as it has stranded grains, so each of those
+// borrows one, of as like a brightness as it can.
+pub fn Chambers.goals(self, tray: Tray) -> PerCell<Cell> {
   // A grain's number settles ties, so that the answer stays the same as the grains move about.
+  stranded = @stranded(tray)
   borrowers = stranded.sorted_by(one => (one.is_in, one.brightness, one.grain))
   lenders = stranded.sorted_by(one => (one.belongs_in, one.brightness, one.grain))
   var goals = tray.destinations
   for k, borrower in borrowers { goals[borrower.grain] = tray.destinations[lenders[k].grain] }
   goals
 }
-
-data Stranded { grain: Grain, is_in: Cell, belongs_in: Cell, brightness: Int }

@@ -11,4 +11,10 @@ pub table Tool | title: Str | key: Str | radius: F32        | hint: Str {
 }
 
 // A stroke's ends are measured in cells.
-pub type Command = stroke(tool: Tool, from: Vec2, to: Vec2) | lay_out(Layout) | shake
+pub type Command =
+  | stroke(tool: Tool, from: Vec2, to: Vec2)
+  | lay_out(Layout)
+  | shake
+  | refill_from(exhibit: Size)
+  | send_to(exhibit: Size)
+  | set_touring(Bool)

@@ -12,6 +12,7 @@ pub table Speed | title: Str | factor: F32 {
 pub var tool = Tool.wall
 pub var speed = Speed.normal
 pub var is_paused = false
+pub var is_touring = true
 
 // Where the pointer is, in cells, while it's over the tray or dragging.
 pub var pointer: Vec2? = none
@@ -24,6 +25,11 @@ var waiting = List<Command>()
 pub fn choose_tool(chosen: Tool) { @tool = chosen }
 pub fn choose_speed(chosen: Speed) { @speed = chosen }
 pub fn toggle_pause() { @is_paused = not @is_paused }
+
+pub fn set_touring(is_on: Bool) {
+  @is_touring = is_on
+  send(:set_touring(is_on))
+}
 
 pub fn send(take command: Command) { @waiting.push(command) }
 pub fn take_commands() -> List<Command> { replace(edit @waiting, []) }

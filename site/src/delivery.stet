@@ -22,6 +22,9 @@ pub unique type Delivery {
   tray: Tray,
   // Where each grain is making for, which is its destination unless it's stranded.
   goals: PerCell<Cell>,
+  // How many grains were found to be stranded, and how far the grains had to go at the last step.
+  stranded: Int = 0,
+  mean_distance: F32 = 0,
   floor: Floor,
   phase: Phase = :streaming(Progress {}),
   atlas: Atlas = Atlas(),
@@ -66,9 +69,28 @@ fn Delivery.stop_setting(edit self) {
 // Opens any cells that the front has closed.
 fn Delivery.start_streaming(edit self) {
   @phase = :streaming(Progress {})
-  @goals = @tray.destinations
+  (@goals, @stranded) = (@tray.destinations, 0)
   @floor = Floor(@tray.walls)
   @stale_maps = atlas.map_count
+}
+
+pub type Summary =
+  | streaming(mean_distance: Int)
+  | setting(delivered: Int)
+  | blocked(stranded: Int)
+  | delivered
+
+export fn Delivery.summary(self) -> Summary {
+  claim (result == :delivered) == every cell: Cell { @tray.destination_from(cell) == cell }
+
+  delivered = @tray.delivered_count()
+  if delivered == cell_count { return :delivered }
+  if @stranded > 0 { return :blocked(@stranded) }
+  if @phase is :setting(_) {
+    :setting(delivered)
+  } else {
+    :streaming(@mean_distance.round().to_int_clamped())
+  }
 }
 
 // Brings up to this many maps up to date.
@@ -100,8 +122,9 @@ fn Delivery.plan_streaming(edit self, edit plan: Plan) {
   }
 
   @traffic.plan_by_distance(@floor, edit plan)
+  @mean_distance = total_distance / cell_count
   if @smear.is_active() { return }
-  if edit @phase is :streaming(progress) and progress.has_stalled(total_distance / cell_count) {
+  if edit @phase is :streaming(progress) and progress.has_stalled(@mean_distance) {
     @end_streaming()
   }
 }
@@ -112,6 +135,7 @@ fn Delivery.end_streaming(edit self) {
   chambers = Chambers.of(@floor)
   goals = chambers.goals(@tray)
   @phase = if goals == @goals { :setting(Front(chambers)) } else { :streaming(Progress {}) }
+  @stranded = chambers.stranded(@tray).size
   @goals = goals
 }
 

@@ -88,6 +88,7 @@ test "grains that are shut out are delivered once a gap opens" {
 
   // The first twelve columns' grains are shut in, and as many others are shut out.
   expect delivery.tray.delivered_count() == cell_count - 2 * 12 * grid.height
+  expect delivery.summary() == :blocked(2 * 12 * grid.height)
 
   delivery.set_walls(divider(12, List.filled_by(20, y => grid.Row(y))))
   expect not delivery.is_finished()

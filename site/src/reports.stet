@@ -1,4 +1,5 @@
 // Where a grain is and whether it's delivered, in one word that's cheap to send to the GPU.
+import shading { Vec2, vec2 }
 import ./grid { Cell, PerCell, cell_count }
 import ./tray { Tray }
 
@@ -17,4 +18,10 @@ pub fn reports_from(tray: Tray) -> PerCell<Report> {
 }
 
 pub fn cell_in(report: Report) -> u32 { report % delivered_bit }
+
+// The middle of the grain's cell. It keeps to 32 bits, since a GPU is slow with more.
+pub fn place_in(report: Report) -> Vec2 {
+  vec2(F32(cell_in(report) % grid.width), F32(cell_in(report) / grid.width)) + 0.5
+}
+
 pub fn is_delivered(report: Report) -> Bool { report >= delivered_bit }

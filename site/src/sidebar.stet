@@ -1,13 +1,24 @@
 // The panel beside the tray, which chooses what's in it.
+import browser
 import ./controls
+import ./grid
 import ./layouts { Layout }
+import ./shelf
+import ./tray { Picture }
+import ./world { Status }
 
-pub view Sidebar() {
+pub view Sidebar(status: Status) {
   <aside>
     <hgroup>
       <h1>"Every Pixel Delivered"</h1>
-      <p>"One picture becomes another, by swapping neighbors."</p>
+      <p>"No grain ever changes color. Each one swaps with its neighbors until it's home."</p>
     </hgroup>
+    <Picker
+      title="Start from"
+      chosen={status.first}
+      on.choose={controls.send(:refill_from(value))}
+    />
+    <Picker title="Turn into" chosen={status.second} on.choose={controls.send(:send_to(value))}/>
     <section>
       <h2>"Walls"</h2>
       <div class="layouts">
@@ -16,5 +27,45 @@ pub view Sidebar() {
         }
       </div>
     </section>
+    <label>
+      <input
+        type="checkbox"
+        role="switch"
+        checked={controls.is_touring}
+        on.change={controls.set_touring(checked)}
+      />
+      "Go on to the next picture"
+    </label>
   </aside>
+}
+
+view Picker(title: Str, chosen: Size, on.choose: Size) {
+  <section>
+    <h2>{title}</h2>
+    <div class="thumbnails">
+      for index, exhibit in shelf.exhibits key index {
+        <button
+          class="plain"
+          aria-label="{title} {exhibit.title}"
+          aria-pressed={index == chosen}
+          data-tip={exhibit.title}
+          on.click={on.choose(index)}
+        >
+          <canvas
+            width={grid.width}
+            height={grid.height}
+            aria-hidden="true"
+            on.mount={paint_on(element, exhibit.picture)}
+          ></canvas>
+        </button>
+      }
+    </div>
+  </section>
+}
+
+fn paint_on(canvas: HTMLCanvasElement, picture: Picture) {
+  pen = canvas.get_context("2d") else return
+  var bytes = List<u8>()
+  for color in picture { bytes.put_be32((color <<% 8) | 255) }
+  pen.put_image_data(ImageData(Uint8ClampedArray(bytes), grid.width), 0, 0)
 }

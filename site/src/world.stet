@@ -1,53 +1,74 @@
-// What the viewer watches: which pictures are in play, and how fast the steps come.
+// What the viewer watches and changes: the pictures in play, the walls, and how fast steps come.
 import shading { mix, smoothstep }
 import ./commands { Command, Tool }
-import ./delivery { Delivery }
+import ./delivery { Delivery, Summary }
 import ./layouts { Layout }
 import ./masonry
 import ./pictures/gallery { Exhibit }
 import ./walls { Walls }
 
-// The first picture lies still for this many seconds, so that it can be seen.
-const opening_pause: F32 = 1.5
+// A new first picture lies still for this many seconds, so that it can be seen.
+const opening_pause: F32 = 2
 
-// Redrawing this many of the atlas's maps takes two or three milliseconds.
+// The tour stays on a finished picture for this many seconds.
+const tour_pause: F32 = 6
+
+// Redrawing this many of the atlas's maps takes about two milliseconds.
 const maps_per_frame = 6
 
-// `clock` counts the seconds since the grains set off, and is negative until they do.
 pub type World {
   pub readonly exhibits: List<Exhibit>,
+  // The exhibit that the grains came from, and the one that they're making.
+  pub readonly first: Size = 0,
+  pub readonly second: Size = 1,
   pub readonly delivery: Delivery,
   pub readonly walls: Walls = Walls(),
-  // This goes up whenever the walls change.
+  // These go up whenever the tray is refilled, and whenever the walls change.
+  pub readonly filling: Size = 0,
   pub readonly walls_edition: Size = 0,
+  is_touring: Bool = true,
+  // The tour has a layout for each picture, until the viewer takes charge of the walls.
+  tour_layout: Layout? = :gates,
+  // The seconds since the grains set off, which is negative until they do.
   clock: F32 = -opening_pause,
+  seconds_finished: F32 = 0,
   steps_owed: F32 = 0,
 }
 
 pub fn World.new(take exhibits: List<Exhibit>) -> World {
   require exhibits.size >= 2
 
-  var delivery = Delivery(exhibits[0].picture)
-  delivery.send_to(exhibits[1].picture)
-  var world = World { exhibits, delivery }
-  world.set_walls(Layout.gates.walls())
+  var world = World { delivery: Delivery(exhibits[0].picture), exhibits }
+  world.send_to(1)
   world
 }
 
+// ## Commands
+
 pub fn World.obey(edit self, command: Command) {
+  @seconds_finished = 0
   match command {
-    :stroke(:wall, from, to) => @change_walls((edit walls) => masonry.build(edit walls, from, to))
+    :stroke(:wall, from, to) => @rebuild((edit walls) => masonry.build(edit walls, from, to))
     :stroke(:gap, from, to) =>
-      @change_walls((edit walls) => masonry.knock_down(edit walls, from, to, Tool.gap.radius))
+      @rebuild((edit walls) => masonry.knock_down(edit walls, from, to, Tool.gap.radius))
     :stroke(:smear, from, to) => @delivery.smear_along(from, to)
-    :lay_out(layout) => @set_walls(layout.walls())
+    :lay_out(layout) => @take_charge(layout.walls())
     :shake => @delivery.shake()
+    :refill_from(exhibit) => @refill_from(exhibit)
+    :send_to(exhibit) => @send_to(exhibit)
+    :set_touring(is_on) => @is_touring = is_on
   }
 }
 
-fn World.change_walls(edit self, change: fn(edit Walls)) {
+fn World.rebuild(edit self, change: fn(edit Walls)) {
   var walls = @walls
   change(edit walls)
+  if walls != @walls { @take_charge(walls) }
+}
+
+// Once the viewer has chosen the walls, the tour leaves them alone.
+fn World.take_charge(edit self, take walls: Walls) {
+  @tour_layout = none
   @set_walls(walls)
 }
 
@@ -57,6 +78,25 @@ fn World.set_walls(edit self, take walls: Walls) {
   @walls = walls
   @walls_edition += 1
 }
+
+// This swaps the tray for a new one, and is the only way that the colors ever change.
+fn World.refill_from(edit self, exhibit: Size) {
+  @delivery = Delivery(@exhibits[exhibit].picture)
+  @delivery.set_walls(@walls)
+  (@first, @clock) = (exhibit, -opening_pause)
+  @filling += 1
+  @send_to(if @second == exhibit { @exhibit_after(exhibit) } else { @second })
+}
+
+fn World.send_to(edit self, exhibit: Size) {
+  @delivery.send_to(@exhibits[exhibit].picture)
+  (@second, @clock, @seconds_finished) = (exhibit, min(@clock, 0), 0)
+  if @tour_layout is some(layout) { @set_walls(layout.walls()) }
+}
+
+fn World.exhibit_after(self, exhibit: Size) -> Size { (exhibit + 1) % @exhibits.size }
+
+// ## Time
 
 // Moves the world on by one frame. Returns how many steps that was worth, which may be a fraction.
 pub fn World.advance(edit self, seconds: F32) -> F32 {
@@ -71,8 +111,31 @@ pub fn World.advance(edit self, seconds: F32) -> F32 {
     @steps_owed -= 1
   }
 
+  if @is_touring and @delivery.summary() == :delivered { @linger(seconds) }
   steps
 }
 
 // The steps start slowly, while everything's on the move, and quicken as the traffic thins.
 fn World.steps_per_second(self) -> F32 { mix(12, 130, smoothstep(0, 20, @clock)) }
+
+// The tour takes its walls away to show the finished picture, and then sends the same grains on.
+fn World.linger(edit self, seconds: F32) {
+  if @tour_layout is not none { @set_walls(Walls()) }
+  @seconds_finished += seconds
+  if @seconds_finished < tour_pause { return }
+  @tour_layout = @tour_layout.map(layout => Layout.all[(Int(layout) + 1) % Layout.all.size])
+  @send_to(@exhibit_after(@second))
+}
+
+// ## What the page shows
+
+// There's no summary until the grains have had time for a step.
+pub data Status { first: Size = 0, second: Size = 1, summary: Summary? = none }
+
+pub fn World.status(self) -> Status {
+  Status {
+    first: @first,
+    second: @second,
+    summary: if @clock < 0.1 { none } else { @delivery.summary() },
+  }
+}

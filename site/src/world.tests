@@ -20,7 +20,7 @@ test "nothing moves while the first picture is shown" {
   before = world.delivery.reports()
   run_for(edit world, 1)
   expect world.delivery.reports() == before
-  run_for(edit world, 1)
+  run_for(edit world, 2)
   expect world.delivery.reports() != before
 }
 
@@ -33,4 +33,46 @@ test "a wall that's drawn holds the grains back, until a gap is opened in it" {
   world.obey(:stroke(:gap, vec2(70, 50), vec2(70, 70)))
   run_for(edit world, 2)
   expect crossed_count(world) > 50
+}
+
+// The second picture is the first again, so the tour has nothing to wait for.
+fn finished_world() -> World {
+  var world = new_world()
+  world.obey(:send_to(0))
+  for _ in 0..22 { _ = world.advance(0.1) }
+  expect world.status().summary == :delivered
+  world
+}
+
+test "the tour clears its walls, waits, and sends the same grains on through new ones" {
+  var world = finished_world()
+  run_for(edit world, 5)
+  expect world.second == 0 and world.walls == Walls()
+  run_for(edit world, 2)
+  expect (world.first, world.second, world.filling) == (0, 1, 0)
+  expect world.walls == Layout.rings.walls()
+}
+
+test "the tour leaves the viewer's walls alone" {
+  var world = finished_world()
+  world.obey(:stroke(:wall, vec2(10, 10), vec2(50, 30)))
+  drawn = world.walls
+  run_for(edit world, 7)
+  expect world.second == 1 and world.walls == drawn
+}
+
+test "the tour can be stopped" {
+  var world = finished_world()
+  world.obey(:set_touring(false))
+  run_for(edit world, 10)
+  expect world.second == 0
+}
+
+test "a refilled tray keeps its walls, and never sets out to make its own picture" {
+  var world = new_world()
+  world.obey(:stroke(:wall, vec2(-1, 60), vec2(200, 60)))
+  world.obey(:refill_from(1))
+  expect world.status() == Status { first: 1, second: 2, summary: none }
+  run_for(edit world, 4)
+  expect crossed_count(world) == 0 and world.status().summary is some(:streaming(_))
 }

@@ -4,7 +4,7 @@ import gpu
 import graphics { Fragment, RenderPass }
 import shading { Quad, Rgb, Rgba, Vec2, exp, mix, saturate, smoothstep, srgb, vec2 }
 import ../grid { cell_count }
-import ../reports { Report, cell_in, is_delivered }
+import ../reports { Report, is_delivered, place_in }
 import ../tray { Picture }
 
 // `rest` goes from 0 to 1 as the bead turns into a tile, and `spark` fades from 1 after that.
@@ -13,11 +13,10 @@ data Bead { color: Rgb, head: Vec2, tail: Vec2, rest: F32 = 1, spark: F32 = 0 }
 // They're listed by grain.
 pub type Beads { items: gpu.Buffer<Bead> }
 
-pub fn Beads.new(first: Picture) -> Beads {
-  beads = List.filled_by(cell_count, grain => Bead {
-    color: srgb(first[grain]),
-    head: grid.center(grain),
-    tail: grid.center(grain),
+pub fn Beads.new(first: Picture, reports: [Report]) -> Beads {
+  beads = List.filled_by(cell_count, grain => {
+    place = place_in(reports[grain])
+    Bead { color: srgb(first[grain]), head: place, tail: place }
   })
 
   Beads { items: gpu.Buffer.of(beads) }
@@ -30,9 +29,7 @@ pub fn Beads.follow(edit self, reports: [Report], steps: F32, seconds: F32) {
   (head_pull, tail_pull) = (1 - exp(-steps / 1.3), 1 - exp(-steps / 4))
   @items.each((grain, edit bead) => {
     report = latest.items()[grain]
-    cell = cell_in(report)
-    place = vec2(F32(cell % grid.width), F32(cell / grid.width)) + 0.5
-    bead.head = bead.head.mix(place, head_pull)
+    bead.head = bead.head.mix(place_in(report), head_pull)
     bead.tail = bead.tail.mix(bead.head, tail_pull)
     bead.settle(is_delivered(report), seconds)
   })

@@ -11,11 +11,12 @@ import ./rails { Rails }
 const camera = Camera2d { top_left: Vec2.zero(), size: vec2(grid.width, grid.height) }
 
 // All that's kept on the GPU. It can be made again from the world, should the GPU be lost.
-pub type Scene { beads: Beads, rails: Rails, walls_edition: Size }
+pub type Scene { beads: Beads, filling: Size, rails: Rails, walls_edition: Size }
 
 pub fn Scene.new(world: World) -> Scene {
   Scene {
-    beads: Beads(world.exhibits[0].picture),
+    beads: Beads(world.exhibits[world.first].picture, world.delivery.reports()),
+    filling: world.filling,
     rails: Rails(world.walls),
     walls_edition: world.walls_edition,
   }
@@ -23,6 +24,7 @@ pub fn Scene.new(world: World) -> Scene {
 
 // Catches up with a world that has had this many steps, over this many seconds.
 pub fn Scene.follow(edit self, world: World, steps: F32, seconds: F32) {
+  if @filling != world.filling { self = Scene(world) }
   if @walls_edition != world.walls_edition {
     (@rails, @walls_edition) = (Rails(world.walls), world.walls_edition)
   }

@@ -1,0 +1,34 @@
+// The line above the tray, which says how the delivery is going.
+import icons { Icon }
+import ./delivery { Summary }
+import ./grid { cell_count }
+import ./shelf
+import ./world { Status }
+
+pub view Headline(status: Status) {
+  <header class="headline" class.done={status.summary == :delivered}>
+    <h2>
+      {shelf.exhibits[status.first].title}
+      <Icon name={icons.move_right}/>
+      <span class="sr-only">" into "</span>
+      {shelf.exhibits[status.second].title}
+    </h2>
+    <p id="summary" class.warning={status.summary is some(:blocked(_))}>
+      {describe(status.summary)}
+    </p>
+  </header>
+}
+
+fn describe(summary: Summary?) -> Text {
+  known = summary else return "{cell_count.with_commas()} grains, each with an address"
+  match known {
+    :streaming(distance) =>
+      "On their way, with {distance.with_noun("cell", "cells")} to go on average"
+    :setting(delivered) => "{delivered.with_commas()} of {cell_count.with_commas()} delivered"
+    :blocked(stranded) => "{stranded.with_commas()} grains are walled off. Open a gap!"
+    :delivered => "Every pixel delivered"
+  }
+}
+
+expect describe(:setting(1234)) == "1,234 of 23,040 delivered"
+expect describe(:blocked(2880)) == "2,880 grains are walled off. Open a gap!"
