@@ -35,6 +35,7 @@ main {
 }
 
 .toolbar { grid-area: toolbar; display: flex; flex-wrap: wrap; align-items: center; gap: 0.5rem 1rem; }
+.toolbar > button[aria-pressed="true"] { background: var(--primary); color: var(--primary-foreground); }
 .hint { flex: 1 1 0; min-width: 0; margin: 0; overflow: hidden; text-overflow: ellipsis; white-space: nowrap; }
 
 aside { grid-area: side; display: flex; flex-direction: column; gap: 1.25rem; min-height: 0; overflow-y: auto; }

@@ -7,7 +7,7 @@ import widgets/tooltips { Tooltips }
 import ./controls
 import ./headline { Headline }
 import ./keys
-import ./scene/marks { Ring }
+import ./scene/marks
 import ./scene/scene { Scene }
 import ./shelf
 import ./sidebar { Sidebar }
@@ -59,10 +59,8 @@ fn animate(edit world: World, canvas: HTMLCanvasElement) {
     @status = world.status()
     scene.follow(world, steps, seconds)
     graphics.resize_to_display(canvas)
-    scene.draw(canvas, controls.pointer.map(center => Ring {
-      center,
-      radius: controls.tool.radius,
-    }))
+    brush = controls.pointer.map(center => marks.ring(center, controls.tool.radius))
+    scene.draw(canvas, brush, controls.shows_currents)
   }
 }
 

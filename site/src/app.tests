@@ -169,6 +169,46 @@ test "the chosen picture emerges in the first one's colors, and heals after a sm
   expect becomes_true(20s, () => summary(tab) == "Every pixel delivered")
 }
 
+test "a grain that's followed has a ring round it, a trail, and a target on its destination" {
+  set_time_limit(240s)
+  exhibits = gallery.paint_all()
+  destination =
+    grid.center(matching.destinations(exhibits[0].picture, exhibits[1].picture)[cell_at(62, 85)])
+  tab = open_with_gpu()
+  tab.click("Follow")
+  drag(tab, (62.5, 85.5), (62.5, 85.5))
+  point_at(tab, 5, 5)
+  draw_frame(tab)
+  expect is_white(color_at(tab, 62.5, 85.5 + 2.2))
+  expect is_gold(color_at(tab, F64(destination.x) + 3, F64(destination.y)))
+
+  // The trail begins where the grain did.
+  wait(5s)
+  draw_frame(tab)
+  expect is_gold(color_at(tab, 62.5, 85.5))
+}
+
+fn is_gold(color: TestColor) -> Bool { color.r > 235 and 180 < color.g < 215 and color.b < 110 }
+fn is_white(color: TestColor) -> Bool { min(color.r, min(color.g, color.b)) > 235 }
+
+test "the currents view is gray while grains are still, and colored where they move" {
+  set_time_limit(240s)
+  tab = open_with_gpu()
+  tab.press("c")
+  draw_frame(tab)
+  expect colored_count(tab) == 0
+  wait(6s)
+  draw_frame(tab)
+  expect colored_count(tab) >= 10
+}
+
+// Looks at twenty places across the tray.
+fn colored_count(tab: BrowserTab) -> Int {
+  List.filled_by(20, k => color_at(tab, F64(k) * 9 + 10, 45)).count(seen => {
+    max(seen.r, max(seen.g, seen.b)) - min(seen.r, min(seen.g, seen.b)) > 30
+  })
+}
+
 test "the thumbnails show the pictures" {
   tab = open_tab("/")
   seen = tab.color_at(css(`[aria-label="Turn into Sunset"] canvas`), 2, 2)

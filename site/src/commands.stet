@@ -8,6 +8,7 @@ pub table Tool | title: Str | key: Str | radius: F32        | hint: Str {
   wall         | "Wall"     | "w"      | 0.8                | "Drag on the picture to draw a wall."
   gap          | "Gap"      | "g"      | 4                  | "Drag across a wall to open a gap."
   smear        | "Smear"    | "s"      | smear.brush_radius | "Drag through the picture to smear it."
+  follow       | "Follow"   | "f"      | 2.2                | "Click a grain to follow it to its destination."
 }
 
 // A stroke's ends are measured in cells.
@@ -15,6 +16,7 @@ pub type Command =
   | stroke(tool: Tool, from: Vec2, to: Vec2)
   | lay_out(Layout)
   | shake
+  | stop_following
   | refill_from(exhibit: Size)
   | send_to(exhibit: Size)
   | set_touring(Bool)

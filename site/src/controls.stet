@@ -12,6 +12,7 @@ pub table Speed | title: Str | factor: F32 {
 pub var tool = Tool.wall
 pub var speed = Speed.normal
 pub var is_paused = false
+pub var shows_currents = false
 pub var is_touring = true
 
 // Where the pointer is, in cells, while it's over the tray or dragging.
@@ -22,8 +23,14 @@ var drawing_pointer: Int? = none
 
 var waiting = List<Command>()
 
-pub fn choose_tool(chosen: Tool) { @tool = chosen }
+// A grain is followed until another tool is chosen.
+pub fn choose_tool(chosen: Tool) {
+  if chosen != :follow { send(:stop_following) }
+  @tool = chosen
+}
+
 pub fn choose_speed(chosen: Speed) { @speed = chosen }
+pub fn toggle_currents() { @shows_currents = not @shows_currents }
 pub fn toggle_pause() { @is_paused = not @is_paused }
 
 pub fn set_touring(is_on: Bool) {

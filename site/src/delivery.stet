@@ -11,7 +11,7 @@ import ./plan { Plan }
 import ./reports { Report, reports_from }
 import ./smear { Smear }
 import ./traffic { Traffic }
-import ./tray { Picture, Tray }
+import ./tray { Grain, Picture, Tray }
 import ./walls { Walls }
 
 // While they're streaming, all the grains move at once, and a blurred picture appears. Then a front
@@ -40,6 +40,9 @@ export fn Delivery.new(first: Picture) -> Delivery {
 }
 
 export fn Delivery.reports(self) -> PerCell<Report> { reports_from(@tray) }
+
+export fn Delivery.grain_in(self, cell: Cell) -> Grain { @tray.grains[cell] }
+export fn Delivery.destination_of(self, grain: Grain) -> Cell { @tray.destinations[grain] }
 
 // Sends the grains to their places in another picture, from wherever they are.
 export fn Delivery.send_to(edit self, second: Picture) {

@@ -3,7 +3,7 @@ import widgets/shortcuts { Command, Listener }
 import ./commands { Tool }
 import ./controls
 
-type Shortcut = choose(Tool) | shake | pause
+type Shortcut = choose(Tool) | shake | currents | pause
 
 live bindings = Tool.all.map(tool => Command {
   id: Shortcut.choose(tool),
@@ -12,6 +12,7 @@ live bindings = Tool.all.map(tool => Command {
 })
   + [
     Command { id: Shortcut.shake, label: "Shake", keys: "x" },
+    Command { id: Shortcut.currents, label: "Currents", keys: "c" },
     Command { id: Shortcut.pause, label: "Pause", keys: "p" },
   ]
 
@@ -22,6 +23,7 @@ pub fn press(event: KeyEvent) {
   match shortcut {
     :choose(tool) => controls.choose_tool(tool)
     :shake => controls.send(:shake)
+    :currents => controls.toggle_currents()
     :pause => controls.toggle_pause()
   }
 }

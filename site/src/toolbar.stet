@@ -17,6 +17,7 @@ pub view Toolbar() {
             :wall => <Icon name={icons.pencil_line}/>
             :gap => <Icon name={icons.eraser}/>
             :smear => <Icon name={icons.pointer}/>
+            :follow => <Icon name={icons.route}/>
           }
           {tool.title}
         </button>
@@ -27,6 +28,15 @@ pub view Toolbar() {
       "Shake"
     </button>
     <p class="muted hint">{controls.tool.hint}</p>
+    <button
+      aria-pressed={controls.shows_currents}
+      data-tip="Color each grain by the way that it's heading"
+      data-tip-keys="C"
+      on.click={controls.toggle_currents()}
+    >
+      <Icon name={icons.wind}/>
+      "Currents"
+    </button>
     <Pace/>
   </div>
 }

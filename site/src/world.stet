@@ -2,9 +2,12 @@
 import shading { mix, smoothstep }
 import ./commands { Command, Tool }
 import ./delivery { Delivery, Summary }
+import ./grid { Cell }
 import ./layouts { Layout }
 import ./masonry
 import ./pictures/gallery { Exhibit }
+import ./reports { Report }
+import ./tracker { Tracker }
 import ./walls { Walls }
 
 // A new first picture lies still for this many seconds, so that it can be seen.
@@ -22,6 +25,9 @@ pub type World {
   pub readonly first: Size = 0,
   pub readonly second: Size = 1,
   pub readonly delivery: Delivery,
+  // The delivery's reports, as of the last frame.
+  pub readonly reports: List<Report> = [],
+  pub readonly tracker: Tracker? = none,
   pub readonly walls: Walls = Walls(),
   // These go up whenever the tray is refilled, and whenever the walls change.
   pub readonly filling: Size = 0,
@@ -40,6 +46,7 @@ pub fn World.new(take exhibits: List<Exhibit>) -> World {
 
   var world = World { delivery: Delivery(exhibits[0].picture), exhibits }
   world.send_to(1)
+  world.take_reports()
   world
 }
 
@@ -52,12 +59,18 @@ pub fn World.obey(edit self, command: Command) {
     :stroke(:gap, from, to) =>
       @rebuild((edit walls) => masonry.knock_down(edit walls, from, to, Tool.gap.radius))
     :stroke(:smear, from, to) => @delivery.smear_along(from, to)
+    :stroke(:follow, _, to) => @follow(grid.cell_near(to))
     :lay_out(layout) => @take_charge(layout.walls())
     :shake => @delivery.shake()
     :refill_from(exhibit) => @refill_from(exhibit)
     :send_to(exhibit) => @send_to(exhibit)
+    :stop_following => @tracker = none
     :set_touring(is_on) => @is_touring = is_on
   }
+}
+
+fn World.follow(edit self, cell: Cell) {
+  @tracker = Tracker(@delivery.grain_in(cell), grid.center(cell))
 }
 
 fn World.rebuild(edit self, change: fn(edit Walls)) {
@@ -83,7 +96,7 @@ fn World.set_walls(edit self, take walls: Walls) {
 fn World.refill_from(edit self, exhibit: Size) {
   @delivery = Delivery(@exhibits[exhibit].picture)
   @delivery.set_walls(@walls)
-  (@first, @clock) = (exhibit, -opening_pause)
+  (@first, @clock, @tracker) = (exhibit, -opening_pause, none)
   @filling += 1
   @send_to(if @second == exhibit { @exhibit_after(exhibit) } else { @second })
 }
@@ -102,17 +115,21 @@ fn World.exhibit_after(self, exhibit: Size) -> Size { (exhibit + 1) % @exhibits.
 pub fn World.advance(edit self, seconds: F32) -> F32 {
   @delivery.survey(maps_per_frame)
   @clock += seconds
-  if @clock < 0 { return 0 }
-
-  steps = seconds * @steps_per_second()
+  steps = if @clock < 0 { 0 } else { seconds * @steps_per_second() }
   @steps_owed += steps
   while @steps_owed >= 1 {
     if not @delivery.is_finished() { @delivery.step() }
     @steps_owed -= 1
   }
 
-  if @is_touring and @delivery.summary() == :delivered { @linger(seconds) }
+  @take_reports()
+  if @is_touring and @clock >= 0 and @delivery.summary() == :delivered { @linger(seconds) }
   steps
+}
+
+fn World.take_reports(edit self) {
+  @reports = @delivery.reports()
+  if edit @tracker is some(tracker) { tracker.update(@reports[tracker.grain]) }
 }
 
 // The steps start slowly, while everything's on the move, and quicken as the traffic thins.

@@ -2,13 +2,14 @@
 // A bead is a square tile once it's delivered, and until then it's round, with a tail.
 import gpu
 import graphics { Fragment, RenderPass }
-import shading { Quad, Rgb, Rgba, Vec2, exp, mix, saturate, smoothstep, srgb, vec2 }
+import shading { Quad, Rgb, Rgba, Vec2, exp, gray, mix, rgb, saturate, smoothstep, srgb, vec2 }
 import ../grid { cell_count }
 import ../reports { Report, is_delivered, place_in }
 import ../tray { Picture }
 
 // `rest` goes from 0 to 1 as the bead turns into a tile, and `spark` fades from 1 after that.
-data Bead { color: Rgb, head: Vec2, tail: Vec2, rest: F32 = 1, spark: F32 = 0 }
+// `wake` lags far behind the bead, so it shows even a slow drift.
+data Bead { color: Rgb, head: Vec2, tail: Vec2, wake: Vec2, rest: F32 = 1, spark: F32 = 0 }
 
 // They're listed by grain.
 pub type Beads { items: gpu.Buffer<Bead> }
@@ -16,7 +17,7 @@ pub type Beads { items: gpu.Buffer<Bead> }
 pub fn Beads.new(first: Picture, reports: [Report]) -> Beads {
   beads = List.filled_by(cell_count, grain => {
     place = place_in(reports[grain])
-    Bead { color: srgb(first[grain]), head: place, tail: place }
+    Bead { color: srgb(first[grain]), head: place, tail: place, wake: place }
   })
 
   Beads { items: gpu.Buffer.of(beads) }
@@ -26,11 +27,13 @@ pub fn Beads.new(first: Picture, reports: [Report]) -> Beads {
 // stays too close to its grain to cut the corner of a wall.
 pub fn Beads.follow(edit self, reports: [Report], steps: F32, seconds: F32) {
   latest = gpu.Buffer.of(reports)
-  (head_pull, tail_pull) = (1 - exp(-steps / 1.3), 1 - exp(-steps / 4))
+  (head_pull, tail_pull, wake_pull) =
+    (1 - exp(-steps / 1.3), 1 - exp(-steps / 4), 1 - exp(-steps / 24))
   @items.each((grain, edit bead) => {
     report = latest.items()[grain]
     bead.head = bead.head.mix(place_in(report), head_pull)
     bead.tail = bead.tail.mix(bead.head, tail_pull)
+    bead.wake = bead.wake.mix(bead.head, wake_pull)
     bead.settle(is_delivered(report), seconds)
   })
 }
@@ -42,14 +45,14 @@ fn Bead.settle(edit self, is_home: Bool, seconds: F32) {
   @rest = rest
 }
 
-// `pixel` is the size of one of the screen's pixels, in cells.
-pub fn Beads.draw(self, edit pass: RenderPass, pixel_size: F32) {
+// `pixel_size` is the size of one of the screen's pixels, in cells.
+pub fn Beads.draw(self, edit pass: RenderPass, pixel_size: F32, shows_currents: Bool) {
   // A blot of each bead's color lies under them all, so that no black holes open between them.
   pass.draw_quads(
     @items,
     :replace,
     bead => Quad.square(bead.head, mix(0.95, 0.5, bead.rest)),
-    (_, bead) => (bead.color * 0.42).opaque(),
+    (_, bead) => (bead.tint(shows_currents) * 0.42).opaque(),
   )
 
   // The quick ones go on top, so that a stream shows against the crowd that it's passing through.
@@ -62,7 +65,7 @@ pub fn Beads.draw(self, edit pass: RenderPass, pixel_size: F32) {
       } else {
         Quad.square(bead.head, 0)
       },
-      (pixel, bead) => bead.color_at(pixel, pixel_size),
+      (pixel, bead) => bead.shade(bead.tint(shows_currents), pixel, pixel_size),
     )
   }
 }
@@ -76,7 +79,18 @@ fn Bead.quad(self) -> Quad {
   if @speed() > 0.01 { Quad.stroke(@head, @head + @streak(), 0.6) } else { Quad.square(@head, 0.6) }
 }
 
-fn Bead.color_at(self, pixel: Fragment, pixel_size: F32) -> Rgba {
+// To show the currents, the picture is dimmed to gray, and each moving bead takes a hue from its
+// heading: red is right, yellow-green is down, cyan is left and violet is up.
+fn Bead.tint(self, shows_currents: Bool) -> Rgb {
+  if not shows_currents { return @color }
+  drift = @head - @wake
+  heading = drift.normalize_or_zero()
+  hue = rgb(heading.x, heading.dot(vec2(-0.5, 0.87)), heading.dot(vec2(-0.5, -0.87))) * 0.4 + 0.6
+  dimmed = gray(0.003 + (@color.r + @color.g + @color.b) * 0.02)
+  dimmed.mix(hue * hue, smoothstep(0, 13, drift.length()).powi(2))
+}
+
+fn Bead.shade(self, color: Rgb, pixel: Fragment, pixel_size: F32) -> Rgba {
   from_head = pixel.position_2d() - @head
   streak = @streak()
   along = saturate(from_head.dot(streak) / (streak.length_squared() + 0.001))
@@ -89,5 +103,5 @@ fn Bead.color_at(self, pixel: Fragment, pixel_size: F32) -> Rgba {
 
   // The light comes from the top left.
   shine = 1.04 - offset.dot(vec2(0.5, 0.8)) * mix(0.6, 0.22, @rest) + @speed() * 0.2
-  (@color * (shine + @spark * 0.9) + @spark * 0.06).with_alpha(coverage)
+  (color * (shine + @spark * 0.9) + @spark * 0.06).with_alpha(coverage)
 }

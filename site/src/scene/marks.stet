@@ -1,20 +1,53 @@
-// Rings that are drawn over the tray, such as the brush.
+// The lines that are drawn over the tray: the brush, and the grain that's being followed.
 import gpu
 import graphics { RenderPass }
-import shading { Quad, Vec2, abs, black, smoothstep, white }
+import shading { Quad, Rgb, Vec2, abs, black, smoothstep, srgb, white }
+import ../masonry { distance_to_line }
+import ../tracker { Tracker }
 
-pub data Ring { center: Vec2, radius: F32 }
+const gold = srgb(0xffc850)
 
-// A ring is white with a dark edge, so that it shows on any picture.
-pub fn draw_rings(edit pass: RenderPass, rings: [Ring], pixel_size: F32) {
-  pass.draw_quads(
-    gpu.Buffer.of(rings),
-    :alpha,
-    ring => Quad.square(ring.center, ring.radius + 1),
-    (pixel, ring) => {
-      off_line = abs((pixel.position_2d() - ring.center).length() - ring.radius)
-      color = black.mix(white, smoothstep(0.2 + pixel_size / 2, 0.2 - pixel_size / 2, off_line))
-      color.with_alpha(smoothstep(0.6, 0.25, off_line))
-    },
-  )
+// A mark is drawn at `radius` from a line. So it's a ring if the line has no length, and is the
+// line itself if the radius is 0.
+pub data Mark { from: Vec2, to: Vec2, radius: F32, color: Rgb }
+
+pub fn ring(center: Vec2, radius: F32, color: Rgb = white) -> Mark {
+  Mark { from: center, to: center, radius, color }
+}
+
+// The grain's trail, a ring round it, and a target on its destination.
+pub fn marks_of(tracker: Tracker, destination: Vec2) -> List<Mark> {
+  var marks = List<Mark>()
+  for k in 1..tracker.trail.size {
+    marks.push(Mark { from: tracker.trail[k - 1], to: tracker.trail[k], radius: 0, color: gold })
+  }
+
+  marks + [
+    ring(destination, 1.4, color: gold),
+    ring(destination, 3, color: gold),
+    ring(tracker.place, 2.2),
+  ]
+}
+
+// Each has a dark edge, so that it shows on any picture.
+pub fn draw_marks(edit pass: RenderPass, marks: [Mark], pixel_size: F32) {
+  if marks.is_empty() { return }
+  items = gpu.Buffer.of(marks)
+  for is_edge in [true, false] {
+    half_width: F32 = if is_edge { 0.5 } else { 0.22 }
+    pass.draw_quads(
+      items,
+      :alpha,
+      mark => Quad.square(
+        mark.from.mix(mark.to, 0.5),
+        (mark.to - mark.from).length() / 2 + mark.radius + 1,
+      ),
+      (pixel, mark) => {
+        outside =
+          abs(distance_to_line(pixel.position_2d(), mark.from, mark.to) - mark.radius) - half_width
+        coverage = smoothstep(pixel_size / 2, -pixel_size / 2, outside)
+        if is_edge { black.with_alpha(coverage * 0.85) } else { mark.color.with_alpha(coverage) }
+      },
+    )
+  }
 }

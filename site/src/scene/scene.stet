@@ -5,17 +5,23 @@ import shading { Camera2d, Vec2, gray, vec2 }
 import ../grid
 import ../world { World }
 import ./beads { Beads }
-import ./marks { Ring, draw_rings }
+import ./marks { Mark, draw_marks, marks_of }
 import ./rails { Rails }
 
 const camera = Camera2d { top_left: Vec2.zero(), size: vec2(grid.width, grid.height) }
 
 // All that's kept on the GPU. It can be made again from the world, should the GPU be lost.
-pub type Scene { beads: Beads, filling: Size, rails: Rails, walls_edition: Size }
+pub type Scene {
+  beads: Beads,
+  filling: Size,
+  rails: Rails,
+  walls_edition: Size,
+  tracking: List<Mark> = [],
+}
 
 pub fn Scene.new(world: World) -> Scene {
   Scene {
-    beads: Beads(world.exhibits[world.first].picture, world.delivery.reports()),
+    beads: Beads(world.exhibits[world.first].picture, world.reports),
     filling: world.filling,
     rails: Rails(world.walls),
     walls_edition: world.walls_edition,
@@ -29,16 +35,22 @@ pub fn Scene.follow(edit self, world: World, steps: F32, seconds: F32) {
     (@rails, @walls_edition) = (Rails(world.walls), world.walls_edition)
   }
 
-  @beads.follow(world.delivery.reports(), steps, seconds)
+  @beads.follow(world.reports, steps, seconds)
+  @tracking = if world.tracker is some(tracker) {
+    marks_of(tracker, grid.center(world.delivery.destination_of(tracker.grain)))
+  } else {
+    []
+  }
 }
 
-pub fn Scene.draw(self, canvas: HTMLCanvasElement, brush: Ring?) {
+pub fn Scene.draw(self, canvas: HTMLCanvasElement, brush: Mark?, shows_currents: Bool) {
   frame = Frame(canvas)
   pixel_size = camera.size.y / F32(frame.height)
   frame.render_to_screen(gray(0.01), (edit pass) => {
     pass.camera = camera
-    @beads.draw(edit pass, pixel_size)
+    @beads.draw(edit pass, pixel_size, shows_currents)
     @rails.draw(edit pass, pixel_size)
-    if brush is some(ring) { draw_rings(edit pass, [ring], pixel_size) }
+    draw_marks(edit pass, @tracking, pixel_size)
+    if brush is some(ring) { draw_marks(edit pass, [ring], pixel_size) }
   })
 }
