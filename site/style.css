@@ -23,6 +23,8 @@ main {
 
 /* The tray is as large as will fit, and always has the grid's proportions. */
 .stage { grid-area: stage; container-type: size; display: grid; place-items: center; }
+.stage, .stage.dropping { padding: 0; border: 0; background: none; }
+.stage.dropping #tray { outline: 3px solid var(--primary); }
 .stage > * { grid-area: 1 / 1; }
 #tray {
   width: min(100cqw, 160cqh);
@@ -39,9 +41,10 @@ main {
 .hint { flex: 1 1 0; min-width: 0; margin: 0; overflow: hidden; text-overflow: ellipsis; white-space: nowrap; }
 
 aside { grid-area: side; display: flex; flex-direction: column; gap: 1.25rem; min-height: 0; overflow-y: auto; }
-aside section { display: grid; gap: 0.5rem; }
+aside section { display: grid; gap: 0.35rem; }
 h1 { margin: 0; font: 600 1.55rem/1.2 Georgia, "Times New Roman", serif; }
 aside h2 { margin: 0; font-size: 0.8rem; font-weight: 600; color: var(--muted-foreground); }
+aside header { display: flex; justify-content: space-between; align-items: center; }
 .thumbnails { display: grid; grid-template-columns: repeat(auto-fill, minmax(5rem, 1fr)); gap: 0.4rem; }
 .thumbnails button { padding: 2px; border: 2px solid transparent; border-radius: 8px; background: none; opacity: 0.7; }
 .thumbnails button:hover { opacity: 1; }

@@ -3,6 +3,8 @@ import browser
 import gpu
 import graphics
 import site
+import uploads { DropZone }
+import widgets/toasts { ToastList }
 import widgets/tooltips { Tooltips }
 import ./controls
 import ./headline { Headline }
@@ -67,7 +69,7 @@ fn animate(edit world: World, canvas: HTMLCanvasElement) {
 view Page() {
   <main class="dark" on.keydown={keys.press(event)}>
     <Headline status={@status}/>
-    <div class="stage">
+    <DropZone class="stage" on.files={shelf.add_photo(:second, value)}>
       <canvas
         id="tray"
         role="img"
@@ -82,9 +84,10 @@ view Page() {
       if @has_gpu == false {
         <p role="alert">"This page needs a browser that has WebGPU."</p>
       }
-    </div>
+    </DropZone>
     <Toolbar/>
     <Sidebar status={@status}/>
     <Tooltips/>
+    <ToastList/>
   </main>
 }

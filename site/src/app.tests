@@ -209,6 +209,53 @@ fn colored_count(tab: BrowserTab) -> Int {
   })
 }
 
+// A square BMP file, blue on the left and orange on the right. Its first and last rows are green.
+fn square_photo() -> List<u8> {
+  side = 64
+  var file: List<u8> = ['B', 'M']
+  for field in [54 + 3 * side * side, 0, 54, 40, side, side, 0x18_0001, 0, 0, 0, 0, 0, 0] {
+    file.put_le32(u32(field))
+  }
+
+  for y in 0..side {
+    for x in 0..side {
+      color = if y < 8 or y >= side - 8 {
+        0x00ff00
+      } else if x < side / 2 {
+        0x2040a0
+      } else {
+        0xe09030
+      }
+
+      file.extend([u8.wrap(color), u8.wrap(color >> 8), u8.wrap(color >> 16)])
+    }
+  }
+
+  file
+}
+
+test "a photo is cropped to fill the tray, as the first picture or the second" {
+  set_time_limit(240s)
+  tab = open_with_gpu()
+  tab.add_file("square.bmp", "image/bmp", square_photo())
+  tab.type(css("aside section:first-of-type input"), "square.bmp")
+  expect becomes_true(1s, () => tab.texts(css(".headline h2")) == ["Photo 1 into Owl"])
+  draw_frame(tab)
+  expect shows(tab, cell_at(20, 1), 0x2040a0) and shows(tab, cell_at(170, 118), 0xe09030)
+  expect not tab.is_checked("Go on to the next picture")
+
+  tab.drop_files(css("#tray"), ["square.bmp"])
+  expect becomes_true(1s, () => tab.texts(css(".headline h2")) == ["Photo 1 into Photo 2"])
+}
+
+test "a file that isn't a picture is refused" {
+  tab = open_tab("/")
+  tab.add_file("notes.txt", "text/plain", "Buy sand.".bytes)
+  tab.drop_files(css("#tray"), ["notes.txt"])
+  expect becomes_true(1s, () => tab.is_visible("notes.txt couldn't be read as a picture."))
+  expect tab.count(css(".thumbnails button")) == 12
+}
+
 test "the thumbnails show the pictures" {
   tab = open_tab("/")
   seen = tab.color_at(css(`[aria-label="Turn into Sunset"] canvas`), 2, 2)

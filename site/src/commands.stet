@@ -1,6 +1,7 @@
 // What the viewer can ask of the world.
 import shading { Vec2 }
 import ./layouts { Layout }
+import ./pictures/gallery { Exhibit }
 import ./smear
 
 // `radius` is how far the tool reaches, in cells.
@@ -17,6 +18,7 @@ pub type Command =
   | lay_out(Layout)
   | shake
   | stop_following
+  | add(Exhibit)
   | refill_from(exhibit: Size)
   | send_to(exhibit: Size)
   | set_touring(Bool)

@@ -1,9 +1,11 @@
 // The panel beside the tray, which chooses what's in it.
 import browser
+import icons { Icon }
+import uploads { FileButton }
 import ./controls
 import ./grid
 import ./layouts { Layout }
-import ./shelf
+import ./shelf { Part }
 import ./tray { Picture }
 import ./world { Status }
 
@@ -13,12 +15,8 @@ pub view Sidebar(status: Status) {
       <h1>"Every Pixel Delivered"</h1>
       <p>"No grain ever changes color. Each one swaps with its neighbors until it's home."</p>
     </hgroup>
-    <Picker
-      title="Start from"
-      chosen={status.first}
-      on.choose={controls.send(:refill_from(value))}
-    />
-    <Picker title="Turn into" chosen={status.second} on.choose={controls.send(:send_to(value))}/>
+    <Picker part={:first} chosen={status.first}/>
+    <Picker part={:second} chosen={status.second}/>
     <section>
       <h2>"Walls"</h2>
       <div class="layouts">
@@ -39,17 +37,29 @@ pub view Sidebar(status: Status) {
   </aside>
 }
 
-view Picker(title: Str, chosen: Size, on.choose: Size) {
+view Picker(part: Part, chosen: Size) {
   <section>
-    <h2>{title}</h2>
+    <header>
+      <h2>{part.title}</h2>
+      <FileButton
+        class="ghost small"
+        aria-label="{part.title} your photo"
+        accept="image/*"
+        multiple={false}
+        on.files={shelf.add_photo(part, value)}
+      >
+        <Icon name={icons.image_plus}/>
+        "Your photo"
+      </FileButton>
+    </header>
     <div class="thumbnails">
       for index, exhibit in shelf.exhibits key index {
         <button
           class="plain"
-          aria-label="{title} {exhibit.title}"
+          aria-label="{part.title} {exhibit.title}"
           aria-pressed={index == chosen}
           data-tip={exhibit.title}
-          on.click={on.choose(index)}
+          on.click={shelf.choose(part, index)}
         >
           <canvas
             width={grid.width}

@@ -62,6 +62,7 @@ pub fn World.obey(edit self, command: Command) {
     :stroke(:follow, _, to) => @follow(grid.cell_near(to))
     :lay_out(layout) => @take_charge(layout.walls())
     :shake => @delivery.shake()
+    :add(exhibit) => @exhibits.push(exhibit)
     :refill_from(exhibit) => @refill_from(exhibit)
     :send_to(exhibit) => @send_to(exhibit)
     :stop_following => @tracker = none
