@@ -8,7 +8,7 @@ import ./walls { Walls }
 pub table Layout | title: Str {
   gates          | "Gates"
   rings          | "Rings"
-  hourglass      | "Hourglass"
+  funnel         | "Hourglass"
   pegs           | "Pegs"
   pinwheel       | "Pinwheel"
   maze           | "Maze"
@@ -17,12 +17,15 @@ pub table Layout | title: Str {
 
 const middle: Vec2 = vec2(grid.width, grid.height) / 2
 
+// This many make each part of a curve shorter than a cell.
+const curve_parts = 300
+
 pub fn Layout.walls(self) -> Walls {
   var walls = Walls()
   match self {
     :gates => add_gates(edit walls)
     :rings => add_rings(edit walls)
-    :hourglass => add_hourglass(edit walls)
+    :funnel => add_funnel(edit walls)
     :pegs => add_pegs(edit walls)
     :pinwheel => add_pinwheel(edit walls)
     :maze => add_maze(edit walls)
@@ -34,8 +37,12 @@ pub fn Layout.walls(self) -> Walls {
 
 // Builds along a curve, which is given by its offset from the middle as `t` goes from 0 to 1.
 fn add_curve(edit walls: Walls, offset: fn(F32) -> Vec2) {
-  for k in 0..40 {
-    build(edit walls, middle + offset(F32(k) / 40), middle + offset(F32(k + 1) / 40))
+  for k in 0..curve_parts {
+    build(
+      edit walls,
+      middle + offset(F32(k) / curve_parts),
+      middle + offset(F32(k + 1) / curve_parts),
+    )
   }
 }
 
@@ -52,7 +59,7 @@ fn add_rings(edit walls: Walls) {
   }
 }
 
-fn add_hourglass(edit walls: Walls) {
+fn add_funnel(edit walls: Walls) {
   for side in [vec2(1, 1), vec2(-1, 1)] {
     add_curve(edit walls, t => vec2(14 + t * 82, (t * 3).tanh() * 26 * t.sqrt()) * side)
   }

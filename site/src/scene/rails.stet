@@ -7,6 +7,7 @@ import ../walls { Walls }
 
 const ivory = rgb(1, 0.95, 0.84)
 const ink = rgb(0.004, 0.003, 0.012)
+const smoothing_rounds = 8
 
 data Rail { from: Vec2, to: Vec2 }
 
@@ -16,25 +17,38 @@ pub fn Rails.new(walls: Walls) -> Rails {
   Rails { items: gpu.Buffer.of(smoothed(masonry.pieces(walls))) }
 }
 
-// A slanting wall is a staircase, so each post in a run is eased toward its two neighbors. None
-// moves far enough to leave the rail that's drawn through it.
+// A slanting wall is a staircase, so each post in a run is eased toward its two neighbors.
 fn smoothed(pieces: [(Post, Post)]) -> List<Rail> {
-  var neighbors = Map<Post, List<Post>>()
-  for (a, b) in pieces {
-    neighbors.get_or_insert(a, []).push(b)
-    neighbors.get_or_insert(b, []).push(a)
+  var numbers = Map<Post, Size>(), joints = List<Joint>()
+  ends = pieces.map(
+    ((a, b)) => (number_of(a, edit numbers, edit joints), number_of(b, edit numbers, edit joints))
+  )
+  for (a, b) in ends {
+    joints[a].neighbors.push(b)
+    joints[b].neighbors.push(a)
   }
 
-  pieces.map(((a, b)) => Rail { from: eased(a, neighbors, 2), to: eased(b, neighbors, 2) })
+  var places = joints.map(joint => joint.post)
+  for _ in 0..smoothing_rounds {
+    places = List.filled_by(joints.size, k => joints[k].eased(places[k], places))
+  }
+
+  ends.map(((a, b)) => Rail { from: places[a], to: places[b] })
 }
 
-fn eased(post: Post, neighbors: Map<Post, List<Post>>, rounds: Size) -> Vec2 {
-  if rounds == 0 { return post.place() }
-  some([before, after]) = neighbors.get(post) else return post.place()
-  (
-    eased(before, neighbors, rounds - 1) + eased(post, neighbors, rounds - 1)
-      + eased(after, neighbors, rounds - 1)
-  ) / 3
+data Joint { post: Vec2, neighbors: List<Size> = [] }
+
+fn number_of(post: Post, edit numbers: Map<Post, Size>, edit joints: List<Joint>) -> Size {
+  number = numbers.get_or_insert(post, joints.size)
+  if number == joints.size { joints.push(Joint { post: post.place() }) }
+  number
+}
+
+// A joint stays within half a cell of its post, so no grain is drawn on the wrong side of a rail.
+fn Joint.eased(self, place: Vec2, places: [Vec2]) -> Vec2 {
+  [before, after] = @neighbors else return @post
+  shift = (places[before] + place + places[after]) / 3 - @post
+  @post + shift.map(part => part.clamp(-0.5, 0.5))
 }
 
 pub fn Rails.draw(self, edit pass: RenderPass, pixel_size: F32) {
