@@ -40,21 +40,34 @@ main {
 .toolbar > button[aria-pressed="true"] { background: var(--primary); color: var(--primary-foreground); }
 .hint { flex: 1 1 0; min-width: 0; margin: 0; overflow: hidden; text-overflow: ellipsis; white-space: nowrap; }
 
-aside { grid-area: side; display: flex; flex-direction: column; gap: 1.25rem; min-height: 0; overflow-y: auto; }
+aside { grid-area: side; display: flex; flex-direction: column; gap: 1.1rem; min-height: 0; overflow-y: auto; }
 aside section { display: grid; gap: 0.35rem; }
 h1 { margin: 0; font: 600 1.55rem/1.2 Georgia, "Times New Roman", serif; }
 aside h2 { margin: 0; font-size: 0.8rem; font-weight: 600; color: var(--muted-foreground); }
 aside header { display: flex; justify-content: space-between; align-items: center; }
-.thumbnails { display: grid; grid-template-columns: repeat(auto-fill, minmax(5rem, 1fr)); gap: 0.4rem; }
+.thumbnails { display: grid; grid-template-columns: repeat(3, 1fr); gap: 0.4rem; }
 .thumbnails button { padding: 2px; border: 2px solid transparent; border-radius: 8px; background: none; opacity: 0.7; }
 .thumbnails button:hover { opacity: 1; }
 .thumbnails button[aria-pressed="true"] { border-color: var(--primary); opacity: 1; }
 .thumbnails canvas { display: block; width: 100%; border-radius: 4px; }
 .layouts { display: flex; flex-wrap: wrap; gap: 0.35rem; }
 
-/* A narrow or upright window has the controls below the tray, and scrolls. */
-@media (max-width: 700px), (max-aspect-ratio: 1) {
-  main { grid-template: "headline" "stage" "toolbar" "side" / minmax(0, 1fr); align-content: start; height: auto; padding: 0.6rem; }
-  .stage { aspect-ratio: 1.6; }
+/* An upright window has the controls below the tray, which stays in view as they scroll. */
+@media (max-aspect-ratio: 1) {
+  main { display: flex; flex-direction: column; height: auto; padding: 0.6rem; }
+  .headline { flex-direction: column; }
+  .stage { position: sticky; top: 0; z-index: 1; aspect-ratio: 1.6; }
+  .toolbar { gap: 0.5rem; }
   .hint { flex-basis: 100%; order: 1; }
+  aside { overflow: visible; }
+}
+
+@media (max-aspect-ratio: 1) and (min-width: 600px) {
+  .thumbnails { grid-template-columns: repeat(6, 1fr); }
+}
+
+/* A phone on its side has little height to spare. */
+@media (max-height: 450px) {
+  main { grid-template-columns: minmax(0, 1fr) 14rem; gap: 0.4rem 0.75rem; padding: 0.5rem; }
+  .hint { display: none; }
 }

@@ -262,6 +262,30 @@ test "the thumbnails show the pictures" {
   expect seen.b > seen.r > seen.g and seen.a == 255
 }
 
+test "a delivery carries on after the GPU is lost and found" {
+  set_time_limit(240s)
+  tab = open_with_gpu()
+  tab.click("Start from Planet")
+  drag(tab, (30.0, 10.0), (30.0, 50.0))
+  wait(100ms)
+  tab.click("Pause")
+  tab.lose_gpu(missing_for: 1s)
+  wait(3s)
+  draw_frame(tab)
+  expect is_wall(tab, 30, 20)
+  expect shows(tab, cell_at(114, 50), gallery.paint_all()[3].picture[cell_at(114, 50)])
+}
+
+test "the whole tray fits a phone, either way up" {
+  tab = open_tab("/")
+  (across, down) = each((390, 800), (800, 390))
+  tab.resize(across, down)
+  box = tab.bounding_box(css("#tray"))
+  expect not tab.overflows_horizontally(css("html"))
+  expect box.width > 360 and (box.width / box.height - 1.6).abs() < 0.01
+  expect box.x >= 0 and box.y >= 0 and box.y + box.height <= F64(down)
+}
+
 test "a browser without WebGPU is told so" {
   tab = open_tab("/")
   expect tab.texts(role(:alert)) == ["This page needs a browser that has WebGPU."]

@@ -79,7 +79,7 @@ fn Delivery.start_streaming(edit self) {
 
 pub type Summary =
   | streaming(mean_distance: Int)
-  | setting(delivered: Int)
+  | arriving(delivered: Int)
   | blocked(stranded: Int)
   | delivered
 
@@ -89,11 +89,10 @@ export fn Delivery.summary(self) -> Summary {
   delivered = @tray.delivered_count()
   if delivered == cell_count { return :delivered }
   if @stranded > 0 { return :blocked(@stranded) }
-  if @phase is :setting(_) {
-    :setting(delivered)
-  } else {
-    :streaming(@mean_distance.round().to_int_clamped())
-  }
+
+  // While the grains have far to go, hardly any are delivered, so the distance says more.
+  distance = @mean_distance.round().to_int_clamped()
+  if @phase is :streaming(_) and distance > 1 { :streaming(distance) } else { :arriving(delivered) }
 }
 
 // Brings up to this many maps up to date.

@@ -24,11 +24,11 @@ fn describe(summary: Summary?) -> Text {
   match known {
     :streaming(distance) =>
       "On their way, with {distance.with_noun("cell", "cells")} to go on average"
-    :setting(delivered) => "{delivered.with_commas()} of {cell_count.with_commas()} delivered"
+    :arriving(delivered) => "{delivered.with_commas()} of {cell_count.with_commas()} delivered"
     :blocked(stranded) => "{stranded.with_commas()} grains are walled off. Open a gap!"
     :delivered => "Every pixel delivered"
   }
 }
 
-expect describe(:setting(1234)) == "1,234 of 23,040 delivered"
+expect describe(:arriving(1234)) == "1,234 of 23,040 delivered"
 expect describe(:blocked(2880)) == "2,880 grains are walled off. Open a gap!"

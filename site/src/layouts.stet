@@ -8,8 +8,8 @@ import ./walls { Walls }
 pub table Layout | title: Str {
   gates          | "Gates"
   rings          | "Rings"
-  funnel         | "Hourglass"
-  pegs           | "Pegs"
+  funnel         | "Funnel"
+  arches         | "Arches"
   pinwheel       | "Pinwheel"
   maze           | "Maze"
   open           | "No walls"
@@ -26,7 +26,7 @@ pub fn Layout.walls(self) -> Walls {
     :gates => add_gates(edit walls)
     :rings => add_rings(edit walls)
     :funnel => add_funnel(edit walls)
-    :pegs => add_pegs(edit walls)
+    :arches => add_arches(edit walls)
     :pinwheel => add_pinwheel(edit walls)
     :maze => add_maze(edit walls)
     :open => {}
@@ -65,12 +65,11 @@ fn add_funnel(edit walls: Walls) {
   }
 }
 
-fn add_pegs(edit walls: Walls) {
+fn add_arches(edit walls: Walls) {
   for row in 0..3 {
     for column in 0..5 - row % 2 {
-      tip = vec2(F32(column * 38 + row % 2 * 19 + 20), F32(row * 34 + 19))
-      build(edit walls, tip, tip + vec2(-13, 13))
-      build(edit walls, tip, tip + vec2(13, 13))
+      center = vec2(F32(column * 38 + row % 2 * 19 - 76), F32(row * 35 - 29))
+      add_curve(edit walls, t => center + direction(t * tau / -2) * 12)
     }
   }
 }

@@ -2,7 +2,7 @@
 import browser
 import icons { Icon }
 import uploads { FileButton }
-import ./controls
+import ./controls { Speed }
 import ./grid
 import ./layouts { Layout }
 import ./shelf { Part }
@@ -25,6 +25,7 @@ pub view Sidebar(status: Status) {
         }
       </div>
     </section>
+    <Pace/>
     <label>
       <input
         type="checkbox"
@@ -35,6 +36,29 @@ pub view Sidebar(status: Status) {
       "Go on to the next picture"
     </label>
   </aside>
+}
+
+view Pace() {
+  live label = if controls.is_paused { "Play" } else { "Pause" }
+
+  <div class="row">
+    <button
+      class="icon"
+      aria-label={@label}
+      data-tip={@label}
+      data-tip-keys="P"
+      on.click={controls.toggle_pause()}
+    >
+      <Icon name={if controls.is_paused { icons.play } else { icons.pause }}/>
+    </button>
+    <div class="segmented" role="group" aria-label="Speed">
+      for speed in Speed.all {
+        <button aria-pressed={controls.speed == speed} on.click={controls.choose_speed(speed)}>
+          {speed.title}
+        </button>
+      }
+    </div>
+  </div>
 }
 
 view Picker(part: Part, chosen: Size) {

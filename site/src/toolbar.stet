@@ -1,7 +1,7 @@
 // The buttons under the tray.
 import icons { Icon }
 import ./commands { Tool }
-import ./controls { Speed }
+import ./controls
 
 pub view Toolbar() {
   <div class="toolbar">
@@ -37,29 +37,5 @@ pub view Toolbar() {
       <Icon name={icons.wind}/>
       "Currents"
     </button>
-    <Pace/>
-  </div>
-}
-
-view Pace() {
-  live label = if controls.is_paused { "Play" } else { "Pause" }
-
-  <div class="row">
-    <button
-      class="icon"
-      aria-label={@label}
-      data-tip={@label}
-      data-tip-keys="P"
-      on.click={controls.toggle_pause()}
-    >
-      <Icon name={if controls.is_paused { icons.play } else { icons.pause }}/>
-    </button>
-    <div class="segmented" role="group" aria-label="Speed">
-      for speed in Speed.all {
-        <button aria-pressed={controls.speed == speed} on.click={controls.choose_speed(speed)}>
-          {speed.title}
-        </button>
-      }
-    </div>
   </div>
 }
