@@ -11,7 +11,7 @@ import ./plan { Plan }
 import ./reports { Report, reports_from }
 import ./smear { Smear }
 import ./traffic { Traffic }
-import ./tray { Grain, Picture, Tray }
+import ./tray { Grain, Picture, Tray, is_one_step }
 import ./walls { Walls }
 
 // While they're streaming, all the grains move at once, and a blurred picture appears. Then a front
@@ -35,6 +35,8 @@ pub unique type Delivery {
 }
 
 export fn Delivery.new(first: Picture) -> Delivery {
+  claim result.tray.colors == first
+
   tray = Tray(first)
   Delivery { goals: tray.destinations, floor: Floor(tray.walls), tray }
 }
@@ -46,21 +48,30 @@ export fn Delivery.destination_of(self, grain: Grain) -> Cell { @tray.destinatio
 
 // Sends the grains to their places in another picture, from wherever they are.
 export fn Delivery.send_to(edit self, second: Picture) {
+  claim (@tray.grains, @tray.colors, @tray.walls) == old (@tray.grains, @tray.colors, @tray.walls)
+
   @tray.address(matching.destinations(@tray.colors, second))
   @start_streaming()
 }
 
 export fn Delivery.set_walls(edit self, take walls: Walls) {
+  claim (@tray.grains, @tray.colors) == old (@tray.grains, @tray.colors)
+  claim @tray.destinations == old @tray.destinations and @tray.walls == walls
+
   @tray.walls = walls
   @start_streaming()
 }
 
 export fn Delivery.smear_along(edit self, from: Vec2, to: Vec2) {
+  claim identical(@tray, old @tray)
+
   @smear.drag(@tray, from, to)
   @stop_setting()
 }
 
 export fn Delivery.shake(edit self) {
+  claim identical(@tray, old @tray)
+
   @smear.shake(@tray)
   @stop_setting()
 }
@@ -97,6 +108,8 @@ export fn Delivery.summary(self) -> Summary {
 
 // Brings up to this many maps up to date.
 export fn Delivery.survey(edit self, most_maps: Size) {
+  claim identical(@tray, old @tray)
+
   for _ in 0..min(most_maps, @stale_maps) {
     @atlas.redraw_next(@floor)
     @stale_maps -= 1
@@ -109,6 +122,10 @@ export fn Delivery.is_finished(self) -> Bool {
 }
 
 export fn Delivery.step(edit self) {
+  claim (@tray.colors, @tray.walls) == old (@tray.colors, @tray.walls)
+  claim @tray.destinations == old @tray.destinations
+  claim is_one_step(old @tray.grains, @tray.grains, @tray.walls)
+
   var plan = Plan()
   if @phase is :streaming(_) { @plan_streaming(edit plan) } else { @plan_setting(edit plan) }
   @tray.step(plan)

@@ -7,11 +7,20 @@ pub type Report = u32
 
 const delivered_bit: u32 = 1 << 16
 
+spec fn tells_of(report: Report, cell: Cell, tray: Tray) -> Bool {
+  cell_in(report) == cell and is_delivered(report) == (tray.destination_from(cell) == cell)
+}
+
 // They're listed by grain.
 pub fn reports_from(tray: Tray) -> PerCell<Report> {
+  claim every cell: Cell { tells_of(result[tray.grains[cell]], cell, tray) }
+
   var reports = List.filled(cell_count, Report(0))
   for cell, grain in tray.grains {
-    reports[grain] = u32(cell) | (if tray.destinations[grain] == cell { delivered_bit } else { 0 })
+    invariant reports.size == cell_count
+    invariant every done in 0..cell { tells_of(reports[tray.grains[done]], done, tray) }
+
+    reports[grain] = u32(cell) + (if tray.destinations[grain] == cell { delivered_bit } else { 0 })
   }
 
   reports

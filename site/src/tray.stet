@@ -78,19 +78,22 @@ spec fn partner(cell: Cell, plan: Plan, walls: Walls) -> Cell {
   }
 }
 
+// If a grain has moved, it has gone to a neighbor, through no wall, and in exchange for the grain
+// that was there. So it has taken part in just one swap.
+pub spec fn is_one_step(before: PerCell<Grain>, after: PerCell<Grain>, walls: Walls) -> Bool {
+  every from: Cell, to: Cell {
+    if from != to and after[to] == before[from] {
+      are_neighbors(from, to) and not walls.separate(from, to) and after[from] == before[to]
+    }
+  }
+}
+
 // Makes the plan's legal swaps, all at once.
 pub fn Tray.step(edit self, plan: Plan) {
   spec before = old @grains
   claim identical(self, Tray { ..old self, grains: @grains })
   claim every cell: Cell { @grains[cell] == before[partner(cell, plan, @walls)] }
-
-  // If a grain has moved, it has gone to a neighbor, through no wall, and in exchange for the grain
-  // that was there. So it has taken part in just one swap.
-  claim every from: Cell, to: Cell {
-    if from != to and @grains[to] == before[from] {
-      are_neighbors(from, to) and not @walls.separate(from, to) and @grains[from] == before[to]
-    }
-  }
+  claim is_one_step(before, @grains, @walls)
 
   for cell in 0..cell_count {
     invariant identical(self, Tray { ..old self, grains: @grains })
