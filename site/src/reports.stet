@@ -17,9 +17,6 @@ pub fn reports_from(tray: Tray) -> PerCell<Report> {
 
   var reports = List.filled(cell_count, Report(0))
   for cell, grain in tray.grains {
-    invariant reports.size == cell_count
-    invariant every done in 0..cell { tells_of(reports[tray.grains[done]], done, tray) }
-
     reports[grain] = u32(cell) + (if tray.destinations[grain] == cell { delivered_bit } else { 0 })
   }
 

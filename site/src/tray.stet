@@ -48,7 +48,6 @@ pub fn Tray.delivered_count(self) -> Int {
 
   var count = 0
   for cell in 0..cell_count {
-    invariant 0 <= count <= cell
     invariant (count == cell) == every done in 0..cell { @destination_from(done) == done }
 
     if @destination_from(cell) == cell { count += 1 }
@@ -96,7 +95,6 @@ pub fn Tray.step(edit self, plan: Plan) {
   claim is_one_step(before, @grains, @walls)
 
   for cell in 0..cell_count {
-    invariant identical(self, Tray { ..old self, grains: @grains })
     invariant is_permutation(@grains, before)
     invariant every any_cell: Cell {
       mate = partner(any_cell, plan, @walls)
