@@ -141,3 +141,24 @@ test "neither a smear nor a shake carries a grain through a wall" {
   expect mean_distance(delivery.tray) > 10
   expect crossed_count(delivery.tray) == 0
 }
+
+test "a delivery still finishes if it's interfered with while the front is closing" {
+  set_time_limit(240s)
+  var delivery = Delivery(fade(false))
+  delivery.shake()
+  for interference in 0..3 {
+    while delivery.phase is not :setting(_) { delivery.step() }
+    for _ in 0..60 { delivery.step() }
+    expect not delivery.is_finished()
+    match interference {
+      0 => delivery.set_walls(divider(170, [5, 6, 7, 8, 100, 101]))
+      1 => delivery.smear_along(vec2(185, 10), vec2(150, 110))
+      else => delivery.set_walls(divider(20, [60, 61, 62]))
+    }
+
+    delivery.survey(atlas.map_count)
+  }
+
+  finish(edit delivery, 4000)
+  expect delivery.tray.picture() == fade(false)
+}

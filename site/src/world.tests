@@ -76,3 +76,11 @@ test "a refilled tray keeps its walls, and never sets out to make its own pictur
   run_for(edit world, 4)
   expect crossed_count(world) == 0 and world.status().summary is some(:streaming(_))
 }
+
+test "left alone, the opening picture is delivered in under forty seconds" {
+  set_time_limit(240s)
+  var world = new_world()
+  world.obey(:set_touring(false))
+  run_for(edit world, 40)
+  expect world.status().summary == :delivered
+}
