@@ -209,6 +209,52 @@ fn colored_count(tab: BrowserTab) -> Int {
   })
 }
 
+// How much red there is at the corners of twenty cells in the sun.
+fn corner_light(tab: BrowserTab) -> Int {
+  List.filled_by(20, k => color_at(tab, F64(104 + k), 46).r).sum()
+}
+
+test "round beads close up into tiles once they're delivered, and a shake scatters them" {
+  set_time_limit(240s)
+  tab = open_with_gpu()
+  draw_frame(tab)
+  between_beads = corner_light(tab)
+  tab.click("Turn into Sunset")
+  wait(2500ms)
+  draw_frame(tab)
+  expect summary(tab) == "Every pixel delivered"
+  expect corner_light(tab) > between_beads + 200
+
+  tab.click("Shake")
+  wait(2s)
+  draw_frame(tab)
+  expect summary(tab).starts_with("On their way")
+  first = gallery.paint_all()[0].picture
+  sun = List.filled_by(20, k => cell_at(104 + k, 40))
+  expect sun.count(cell => shows(tab, cell, first[cell])) < 15
+}
+
+test "the viewer is told how many grains are walled off" {
+  set_time_limit(240s)
+  tab = open_with_gpu()
+  tab.click("No walls")
+  tab.click("Fast")
+  drag(tab, (96.0, 0.2), (96.0, 125.0))
+
+  // Each grain that has to cross the middle has another that has to cross back.
+  exhibits = gallery.paint_all()
+  var crossing = 0
+  for grain, cell in matching.destinations(exhibits[0].picture, exhibits[1].picture) {
+    if grid.column(grain) < 96 <= grid.column(cell) { crossing += 2 }
+  }
+
+  // At the normal speed, this would take too long.
+  expect becomes_true(
+    8s,
+    () => summary(tab) == "{crossing.with_commas()} grains are walled off. Open a gap!",
+  )
+}
+
 // A square BMP file, blue on the left and orange on the right. Its first and last rows are green.
 fn square_photo() -> List<u8> {
   side = 64
