@@ -2,14 +2,14 @@
 import shading { Vec2 }
 import ./layouts { Layout }
 import ./pictures/gallery { Exhibit }
-import ./smear
+import ./smear { brush_radius }
 
 // `radius` is how far the tool reaches, in cells.
-pub table Tool | title: Str | key: Str | radius: F32        | hint: Str {
-  wall         | "Wall"     | "w"      | 0.8                | "Drag on the picture to draw a wall."
-  gap          | "Gap"      | "g"      | 4                  | "Drag across a wall to open a gap."
-  smear        | "Smear"    | "s"      | smear.brush_radius | "Drag through the picture to smear it."
-  follow       | "Follow"   | "f"      | 2.2                | "Click a grain to follow it to its destination."
+pub table Tool | title: Str | key: Str | radius: F32  | hint: Str {
+  wall         | "Wall"     | "w"      | 0.8          | "Drag on the picture to draw a wall."
+  gap          | "Gap"      | "g"      | 4            | "Drag across a wall to open a gap."
+  smear        | "Smear"    | "s"      | brush_radius | "Drag across the picture to smear it."
+  follow       | "Follow"   | "f"      | 2.2          | "Click a grain to follow it home."
 }
 
 // A stroke's ends are measured in cells.

@@ -96,6 +96,8 @@ pub fn Tray.step(edit self, plan: Plan) {
 
   for cell in 0..cell_count {
     invariant is_permutation(@grains, before)
+
+    // A pair has swapped once the loop has passed the first of its two cells.
     invariant every any_cell: Cell {
       mate = partner(any_cell, plan, @walls)
       @grains[any_cell] == before[if min(any_cell, mate) < cell { mate } else { any_cell }]
