@@ -103,5 +103,5 @@ fn Bead.shade(self, color: Rgb, pixel: Fragment, pixel_size: F32) -> Rgba {
 
   // The light comes from the top left.
   shine = 1.04 - offset.dot(vec2(0.5, 0.8)) * mix(0.6, 0.22, @rest) + @speed() * 0.2
-  (color * (shine + @spark * 0.9) + @spark * 0.06).with_alpha(coverage)
+  (color * (shine + @spark * 1.5)).with_alpha(coverage)
 }
