@@ -19,7 +19,8 @@ import ./walls { Walls }
 type Phase = streaming(Progress) | setting(Front)
 
 pub unique type Delivery {
-  tray: Tray,
+  // The page only has a handle on a delivery, so it reads this in its claims and tests alone.
+  pub readonly tray: Tray,
   // Where each grain is making for, which is its destination unless it's stranded.
   goals: PerCell<Cell>,
   // How many grains were found to be stranded, and how far the grains had to go at the last step.

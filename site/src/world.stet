@@ -40,6 +40,12 @@ pub type World {
   seconds_finished: F32 = 0,
   steps_owed: F32 = 0,
 }
+  // The walls that are drawn are the ones that stop the grains.
+  claim @walls == @delivery.tray.walls
+  // The scene keeps its drawing of the walls until the edition changes, so it misses no change.
+  claim every method {
+    @walls_edition > old @walls_edition or (@walls_edition, @walls) == old (@walls_edition, @walls)
+  }
 
 pub fn World.new(take exhibits: List<Exhibit>) -> World {
   require exhibits.size >= 2

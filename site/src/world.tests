@@ -24,6 +24,20 @@ test "nothing moves while the first picture is shown" {
   expect world.delivery.reports() != before
 }
 
+// How many grains began above the middle, and are now just below one of the opening gates' walls.
+fn leaked_count(world: World) -> Int {
+  List
+    .filled_by(10, x => world.delivery.grain_in(cell_at(x, grid.height / 2)))
+    .count(grain => { grid.row(grain) < grid.height / 2 })
+}
+
+test "the tour's walls hold the grains back, and its gates let them through" {
+  var world = new_world()
+  expect world.walls == Layout.gates.walls()
+  run_for(edit world, 3)
+  expect leaked_count(world) == 0 and crossed_count(world) > 50
+}
+
 test "a wall that's drawn holds the grains back, until a gap is opened in it" {
   var world = new_world()
   world.obey(:stroke(:wall, vec2(-1, 60), vec2(200, 60)))
