@@ -7,13 +7,17 @@ pub type Report = u32
 
 const delivered_bit: u32 = 1 << 16
 
-spec fn tells_of(report: Report, cell: Cell, tray: Tray) -> Bool {
-  cell_in(report) == cell and is_delivered(report) == (tray.destination_from(cell) == cell)
+// Each grain's report has the cell that it's in, and says whether that's its destination.
+pub spec fn tell_of(reports: PerCell<Report>, tray: Tray) -> Bool {
+  every cell, grain in tray.grains {
+    cell_in(reports[grain]) == cell
+      and is_delivered(reports[grain]) == (tray.destinations[grain] == cell)
+  }
 }
 
 // They're listed by grain.
 pub fn reports_from(tray: Tray) -> PerCell<Report> {
-  claim every cell: Cell { tells_of(result[tray.grains[cell]], cell, tray) }
+  claim tell_of(result, tray)
 
   var reports = List.filled(cell_count, Report(0))
   for cell, grain in tray.grains {
@@ -31,3 +35,10 @@ pub fn place_in(report: Report) -> Vec2 {
 }
 
 pub fn is_delivered(report: Report) -> Bool { report >= delivered_bit }
+
+test "a report's place is the middle of its cell, whether or not it's delivered" {
+  for cell in 0..cell_count {
+    expect place_in(u32(cell)) == grid.center(cell)
+    expect place_in(u32(cell) + delivered_bit) == grid.center(cell)
+  }
+}

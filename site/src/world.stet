@@ -2,7 +2,7 @@
 import shading { mix, smoothstep }
 import ./commands { Command, Tool }
 import ./delivery { Delivery, Summary }
-import ./grid { Cell }
+import ./grid { Cell, PerCell }
 import ./layouts { Layout }
 import ./masonry
 import ./pictures/gallery { Exhibit }
@@ -25,10 +25,10 @@ pub type World {
   pub readonly first: Size = 0,
   pub readonly second: Size = 1,
   pub readonly delivery: Delivery,
-  // The delivery's reports, as of the last frame.
-  pub readonly reports: List<Report> = [],
-  pub readonly tracker: Tracker? = none,
+  // The page's copies of what's in the tray, which it draws from.
+  pub readonly reports: PerCell<Report>,
   pub readonly walls: Walls = Walls(),
+  pub readonly tracker: Tracker? = none,
   // These go up whenever the tray is refilled, and whenever the walls change.
   pub readonly filling: Size = 0,
   pub readonly walls_edition: Size = 0,
@@ -42,17 +42,25 @@ pub type World {
 }
   // The walls that are drawn are the ones that stop the grains.
   claim @walls == @delivery.tray.walls
-  // The scene keeps its drawing of the walls until the edition changes, so it misses no change.
+  // The beads are painted from the first picture and placed by the reports, so they're the grains.
+  claim @first < @exhibits.size and @exhibits[@first].picture == @delivery.tray.colors
+  claim reports.tell_of(@reports, @delivery.tray)
+  // The scene keeps its walls until the edition changes, and its colors until the filling does. So
+  // it misses no change.
   claim every method {
     @walls_edition > old @walls_edition or (@walls_edition, @walls) == old (@walls_edition, @walls)
+  }
+  claim every method {
+    @filling > old @filling
+      or (@filling, @delivery.tray.colors) == old (@filling, @delivery.tray.colors)
   }
 
 pub fn World.new(take exhibits: List<Exhibit>) -> World {
   require exhibits.size >= 2
 
-  var world = World { delivery: Delivery(exhibits[0].picture), exhibits }
+  delivery = Delivery(exhibits[0].picture)
+  var world = World { reports: delivery.reports(), delivery, exhibits }
   world.send_to(1)
-  world.take_reports()
   world
 }
 
@@ -103,6 +111,7 @@ fn World.set_walls(edit self, take walls: Walls) {
 fn World.refill_from(edit self, exhibit: Size) {
   @delivery = Delivery(@exhibits[exhibit].picture)
   @delivery.set_walls(@walls)
+  @reports = @delivery.reports()
   (@first, @clock, @tracker) = (exhibit, -opening_pause, none)
   @filling += 1
   @send_to(if @second == exhibit { @exhibit_after(exhibit) } else { @second })
@@ -110,6 +119,7 @@ fn World.refill_from(edit self, exhibit: Size) {
 
 fn World.send_to(edit self, exhibit: Size) {
   @delivery.send_to(@exhibits[exhibit].picture)
+  @reports = @delivery.reports()
   (@second, @clock, @seconds_finished) = (exhibit, min(@clock, 0), 0)
   if @tour_layout is some(layout) { @set_walls(layout.walls()) }
 }
@@ -129,14 +139,10 @@ pub fn World.advance(edit self, seconds: F32) -> F32 {
     @steps_owed -= 1
   }
 
-  @take_reports()
-  if @is_touring and @clock >= 0 and @delivery.summary() == :delivered { @linger(seconds) }
-  steps
-}
-
-fn World.take_reports(edit self) {
   @reports = @delivery.reports()
   if edit @tracker is some(tracker) { tracker.update(@reports[tracker.grain]) }
+  if @is_touring and @clock >= 0 and @delivery.summary() == :delivered { @linger(seconds) }
+  steps
 }
 
 // The steps start slowly, while everything's on the move, and quicken as the traffic thins.

@@ -67,6 +67,12 @@ test "the tour clears its walls, waits, and sends the same grains on through new
   expect world.walls == Layout.rings.walls()
 }
 
+test "the reports that are drawn are up to date in the frame when the tour moves on" {
+  var world = finished_world()
+  while world.second == 0 { _ = world.advance(0.1) }
+  expect world.reports.count(reports.is_delivered) == world.delivery.tray.delivered_count()
+}
+
 test "the tour leaves the viewer's walls alone" {
   var world = finished_world()
   world.obey(:stroke(:wall, vec2(10, 10), vec2(50, 30)))
