@@ -34,9 +34,11 @@ pub unique type Delivery {
   // How many of the atlas's maps were drawn before the floor last changed.
   stale_maps: Size = atlas.map_count,
 }
+  // Only a step moves a grain, so a method that's added later can't.
+  claim every method except [step] { @tray.grains == old @tray.grains }
 
 export fn Delivery.new(first: Picture) -> Delivery {
-  claim result.tray.colors == first
+  claim result.tray.colors == first and result.tray.picture() == first
 
   tray = Tray(first)
   Delivery { goals: tray.destinations, floor: Floor(tray.walls), tray }

@@ -25,6 +25,16 @@ pub spec fn are_distinct(cells: [Cell]) -> Bool {
   every i in 0..cells.size, j in 0..i { cells[i] != cells[j] }
 }
 
+// A list with a place for each cell, and none twice, leaves none out.
+pub proof fn covers_all(cells: PerCell<Cell>) {
+  require are_distinct(cells)
+  claim every cell: Cell {
+    any i in 0..cell_count { cells[i] == cell }
+  }
+
+  pigeonhole_in_range(cells, cell => cell, 0, cell_count)
+}
+
 // All the cells, from the least key to the greatest.
 pub fn cells_by(key: fn(Cell) -> Int) -> PerCell<Cell> {
   claim are_distinct(result)

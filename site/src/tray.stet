@@ -28,6 +28,9 @@ pub type Tray {
 // Fills a tray with a picture. Each grain's destination is where it already is.
 pub fn Tray.new(first: Picture) -> Tray {
   claim result.colors == first and result.picture() == first
+  claim every cell: Cell {
+    result.grains[cell] == cell and result.destinations[cell] == cell
+  }
 
   cells = List.filled_by(cell_count, cell => Cell(cell))
   Tray { grains: cells, colors: first, destinations: cells, walls: Walls() }
@@ -84,6 +87,49 @@ pub spec fn is_one_step(before: PerCell<Grain>, after: PerCell<Grain>, walls: Wa
     if from != to and after[to] == before[from] {
       are_neighbors(from, to) and not walls.separate(from, to) and after[from] == before[to]
     }
+  }
+}
+
+// Where the grains were before each of some steps, and after the last.
+pub spec data Journey { stops: List<PerCell<Grain>> }
+
+pub spec fn Journey.leads(
+  self,
+  before: PerCell<Grain>,
+  after: PerCell<Grain>,
+  walls: Walls,
+) -> Bool {
+  @stops.size > 0
+    and @stops[0] == before
+    and @stops[@stops.size - 1] == after
+    and (every stop in @stops { are_distinct(stop) })
+    and every k in 1..@stops.size { is_one_step(@stops[k - 1], @stops[k], walls) }
+}
+
+// However many steps there are, no grain gets into or out of a part of the tray that's walled off.
+pub proof fn nothing_leaks(
+  journey: Journey,
+  before: PerCell<Grain>,
+  after: PerCell<Grain>,
+  walls: Walls,
+  is_inside: PerCell<Bool>,
+) {
+  require journey.leads(before, after, walls), walls.enclose(is_inside)
+  decreases journey.stops.size
+  claim every from: Cell, to: Cell {
+    if after[to] == before[from] { is_inside[from] == is_inside[to] }
+  }
+
+  if journey.stops.size > 1 {
+    previous = journey.stops[journey.stops.size - 2]
+    nothing_leaks(
+      Journey { stops: journey.stops[..journey.stops.size - 1] },
+      before,
+      previous,
+      walls,
+      is_inside,
+    )
+    grid.covers_all(previous)
   }
 }
 

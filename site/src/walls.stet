@@ -15,6 +15,13 @@ pub spec fn Walls.separate(self, a: Cell, b: Cell) -> Bool {
   are_neighbors(a, b) and (if row(a) == row(b) { @right_of[min(a, b)] } else { @below[min(a, b)] })
 }
 
+// Whether there's a wall all the way round a set of cells, apart from where it meets the rim.
+pub spec fn Walls.enclose(self, is_inside: PerCell<Bool>) -> Bool {
+  every a: Cell, b: Cell {
+    if are_neighbors(a, b) and is_inside[a] != is_inside[b] { @separate(a, b) }
+  }
+}
+
 pub fn Walls.allow_swap(self, a: Cell, b: Cell) -> Bool {
   claim result == (are_neighbors(a, b) and not @separate(a, b))
 

@@ -8,6 +8,7 @@ import ./masonry
 import ./pictures/gallery { Exhibit }
 import ./reports { Report }
 import ./tracker { Tracker }
+import ./tray { Journey }
 import ./walls { Walls }
 
 // A new first picture lies still for this many seconds, so that it can be seen.
@@ -54,6 +55,17 @@ pub type World {
     @filling > old @filling
       or (@filling, @delivery.tray.colors) == old (@filling, @delivery.tray.colors)
   }
+  // The tour never takes the walls back from the viewer.
+  claim every method {
+    if old @tour_layout is none { @tour_layout is none }
+  }
+  // Only a refill changes the colors, and apart from that, grains only move as time passes.
+  claim every method except [obey, refill_from] {
+    @delivery.tray.colors == old @delivery.tray.colors
+  }
+  claim every method except [obey, refill_from, advance] {
+    @delivery.tray.grains == old @delivery.tray.grains
+  }
 
 pub fn World.new(take exhibits: List<Exhibit>) -> World {
   require exhibits.size >= 2
@@ -67,6 +79,27 @@ pub fn World.new(take exhibits: List<Exhibit>) -> World {
 // ## Commands
 
 pub fn World.obey(edit self, command: Command) {
+  spec before = old @delivery.tray
+
+  // A refill lays out the chosen picture. No other command moves a grain or changes a color.
+  claim if command is :refill_from(exhibit) {
+    @first == exhibit and @delivery.tray.picture() == @exhibits[exhibit].picture
+  } else {
+    (@delivery.tray.grains, @delivery.tray.colors) == (before.grains, before.colors)
+  }
+
+  // Only choosing a picture changes a destination.
+  claim if command is :send_to(exhibit) { @second == exhibit }
+  claim command is :refill_from(_) | :send_to(_)
+    or @delivery.tray.destinations == before.destinations
+
+  // Once the viewer has chosen the walls, they stay until the viewer changes them.
+  claim if command is :lay_out(layout) { @walls == layout.walls() and @tour_layout is none }
+  claim if command is :stroke(_, _, _) and @walls != old @walls { @tour_layout is none }
+  claim if old @tour_layout is none and @walls != old @walls {
+    command is :lay_out(_) | :stroke(:wall | :gap, _, _)
+  }
+
   @seconds_finished = 0
   match command {
     :stroke(:wall, from, to) => @rebuild((edit walls) => masonry.build(edit walls, from, to))
@@ -89,6 +122,8 @@ fn World.follow(edit self, cell: Cell) {
 }
 
 fn World.rebuild(edit self, change: fn(edit Walls)) {
+  claim @walls == old @walls or @tour_layout is none
+
   var walls = @walls
   change(edit walls)
   if walls != @walls { @take_charge(walls) }
@@ -96,6 +131,8 @@ fn World.rebuild(edit self, change: fn(edit Walls)) {
 
 // Once the viewer has chosen the walls, the tour leaves them alone.
 fn World.take_charge(edit self, take walls: Walls) {
+  claim @walls == walls
+
   @tour_layout = none
   @set_walls(walls)
 }
@@ -109,6 +146,8 @@ fn World.set_walls(edit self, take walls: Walls) {
 
 // This swaps the tray for a new one, and is the only way that the colors ever change.
 fn World.refill_from(edit self, exhibit: Size) {
+  claim if old @tour_layout is none { @walls == old @walls }
+
   @delivery = Delivery(@exhibits[exhibit].picture)
   @delivery.set_walls(@walls)
   @reports = @delivery.reports()
@@ -118,6 +157,8 @@ fn World.refill_from(edit self, exhibit: Size) {
 }
 
 fn World.send_to(edit self, exhibit: Size) {
+  claim if old @tour_layout is none { @walls == old @walls }
+
   @delivery.send_to(@exhibits[exhibit].picture)
   @reports = @delivery.reports()
   (@second, @clock, @seconds_finished) = (exhibit, min(@clock, 0), 0)
@@ -130,12 +171,32 @@ fn World.exhibit_after(self, exhibit: Size) -> Size { (exhibit + 1) % @exhibits.
 
 // Moves the world on by one frame. Returns how many steps that was worth, which may be a fraction.
 pub fn World.advance(edit self, seconds: F32) -> F32 {
+  spec before = old @delivery.tray.grains
+
+  // The grains only move by steps, which keep to the walls that stood when the frame began.
+  claim if succeeds {
+    any journey: Journey {
+      journey.leads(before, @delivery.tray.grains, old @walls)
+        and journey.stops.size == 1 + Delivery.step.calls.size
+    }
+  }
+
+  claim if old @tour_layout is none { @walls == old @walls }
+
   @delivery.survey(maps_per_frame)
   @clock += seconds
   steps = if @clock < 0 { 0 } else { seconds * @steps_per_second() }
   @steps_owed += steps
+  spec var journey = Journey { stops: [before] }
   while @steps_owed >= 1 {
-    if not @delivery.is_finished() { @delivery.step() }
+    invariant journey.leads(before, @delivery.tray.grains, old @walls)
+    invariant journey.stops.size == 1 + Delivery.step.calls.size
+
+    if not @delivery.is_finished() {
+      @delivery.step()
+      spec journey = Journey { stops: journey.stops + [@delivery.tray.grains] }
+    }
+
     @steps_owed -= 1
   }
 
@@ -150,6 +211,8 @@ fn World.steps_per_second(self) -> F32 { mix(12, 130, smoothstep(0, 20, @clock))
 
 // The tour takes its walls away to show the finished picture, and then sends the same grains on.
 fn World.linger(edit self, seconds: F32) {
+  claim if old @tour_layout is none { @walls == old @walls }
+
   if @tour_layout is not none { @set_walls(Walls()) }
   @seconds_finished += seconds
   if @seconds_finished < tour_pause { return }
