@@ -39,8 +39,10 @@ pub unique type Delivery {
 
 export fn Delivery.new(first: Picture) -> Delivery {
   claim result.tray.colors == first and result.tray.picture() == first
+  claim matching.are_in_rank(result.tray.destinations, first, first)
 
   tray = Tray(first)
+  proof matching.is_in_rank_with_itself(first, tray.destinations)
   Delivery { goals: tray.destinations, floor: Floor(tray.walls), tray }
 }
 
@@ -52,6 +54,7 @@ export fn Delivery.destination_of(self, grain: Grain) -> Cell { @tray.destinatio
 // Sends the grains to their places in another picture, from wherever they are.
 export fn Delivery.send_to(edit self, second: Picture) {
   claim (@tray.grains, @tray.colors, @tray.walls) == old (@tray.grains, @tray.colors, @tray.walls)
+  claim matching.are_in_rank(@tray.destinations, @tray.colors, second)
 
   @tray.address(matching.destinations(@tray.colors, second))
   @start_streaming()

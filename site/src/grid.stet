@@ -25,6 +25,8 @@ pub spec fn are_distinct(cells: [Cell]) -> Bool {
   every i in 0..cells.size, j in 0..i { cells[i] != cells[j] }
 }
 
+pub spec fn all_cells() -> List<Cell> { range_list(0, cell_count).map(cell => Cell(cell)) }
+
 // A list with a place for each cell, and none twice, leaves none out.
 pub proof fn covers_all(cells: PerCell<Cell>) {
   require are_distinct(cells)
@@ -37,7 +39,8 @@ pub proof fn covers_all(cells: PerCell<Cell>) {
 
 // All the cells, from the least key to the greatest.
 pub fn cells_by(key: fn(Cell) -> Int) -> PerCell<Cell> {
-  claim are_distinct(result)
+  claim are_distinct(result) and is_permutation(result, all_cells())
+  claim every i in 0..cell_count, j in 0..i { key(result[j]) <= key(result[i]) }
 
   keys = List.filled_by(cell_count, cell => key(cell))
   List.filled_by(cell_count, cell => Cell(cell)).sorted_by(cell => keys[cell])

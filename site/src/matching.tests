@@ -1,3 +1,4 @@
+import random
 import ./pictures/gallery
 
 // What the tray shows once every grain has been delivered.
@@ -43,5 +44,32 @@ test "in every pair of pictures, grains end up in places of about their own brig
       // On average, the gap is under a tenth of the way from black to white.
       expect total_gap / cell_count <= 24
     }
+  }
+}
+
+// Random colors, from a palette that may be small enough for most of them to tie.
+fn speckled(seed: u32, palette_size: Int) -> Picture {
+  var rng = random.new(seed)
+  palette = List.filled_by(palette_size, _ => u32(rng.below(0x100_0000)))
+  List.filled_by(cell_count, _ => palette[rng.below(palette_size)])
+}
+
+type PaletteSize = Int where 1 <= it <= 2000
+
+test "in any two pictures, each grain lands where the brightness is of about its own rank" (
+  seeds: (u32, u32),
+  palette_sizes: (PaletteSize, PaletteSize),
+) {
+  (first, second) = (speckled(seeds.0, palette_sizes.0), speckled(seeds.1, palette_sizes.1))
+  wanted = second.map(color => brightness(color)).sorted()
+  var darker_than = List.filled(257, 0)
+  for color in first { darker_than[brightness(color) + 1] += 1 }
+  for level in 0..256 { darker_than[level + 1] += darker_than[level] }
+
+  for grain, place in destinations(first, second) {
+    level = brightness(first[grain])
+    lowest = max(darker_than[level] - 479, 0)
+    highest = min(darker_than[level + 1] + 478, cell_count - 1)
+    expect wanted[lowest] <= brightness(second[place]) <= wanted[highest]
   }
 }

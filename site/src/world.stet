@@ -5,6 +5,7 @@ import ./delivery { Delivery, Summary }
 import ./grid { Cell, PerCell }
 import ./layouts { Layout }
 import ./masonry
+import ./matching { are_in_rank }
 import ./pictures/gallery { Exhibit }
 import ./reports { Report }
 import ./tracker { Tracker }
@@ -24,7 +25,7 @@ pub type World {
   pub readonly exhibits: List<Exhibit>,
   // The exhibit that the grains came from, and the one that they're making.
   pub readonly first: Size = 0,
-  pub readonly second: Size = 1,
+  pub readonly second: Size = 0,
   pub readonly delivery: Delivery,
   // The page's copies of what's in the tray, which it draws from.
   pub readonly reports: PerCell<Report>,
@@ -46,6 +47,9 @@ pub type World {
   // The beads are painted from the first picture and placed by the reports, so they're the grains.
   claim @first < @exhibits.size and @exhibits[@first].picture == @delivery.tray.colors
   claim reports.tell_of(@reports, @delivery.tray)
+  // The grains are addressed to the picture that the headline names.
+  claim @second < @exhibits.size
+  claim are_in_rank(@delivery.tray.destinations, @delivery.tray.colors, @exhibits[@second].picture)
   // The scene keeps its walls until the edition changes, and its colors until the filling does. So
   // it misses no change.
   claim every method {
@@ -148,12 +152,13 @@ fn World.set_walls(edit self, take walls: Walls) {
 fn World.refill_from(edit self, exhibit: Size) {
   claim if old @tour_layout is none { @walls == old @walls }
 
+  next = if @second == exhibit { @exhibit_after(exhibit) } else { @second }
   @delivery = Delivery(@exhibits[exhibit].picture)
   @delivery.set_walls(@walls)
   @reports = @delivery.reports()
-  (@first, @clock, @tracker) = (exhibit, -opening_pause, none)
+  (@first, @second, @clock, @tracker) = (exhibit, exhibit, -opening_pause, none)
   @filling += 1
-  @send_to(if @second == exhibit { @exhibit_after(exhibit) } else { @second })
+  @send_to(next)
 }
 
 fn World.send_to(edit self, exhibit: Size) {
