@@ -1,7 +1,7 @@
 import random
 import shading { vec2 }
 import ./grid { cell_at, center }
-import ./helpers { divider }
+import ./helpers { divider, rooms_of }
 
 // It's dark on the left and light on the right, or the other way round.
 fn fade(is_flipped: Bool) -> Picture {
@@ -104,13 +104,13 @@ test "among scattered walls, each grain is delivered unless it's in another cham
     (walls.right_of[cell], walls.below[cell]) = (rng.chance(0.25), rng.chance(0.25))
   }
 
-  hearts = Chambers.of(Floor(walls)).hearts
+  rooms = rooms_of(walls)
   var delivery = crossing(walls)
   finish(edit delivery, 12_000)
   expect 20_000 < delivery.tray.delivered_count() < cell_count
   for cell in 0..cell_count {
     destination = delivery.tray.destination_from(cell)
-    expect destination == cell or hearts[destination] != hearts[cell]
+    expect destination == cell or rooms[destination] != rooms[cell]
   }
 }
 

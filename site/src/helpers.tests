@@ -1,6 +1,4 @@
-import ./chambers { Chambers }
-import ./floor { Floor }
-import ./grid { Column, Row, cell_at }
+import ./grid { Cell, Column, PerCell, Row, cell_at, cell_count, width }
 import ./walls { Walls }
 
 // A wall from the top of the tray to the bottom, on the left of a column. It's open at these rows.
@@ -13,4 +11,24 @@ pub fn divider(x: Column, gaps: [Row]) -> Walls {
   walls
 }
 
-pub fn chamber_count(walls: Walls) -> Int { Set.of(Chambers.of(Floor(walls)).hearts).size }
+// A plain model of the chambers, which shares no code with them. Each cell gets the number of the
+// first cell that it has a way to.
+pub fn rooms_of(walls: Walls) -> PerCell<Cell> {
+  var rooms = List.filled_by(cell_count, cell => Cell(cell))
+  var is_seen = List.filled(cell_count, false)
+  for first in 0..cell_count {
+    var to_visit: List<Int> = [first]
+    while to_visit.pop() is some(cell) {
+      if is_seen[cell] { continue }
+      (rooms[cell], is_seen[cell]) = (first, true)
+      if cell % width < width - 1 and not walls.right_of[cell] { to_visit.push(cell + 1) }
+      if cell % width > 0 and not walls.right_of[cell - 1] { to_visit.push(cell - 1) }
+      if cell + width < cell_count and not walls.below[cell] { to_visit.push(cell + width) }
+      if cell >= width and not walls.below[cell - width] { to_visit.push(cell - width) }
+    }
+  }
+
+  rooms
+}
+
+pub fn chamber_count(walls: Walls) -> Int { Set.of(rooms_of(walls)).size }

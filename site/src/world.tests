@@ -1,5 +1,7 @@
-import shading { vec2 }
-import ./grid { cell_at }
+import random { Rng }
+import shading { Vec2, vec2 }
+import ./grid { cell_at, cell_count }
+import ./helpers { rooms_of }
 import ./pictures/gallery
 import ./reports
 
@@ -103,4 +105,106 @@ test "left alone, the opening picture is delivered in under forty seconds" {
   world.obey(:set_touring(false))
   run_for(edit world, 40)
   expect world.status().summary == :delivered
+}
+
+// ## Whole deliveries
+
+// Runs a frame, and checks it against the rooms that the drawn walls make. Returns how many grains
+// are walled off.
+fn checked_frame(edit world: World, rooms: [Cell]) -> Int {
+  before = world.reports
+  _ = world.advance(0.1)
+  var walled_off = 0, delivered = 0, leaked = 0
+  for grain, report in world.reports {
+    (cell, destination) = (reports.cell_in(report), world.delivery.destination_of(grain))
+    if rooms[cell] != rooms[reports.cell_in(before[grain])] { leaked += 1 }
+    if rooms[cell] != rooms[destination] { walled_off += 1 }
+    if cell == destination { delivered += 1 }
+  }
+
+  expect leaked == 0
+  summary = world.status().summary else return walled_off
+  expect (summary == :delivered) == (delivered == cell_count)
+  if summary is :blocked(count) { expect count == walled_off }
+  if summary is :arriving(count) { expect count == delivered }
+  walled_off
+}
+
+// Every grain that isn't walled off has to arrive in this time. Returns how many are walled off.
+fn finish(edit world: World, most_seconds: Int) -> Int {
+  rooms = rooms_of(world.walls)
+  for _ in 0..most_seconds * 10 {
+    walled_off = checked_frame(edit world, rooms)
+    if not world.delivery.is_finished() { continue }
+    expect world.delivery.tray.delivered_count() == cell_count - walled_off
+    expect world.status().summary == if walled_off == 0 { :delivered } else { :blocked(walled_off) }
+    return walled_off
+  }
+
+  panic("the delivery didn't finish")
+}
+
+test "every grain is delivered through each ready-made layout" {
+  set_time_limit(240s)
+  layout = Layout.all[each(0..Layout.all.size)]
+  var world = new_world()
+  world.obey(:set_touring(false))
+  world.obey(:lay_out(layout))
+  world.obey(:send_to(1 + Int(layout) % 5))
+  expect finish(edit world, 60) == 0
+}
+
+// A drag can go on beyond the tray's rim.
+fn any_place(edit rng: Rng) -> Vec2 {
+  vec2(F32(rng.float() * 250 - 29), F32(rng.float() * 180 - 30))
+}
+
+// One thing that a viewer might do. A drag is a few strokes end to end, which may close in a loop.
+fn any_action(edit rng: Rng) -> List<Command> {
+  tool: Tool = match rng.below(14) {
+    0 => return [:shake]
+    1 => return [:lay_out(Layout.all[rng.below(Layout.all.size)])]
+    2 => return [:send_to(rng.below(6))]
+    3 => return [:refill_from(rng.below(6))]
+    4 => :follow
+    5 | 6 => :smear
+    7 | 8 => :gap
+    else => :wall
+  }
+
+  var places = List.filled_by(2 + rng.below(3), _ => any_place(edit rng))
+  if rng.chance(0.5) { places.push(places[0]) }
+  List.filled_by(places.size - 1, k => Command.stroke(tool, places[k], places[k + 1]))
+}
+
+test "whatever the viewer does, each grain arrives or is counted as walled off" {
+  set_time_limit(480s)
+  var world = new_world(), rng = random.new(each(0..8))
+  world.obey(:set_touring(false))
+  for _ in 0..10 {
+    for command in any_action(edit rng) { world.obey(command) }
+    rooms = rooms_of(world.walls)
+    for _ in 0..rng.below(50) { _ = checked_frame(edit world, rooms) }
+  }
+
+  _ = finish(edit world, 120)
+}
+
+test "a tray that's scribbled over, or cut into columns or single cells, still comes to rest" {
+  set_time_limit(240s)
+  var world = new_world(), rng = random.new(1)
+  world.obey(:set_touring(false))
+  strokes = match each("scribbles", "columns", "cells") {
+    "scribbles" => List.filled_by(200, _ => (any_place(edit rng), any_place(edit rng)))
+    "columns" => columns()
+    else =>
+      columns() + List.filled_by(grid.height, y => (vec2(0, F32(y)), vec2(grid.width, F32(y))))
+  }
+
+  for (from, to) in strokes { world.obey(:stroke(:wall, from, to)) }
+  expect finish(edit world, 30) > 20_000
+}
+
+fn columns() -> List<(Vec2, Vec2)> {
+  List.filled_by(grid.width, x => (vec2(F32(x), 0), vec2(F32(x), grid.height)))
 }
