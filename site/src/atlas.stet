@@ -40,7 +40,7 @@ pub fn Atlas.redraw_next(edit self, floor: Floor) {
   if district % blocks_across == 0 { @districts = districts_of(floor) }
 
   edit map = @maps[district]
-  for edit distance in map { distance = unreachable }
+  map.fill(unreachable)
   if hub_of(district, floor) is some(hub) { _ = floor.flood(hub, edit map) }
 }
 

@@ -10,13 +10,45 @@ import ./tray { Grain, Tray }
 pub data Chambers { hearts: PerCell<Cell>, depths: PerCell<F32> }
 
 pub fn Chambers.of(floor: Floor) -> Chambers {
+  // Two cells that are joined are in one chamber, and no chamber is in two pieces.
+  claim every a: Cell, b: Cell {
+    if floor.joins(a, b) { result.hearts[a] == result.hearts[b] }
+  }
+
+  claim every is_inside: PerCell<Bool>, cell: Cell {
+    if floor.encloses(is_inside) { is_inside[cell] == is_inside[result.hearts[cell]] }
+  }
+
   var hearts = List.filled(cell_count, Cell(0))
   var depths: PerCell<F32> = List.filled(cell_count, unreachable)
   middle = vec2(grid.width, grid.height) / 2
-  for heart in grid.cells_by(cell => (center(cell) - middle).length().to_int_clamped()) {
+  outward = grid.cells_by(cell => (center(cell) - middle).length().to_int_clamped())
+  for k, heart in outward {
+    invariant floor.is_between_floods(depths)
+      and every j in 0..k { depths[outward[j]] != unreachable }
+    invariant every a: Cell, b: Cell {
+      if floor.joins(a, b) and depths[a] != unreachable { hearts[a] == hearts[b] }
+    }
+
+    invariant every is_inside: PerCell<Bool>, cell: Cell {
+      if floor.encloses(is_inside) and depths[cell] != unreachable {
+        is_inside[cell] == is_inside[hearts[cell]]
+      }
+    }
+
     if depths[heart] != unreachable { continue }
-    for cell in floor.flood(heart, edit depths) { hearts[cell] = heart }
+    spec earlier = hearts
+    chamber = floor.flood(heart, edit depths)
+    for at, cell in chamber {
+      invariant every any_cell: Cell {
+        hearts[any_cell] == if chamber[..at].has(any_cell) { heart } else { earlier[any_cell] }
+      }
+
+      hearts[cell] = heart
+    }
   }
+
+  proof grid.covers_all(outward)
 
   Chambers { hearts, depths }
 }

@@ -1,6 +1,8 @@
 // Which cells a grain can step between, in a form that's quick to search.
-import ./grid { Cell, PerCell, cell_count, width }
+import ./grid { Cell, PerCell, are_distinct, are_neighbors, cell_count, width }
 import ./walls { Walls }
+
+part proofs/floor
 
 // A cell's sides are numbered clockwise.
 pub type Side = Int where 0 <= it < 4
@@ -14,8 +16,39 @@ pub const unreachable: F32 = 1e9
 
 // A cell has a link for each of its sides. One that's blocked leads back to the cell itself.
 pub type Floor { links: List<u16> } where links.size == 4 * cell_count
+  claim every link in @links { link < cell_count }
+  // Each link has another that leads back.
+  claim every cell: Cell, side: Side {
+    other = @links[cell * 4 + side]
+    other == cell or @links[other * 4 + (side + 2) % 4] == cell
+  }
+
+// Whether a grain can step from one cell to another.
+pub spec fn Floor.joins(self, a: Cell, b: Cell) -> Bool {
+  a != b
+    and (@links[a * 4] == b
+      or @links[a * 4 + 1] == b
+      or @links[a * 4 + 2] == b
+      or @links[a * 4 + 3] == b)
+}
+
+// Whether these walls are all that's in the way.
+pub spec fn Floor.matches(self, walls: Walls) -> Bool {
+  every a: Cell, b: Cell {
+    @joins(a, b) == (are_neighbors(a, b) and not walls.separate(a, b))
+  }
+}
+
+// Whether no link leads out of a set of cells.
+pub spec fn Floor.encloses(self, is_inside: PerCell<Bool>) -> Bool {
+  every a: Cell, b: Cell {
+    if @joins(a, b) { is_inside[a] == is_inside[b] }
+  }
+}
 
 pub fn Floor.new(walls: Walls) -> Floor {
+  claim result.matches(walls)
+
   offsets = [1, width, -1, -width]
   links = List.filled_by(4 * cell_count, link => {
     cell = Cell(link / 4)
@@ -47,18 +80,65 @@ pub fn Floor.close(edit self, cell: Cell) {
   }
 }
 
+// A flood fills a whole chamber, so two cells that are joined have both been reached, or neither
+// has.
+pub spec fn Floor.is_between_floods(self, distances: PerCell<F32>) -> Bool {
+  every a: Cell, b: Cell {
+    if @joins(a, b) {
+      (distances[a] == unreachable) == (distances[b] == unreachable)
+    }
+  }
+}
+
 // Fills in how far each cell is from `start`, going round walls, and returns the cells that it
 // reached. They must all begin as `unreachable`. Each but the start then has a nearer neighbor.
 pub fn Floor.flood(self, start: Cell, edit distances: PerCell<F32>) -> List<Cell> {
+  spec before = old distances
+  proved require before[start] == unreachable and @is_between_floods(before)
+  claim @is_between_floods(distances) and result.has(start)
+  claim every cell: Cell {
+    result.has(cell) == (before[cell] == unreachable and distances[cell] != unreachable)
+  }
+
+  claim every cell: Cell {
+    before[cell] == unreachable or identical(distances[cell], before[cell])
+  }
+
+  claim every is_inside: PerCell<Bool> {
+    if @encloses(is_inside) {
+      every cell in result { is_inside[cell] == is_inside[start] }
+    }
+  }
+
   queued = unreachable / 2
   var reached: List<Cell> = [start]
   var done = 0
   while done < reached.size {
+    invariant 0 <= done <= reached.size and reached[0] == start
+    invariant @spreads(reached)
+      and @has_gone_on_from(reached, done)
+      and only_fills(reached, before, distances)
+    invariant if done == 0 { reached.size == 1 } else { are_marked(reached, distances, done) }
+
+    proof pigeonhole_in_range(reached, cell => cell, 0, cell_count)
     cell = reached[done]
     across = min(distances[@next(cell, left)], distances[@next(cell, right)])
     along = min(distances[@next(cell, up)], distances[@next(cell, down)])
+    proof if done > 0 {
+      has_marked_neighbor(self, reached, done, before, distances, across, along)
+    }
+
     distances[cell] = if done == 0 { 0 } else { arrival(across, along) }
+    proof leaves_room(done, min(across, along), distances[cell])
     for side in 0..4 {
+      invariant done < reached.size and reached[0] == start and reached[done] == cell
+      invariant @spreads(reached)
+        and @has_gone_on_from(reached, done)
+        and only_fills(reached, before, distances)
+      invariant are_marked(reached, distances, done + 1)
+      invariant every passed in 0..side { reached.has(@next(cell, passed)) }
+
+      proof are_not_unreachable(reached, distances, done + 1)
       neighbor = @next(cell, side)
       if distances[neighbor] == unreachable {
         distances[neighbor] = queued
@@ -69,12 +149,26 @@ pub fn Floor.flood(self, start: Cell, edit distances: PerCell<F32>) -> List<Cell
     done += 1
   }
 
+  proof pigeonhole_in_range(reached, cell => cell, 0, cell_count)
+  proof are_not_unreachable(reached, distances, done)
+  prove every is_inside: PerCell<Bool> {
+    if @encloses(is_inside) {
+      every cell in reached { is_inside[cell] == is_inside[start] }
+    }
+  } by {
+    stays_inside(self, reached, is_inside)
+  }
+
   reached
 }
 
 // When a ripple gets to a cell, given when it got to the nearer neighbor in its row and in its
 // column. Counting steps would make ripples diamonds, and grains would travel in stiff diagonals.
 fn arrival(across: F32, along: F32) -> F32 {
+  claim if 0 <= across <= unreachable and 0 <= along <= unreachable {
+    0 <= result and F64(result) <= F64(min(across, along)) + 1000
+  }
+
   gap = across - along
   if gap.abs() >= 1 {
     min(across, along) + 1

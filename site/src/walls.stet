@@ -22,6 +22,11 @@ pub spec fn Walls.enclose(self, is_inside: PerCell<Bool>) -> Bool {
   }
 }
 
+// Whether one cell is inside some enclosure, and the other is outside it.
+pub spec fn Walls.cut_off(self, a: Cell, b: Cell) -> Bool {
+  any is_inside: PerCell<Bool> { @enclose(is_inside) and is_inside[a] != is_inside[b] }
+}
+
 pub fn Walls.allow_swap(self, a: Cell, b: Cell) -> Bool {
   claim result == (are_neighbors(a, b) and not @separate(a, b))
 
