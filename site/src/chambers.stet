@@ -4,19 +4,15 @@ import ./floor { Floor, unreachable }
 import ./grid { Cell, PerCell, cell_count, center }
 import ./matching { brightness }
 import ./tray { Grain, Tray }
+import ./walls { Walls }
 
 // A chamber is known by its heart, which is its nearest cell to the middle of the tray. A cell's
 // depth is its distance from that heart, going round walls.
 pub data Chambers { hearts: PerCell<Cell>, depths: PerCell<F32> }
 
 pub fn Chambers.of(floor: Floor) -> Chambers {
-  // Two cells that are joined are in one chamber, and no chamber is in two pieces.
-  claim every a: Cell, b: Cell {
-    if floor.joins(a, b) { result.hearts[a] == result.hearts[b] }
-  }
-
-  claim every is_inside: PerCell<Bool>, cell: Cell {
-    if floor.encloses(is_inside) { is_inside[cell] == is_inside[result.hearts[cell]] }
+  claim every walls: Walls {
+    if floor.matches(walls) { result.follow(walls) }
   }
 
   var hearts = List.filled(cell_count, Cell(0))
@@ -50,15 +46,55 @@ pub fn Chambers.of(floor: Floor) -> Chambers {
 
   proof grid.covers_all(outward)
 
+  prove every walls: Walls {
+    if floor.matches(walls) { Chambers { hearts, depths }.follow(walls) }
+  } by {
+    follow_the_walls(Chambers { hearts, depths }, floor, walls)
+  }
+
   Chambers { hearts, depths }
+}
+
+// Whether two cells are in different chambers just when the walls cut one off from the other.
+pub spec fn Chambers.follow(self, walls: Walls) -> Bool {
+  every a: Cell, b: Cell { (@hearts[a] != @hearts[b]) == walls.cut_off(a, b) }
+}
+
+proof fn follow_the_walls(chambers: Chambers, floor: Floor, walls: Walls) {
+  require floor.matches(walls)
+  require every a: Cell, b: Cell {
+    if floor.joins(a, b) { chambers.hearts[a] == chambers.hearts[b] }
+  }
+
+  require every is_inside: PerCell<Bool>, cell: Cell {
+    if floor.encloses(is_inside) { is_inside[cell] == is_inside[chambers.hearts[cell]] }
+  }
+
+  claim chambers.follow(walls)
+
+  prove every is_inside: PerCell<Bool> { walls.enclose(is_inside) == floor.encloses(is_inside) }
+  prove every a: Cell, b: Cell {
+    if chambers.hearts[a] != chambers.hearts[b] { walls.cut_off(a, b) }
+  } by {
+    is_inside: PerCell<Bool> = chambers.hearts.map(heart => heart == chambers.hearts[a])
+    prove walls.enclose(is_inside) and is_inside[a] != is_inside[b]
+  }
 }
 
 // A grain that's in one chamber, while its destination is in another.
 pub data Stranded { grain: Grain, is_in: Cell, belongs_in: Cell, brightness: Int }
 
 pub fn Chambers.stranded(self, tray: Tray) -> List<Stranded> {
+  proved require @follow(tray.walls)
+  claim result.size == tray.walled_off_count()
+  claim every one in result { tray.is_walled_off(one.grain) }
+
   var found = List<Stranded>()
   for cell, grain in tray.grains {
+    invariant found.size == tray.grains[..cell].count(passed => tray.is_walled_off(passed))
+    invariant every one in found { tray.is_walled_off(one.grain) }
+
+    prove tray.is_walled_off(grain) == tray.walls.cut_off(cell, tray.destinations[grain])
     (is_in, belongs_in) = (@hearts[cell], @hearts[tray.destinations[grain]])
     if is_in == belongs_in { continue }
     found.push(Stranded { grain, is_in, belongs_in, brightness: brightness(tray.colors[grain]) })
@@ -71,11 +107,23 @@ pub fn Chambers.stranded(self, tray: Tray) -> List<Stranded> {
 // just as many cells whose own grains are shut out as it has stranded grains, so each of those
 // borrows one, of as like a brightness as it can.
 pub fn Chambers.goals(self, tray: Tray) -> PerCell<Cell> {
+  proved require @follow(tray.walls)
+  claim every grain: Grain {
+    tray.is_walled_off(grain) or result[grain] == tray.destinations[grain]
+  }
+
   // A grain's number settles ties, so that the answer stays the same as the grains move about.
   stranded = @stranded(tray)
   borrowers = stranded.sorted_by(one => (one.is_in, one.brightness, one.grain))
   lenders = stranded.sorted_by(one => (one.belongs_in, one.brightness, one.grain))
   var goals = tray.destinations
-  for k, borrower in borrowers { goals[borrower.grain] = tray.destinations[lenders[k].grain] }
+  for k, borrower in borrowers {
+    invariant every grain: Grain {
+      tray.is_walled_off(grain) or goals[grain] == tray.destinations[grain]
+    }
+
+    goals[borrower.grain] = tray.destinations[lenders[k].grain]
+  }
+
   goals
 }

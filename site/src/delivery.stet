@@ -34,6 +34,14 @@ pub unique type Delivery {
   // How many of the atlas's maps were drawn before the floor last changed.
   stale_maps: Size = atlas.map_count,
 }
+  // Until the front closes some cells, only the walls are in the way.
+  claim if @phase is :streaming(_) { @floor.matches(@tray.walls) }
+  // The stranded grains have been counted by the time that the front sets off.
+  claim @stranded == @tray.walled_off_count() or (@stranded == 0 and @phase is :streaming(_))
+  // Only a grain that's walled off makes for a borrowed place.
+  claim every grain: Grain {
+    @tray.is_walled_off(grain) or @goals[grain] == @tray.destinations[grain]
+  }
   // Only a step moves a grain, so a method that's added later can't.
   claim every method except [step] { @tray.grains == old @tray.grains }
 
@@ -56,16 +64,15 @@ export fn Delivery.send_to(edit self, second: Picture) {
   claim (@tray.grains, @tray.colors, @tray.walls) == old (@tray.grains, @tray.colors, @tray.walls)
   claim matching.are_in_rank(@tray.destinations, @tray.colors, second)
 
-  @tray.address(matching.destinations(@tray.colors, second))
-  @start_streaming()
+  destinations = matching.destinations(@tray.colors, second)
+  @start_streaming((edit changed) => changed.address(destinations))
 }
 
 export fn Delivery.set_walls(edit self, take walls: Walls) {
   claim (@tray.grains, @tray.colors) == old (@tray.grains, @tray.colors)
   claim @tray.destinations == old @tray.destinations and @tray.walls == walls
 
-  @tray.walls = walls
-  @start_streaming()
+  @start_streaming((edit changed) => changed.walls = walls)
 }
 
 export fn Delivery.smear_along(edit self, from: Vec2, to: Vec2) {
@@ -83,11 +90,14 @@ export fn Delivery.shake(edit self) {
 }
 
 fn Delivery.stop_setting(edit self) {
-  if @phase is :setting(_) { @start_streaming() }
+  if @phase is :setting(_) {
+    @start_streaming((edit _) => {})
+  }
 }
 
-// Opens any cells that the front has closed.
-fn Delivery.start_streaming(edit self) {
+// Changes the tray, forgets all that was worked out from it, and opens any cells that were closed.
+fn Delivery.start_streaming(edit self, change: fn(edit Tray)) {
+  change(edit @tray)
   @phase = :streaming(Progress {})
   (@goals, @stranded) = (@tray.destinations, 0)
   @floor = Floor(@tray.walls)
@@ -100,8 +110,19 @@ pub type Summary =
   | blocked(stranded: Int)
   | delivered
 
+// This leaves out the mean distance, which is only an estimate.
+pub spec fn Summary.is_true_of(self, tray: Tray) -> Bool {
+  (self == :delivered) == (every cell: Cell { tray.destination_from(cell) == cell })
+    and match self {
+      :arriving(delivered) =>
+        delivered == grid.all_cells().count(cell => tray.destination_from(cell) == cell)
+      :blocked(stranded) => stranded == tray.walled_off_count() and stranded > 0
+      :streaming(_) | :delivered => true
+    }
+}
+
 export fn Delivery.summary(self) -> Summary {
-  claim (result == :delivered) == every cell: Cell { @tray.destination_from(cell) == cell }
+  claim result.is_true_of(@tray)
 
   delivered = @tray.delivered_count()
   if delivered == cell_count { return :delivered }
@@ -134,11 +155,15 @@ export fn Delivery.step(edit self) {
 
   var plan = Plan()
   if @phase is :streaming(_) { @plan_streaming(edit plan) } else { @plan_setting(edit plan) }
+  spec before = @tray
   @tray.step(plan)
+  proof tray.stay_walled_off(before, @tray)
   @smear.tick()
 }
 
 fn Delivery.plan_streaming(edit self, edit plan: Plan) {
+  proved require @phase is :streaming(_)
+
   var total_distance: F32 = 0
   for cell, grain in @tray.grains {
     way = @atlas.way(@floor, cell, @smear.aim_of(grain) else @goals[grain])
@@ -157,6 +182,8 @@ fn Delivery.plan_streaming(edit self, edit plan: Plan) {
 // Grains that are shut out have piled up against a wall by now. They stream on to borrowed places
 // before the picture is set.
 fn Delivery.end_streaming(edit self) {
+  proved require @phase is :streaming(_)
+
   chambers = Chambers.of(@floor)
   goals = chambers.goals(@tray)
   @phase = if goals == @goals { :setting(Front(chambers)) } else { :streaming(Progress {}) }

@@ -47,16 +47,52 @@ pub fn Tray.picture(self) -> Picture {
 pub fn Tray.destination_from(self, cell: Cell) -> Cell { @destinations[@grains[cell]] }
 
 pub fn Tray.delivered_count(self) -> Int {
+  claim result == grid.all_cells().count(cell => @destination_from(cell) == cell)
   claim (result == cell_count) == every cell: Cell { @destination_from(cell) == cell }
 
   var count = 0
   for cell in 0..cell_count {
+    invariant count == grid.all_cells()[..cell].count(done => @destination_from(done) == done)
     invariant (count == cell) == every done in 0..cell { @destination_from(done) == done }
 
     if @destination_from(cell) == cell { count += 1 }
   }
 
   count
+}
+
+// Whether the walls cut a grain off from its destination, so that no steps could get it there.
+pub spec fn Tray.is_walled_off(self, grain: Grain) -> Bool {
+  opaque
+  any cell: Cell {
+    @grains[cell] == grain and @walls.cut_off(cell, @destinations[grain])
+  }
+}
+
+pub spec fn Tray.walled_off_count(self) -> Int { @grains.count(grain => @is_walled_off(grain)) }
+
+// A step can't free a grain, or shut one out.
+pub proof fn stay_walled_off(before: Tray, after: Tray) {
+  require before.walls == after.walls, before.destinations == after.destinations
+  require is_one_step(before.grains, after.grains, before.walls),
+    is_permutation(after.grains, before.grains)
+  claim every grain: Grain { after.is_walled_off(grain) == before.is_walled_off(grain) }
+  claim after.walled_off_count() == before.walled_off_count()
+
+  grid.covers_all(before.grains)
+  grid.covers_all(after.grains)
+  prove every from: Cell, to: Cell, goal: Cell {
+    if after.grains[to] == before.grains[from] {
+      before.walls.cut_off(from, goal) == before.walls.cut_off(to, goal)
+    }
+  }
+
+  prove every grain: Grain { after.is_walled_off(grain) == before.is_walled_off(grain) }
+  count_same(
+    after.grains,
+    grain => after.is_walled_off(grain),
+    grain => before.is_walled_off(grain),
+  )
 }
 
 pub fn Tray.address(edit self, take destinations: PerCell<Cell>) {
@@ -138,7 +174,7 @@ pub fn Tray.step(edit self, plan: Plan) {
   spec before = old @grains
   claim identical(self, Tray { ..old self, grains: @grains })
   claim every cell: Cell { @grains[cell] == before[partner(cell, plan, @walls)] }
-  claim is_one_step(before, @grains, @walls)
+  claim is_one_step(before, @grains, @walls) and is_permutation(@grains, before)
 
   for cell in 0..cell_count {
     invariant is_permutation(@grains, before)

@@ -231,6 +231,13 @@ fn World.linger(edit self, seconds: F32) {
 pub data Status { first: Size = 0, second: Size = 1, summary: Summary? = none }
 
 pub fn World.status(self) -> Status {
+  claim (result.first, result.second) == (@first, @second)
+  claim if result.summary is some(summary) {
+    summary.is_true_of(@delivery.tray)
+  } else {
+    @clock < 0.1
+  }
+
   Status {
     first: @first,
     second: @second,
