@@ -42,6 +42,12 @@ pub unique type Delivery {
   claim every grain: Grain {
     @tray.is_walled_off(grain) or @goals[grain] == @tray.destinations[grain]
   }
+  // A cell that the front has passed holds the grain that was making for it, and is closed.
+  claim if @phase is :setting(front) {
+    every cell, grain in @tray.grains {
+      front.open_cells().has(cell) or (@floor.isolates(cell) and @goals[grain] == cell)
+    }
+  }
   // Only a step moves a grain, so a method that's added later can't.
   claim every method except [step] { @tray.grains == old @tray.grains }
 
@@ -145,6 +151,14 @@ export fn Delivery.survey(edit self, most_maps: Size) {
 
 // Whether every grain that can reach its destination is there, and nothing more will move.
 export fn Delivery.is_finished(self) -> Bool {
+  claim if result {
+    every cell, grain in @tray.grains {
+      @tray.destinations[grain] == cell or @tray.walls.cut_off(cell, @tray.destinations[grain])
+    }
+  }
+
+  claim if result { @summary() is :delivered | :blocked(_) }
+
   @phase is :setting(front) and front.open_cells().is_empty()
 }
 
@@ -192,6 +206,9 @@ fn Delivery.end_streaming(edit self) {
 }
 
 fn Delivery.plan_setting(edit self, edit plan: Plan) {
+  proved require plan.keeps_to(@floor)
+  claim plan.keeps_to(@floor)
+
   if edit @phase is :setting(front) {
     front.advance(cell => @goals[@tray.grains[cell]], edit @floor, edit plan)
 

@@ -32,6 +32,10 @@ pub spec fn Floor.joins(self, a: Cell, b: Cell) -> Bool {
       or @links[a * 4 + 3] == b)
 }
 
+pub spec fn Floor.isolates(self, cell: Cell) -> Bool {
+  every other: Cell { not @joins(cell, other) }
+}
+
 // Whether these walls are all that's in the way.
 pub spec fn Floor.matches(self, walls: Walls) -> Bool {
   every a: Cell, b: Cell {
@@ -63,6 +67,8 @@ pub fn Floor.new(walls: Walls) -> Floor {
 pub fn Floor.next(self, cell: Cell, side: Side) -> Cell { Cell(@links[cell * 4 + side]) }
 
 pub fn Floor.is_closed(self, cell: Cell) -> Bool {
+  claim result == @isolates(cell)
+
   for side in 0..4 {
     if @next(cell, side) != cell { return false }
   }
@@ -72,7 +78,18 @@ pub fn Floor.is_closed(self, cell: Cell) -> Bool {
 
 // Cuts a cell off from its neighbors.
 pub fn Floor.close(edit self, cell: Cell) {
+  claim @isolates(cell)
+  claim every a: Cell, b: Cell {
+    @joins(a, b) == ((old self).joins(a, b) and a != cell and b != cell)
+  }
+
   for side in 0..4 {
+    invariant every a: Cell, any_side: Side {
+      was = (old @links)[a * 4 + any_side]
+      is_cut = (a == cell and any_side < side) or (was == cell and (any_side + 2) % 4 < side)
+      @links[a * 4 + any_side] == if is_cut { a } else { was }
+    }
+
     neighbor = @next(cell, side)
     if neighbor == cell { continue }
     @links[neighbor * 4 + (side + 2) % 4] = u16(neighbor)

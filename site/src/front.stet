@@ -22,7 +22,10 @@ pub type Front {
 }
 
 pub fn Front.new(take chambers: Chambers) -> Front {
+  claim every cell: Cell { result.open_cells().has(cell) }
+
   open = List.filled_by(cell_count, cell => Cell(cell)).sorted_by(cell => -chambers.depths[cell])
+  proof grid.covers_all(open)
   Front { open, depths: chambers.depths }
 }
 
@@ -34,8 +37,29 @@ pub fn Front.depth(self, cell: Cell) -> F32 { @depths[cell] }
 // Closes the cells that are ready, and plans a swap for each grain that the front is waiting for.
 // `goal_from` gives the goal of the grain that's in a cell.
 pub fn Front.advance(edit self, goal_from: fn(Cell) -> Cell, edit floor: Floor, edit plan: Plan) {
+  proved require plan.keeps_to(floor)
+  claim plan.keeps_to(floor)
+
+  // A cell is only closed once it has its own grain, and then it stays closed.
+  claim every cell in old @open {
+    @open.has(cell) or (floor.isolates(cell) and goal_from(cell) == cell)
+  }
+
+  claim every cell: Cell {
+    if (old floor).isolates(cell) { floor.isolates(cell) }
+  }
+
   var still_open = List<Cell>()
-  for cell in replace(edit @open, []) {
+  for k, cell in replace(edit @open, []) {
+    invariant plan.keeps_to(floor)
+    invariant every passed in (old @open)[..k] {
+      still_open.has(passed) or (floor.isolates(passed) and goal_from(passed) == passed)
+    }
+
+    invariant every any_cell: Cell {
+      if (old floor).isolates(any_cell) { floor.isolates(any_cell) }
+    }
+
     if @is_on_front(cell, floor) {
       if goal_from(cell) != cell {
         most_cells = if still_open.is_empty() { cell_count } else { short_search }
@@ -69,6 +93,9 @@ fn Front.send_for(
   most_cells: Size,
   edit plan: Plan,
 ) {
+  proved require plan.keeps_to(floor)
+  claim plan.keeps_to(floor)
+
   @search += 1
   @last_searched[cell] = @search
   var reached: List<Cell> = [cell]

@@ -58,6 +58,8 @@ pub fn Traffic.plan_by_seniority(
   edit plan: Plan,
   seniority: fn(Cell) -> F32,
 ) {
+  claim if (old plan).keeps_to(floor) { plan.keeps_to(floor) }
+
   @plan_by(floor, edit plan, (mine, theirs) => {
     is_senior = seniority(mine.cell) > seniority(theirs.cell)
     mine.progress + theirs.progress + (if is_senior { right_of_way } else { -right_of_way })
@@ -65,13 +67,19 @@ pub fn Traffic.plan_by_seniority(
 }
 
 fn Traffic.plan_by(edit self, floor: Floor, edit plan: Plan, score: fn(Move, Move) -> F32) {
+  claim if (old plan).keeps_to(floor) { plan.keeps_to(floor) }
+
   first_turn = Int(@roll() % cell_count)
   for turn in first_turn..first_turn + cell_count {
+    invariant if (old plan).keeps_to(floor) { plan.keeps_to(floor) }
+
     cell = @turns[turn % cell_count]
     if not plan.is_free(cell) or (@wish_x[cell] == 0 and @wish_y[cell] == 0) { continue }
 
     var best = cell, best_score: F32 = 0
     for side in 0..4 {
+      invariant best == cell or (floor.joins(cell, best) and plan.is_free(best))
+
       neighbor = floor.next(cell, side)
       is_onward = @wish_x[cell] * step_x[side] + @wish_y[cell] * step_y[side] > 0.5
       if not is_onward or neighbor == cell or not plan.is_free(neighbor) { continue }
