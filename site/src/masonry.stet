@@ -1,6 +1,6 @@
 // Builds walls along a stroke, and knocks them down. Places are measured in cells.
 import shading { Vec2, saturate, vec2 }
-import ./grid { cell_at, height, width }
+import ./grid { Cell, cell_at, height, width }
 import ./walls { Walls }
 
 // A corner where cells meet. Each piece of wall runs from one post to the next.
@@ -57,10 +57,35 @@ pub fn distance_to_line(place: Vec2, from: Vec2, to: Vec2) -> F32 {
   (place - from.mix(to, along)).length()
 }
 
+spec fn Post.is_corner_of(self, cell: Cell) -> Bool {
+  0 <= @x - grid.column(cell) <= 1 and 0 <= @y - grid.row(cell) <= 1
+}
+
+// Whether a piece runs along the side that two cells share.
+spec fn lies_between(piece: (Post, Post), a: Cell, b: Cell) -> Bool {
+  (from, to) = piece
+  a != b
+    and from != to
+    and from.is_corner_of(a)
+    and from.is_corner_of(b)
+    and to.is_corner_of(a)
+    and to.is_corner_of(b)
+}
+
 // The two ends of each piece of wall.
 pub fn pieces(walls: Walls) -> List<(Post, Post)> {
+  // There's a piece between two cells just when a wall separates them.
+  claim every a: Cell, b: Cell {
+    walls.separate(a, b) == any piece in result { lies_between(piece, a, b) }
+  }
+
   var found = List<(Post, Post)>()
   for cell in 0..grid.cell_count {
+    invariant every a: Cell, b: Cell {
+      (walls.separate(a, b) and min(a, b) < cell)
+        == any piece in found { lies_between(piece, a, b) }
+    }
+
     (x, y) = (grid.column(cell), grid.row(cell))
     if walls.right_of[cell] {
       found.push((Post { x: x + 1, y }, Post { x: x + 1, y: y + 1 }))

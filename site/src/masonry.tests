@@ -1,3 +1,4 @@
+import random
 import ./helpers { chamber_count, divider }
 
 test "an upright stroke builds a wall between two columns" {
@@ -32,4 +33,79 @@ test "knocking down opens a gap as wide as the brush" {
   var walls = divider(40, [])
   knock_down(edit walls, vec2(10, 20), vec2(60, 20), 2)
   expect walls == divider(40, [18, 19, 20, 21])
+}
+
+// A place in tenths of a cell, anywhere on the tray.
+data Spot { x: Int, y: Int } where 0 <= x <= 10 * width and 0 <= y <= 10 * height
+
+fn Spot.place(self) -> Vec2 { vec2(F32(@x), F32(@y)) / 10 }
+
+// How far a place is from a stroke. It shares no code with distance_to_line.
+fn plain_distance(place: Vec2, from: Vec2, to: Vec2) -> F32 {
+  (offset, line) = (place - from, to - from)
+  if offset.dot(line) <= 0 { return offset.length() }
+  if (place - to).dot(line) >= 0 { return (place - to).length() }
+  (offset.x * line.y - offset.y * line.x).abs() / line.length()
+}
+
+fn scattered(seed: u32) -> Walls {
+  var walls = Walls(), rng = random.new(seed)
+  for cell in 0..grid.cell_count {
+    (walls.right_of[cell], walls.below[cell]) = (rng.chance(0.5), rng.chance(0.5))
+  }
+
+  walls
+}
+
+test "any stroke builds one unbroken wall from end to end, close to its line" (
+  from: Spot,
+  to: Spot,
+) {
+  // The rim gets no wall, so this keeps a cell away from it.
+  (start, end) = (inside_rim(from.place()), inside_rim(to.place()))
+  var walls = Walls(), piece_counts = Map<Post, Int>()
+  build(edit walls, start, end)
+  for (a, b) in pieces(walls) {
+    for post in [a, b] { piece_counts.get_or_insert(post, 0) += 1 }
+  }
+
+  // Rounding an end moves it up to 0.71 of a cell, and the staircase strays as much again.
+  var loose_ends = List<Vec2>()
+  for post, count in piece_counts {
+    expect count <= 2 and plain_distance(post.place(), start, end) < 1.42
+    if count == 1 { loose_ends.push(post.place()) }
+  }
+
+  ends = [start, end].map(place => place.map(part => part.round()))
+  if ends[0] == ends[1] {
+    expect walls == Walls()
+  } else {
+    expect loose_ends.size == 2 and ends.all(place => loose_ends.has(place))
+  }
+}
+
+fn inside_rim(place: Vec2) -> Vec2 { place.max(vec2(1, 1)).min(vec2(width - 1, height - 1)) }
+
+test "any stroke adds the same wall to those that stand, and removes none" (
+  from: Spot,
+  to: Spot,
+  seed: u32,
+) {
+  before = scattered(seed)
+  var alone = Walls(), walls = copy before
+  build(edit alone, from.place(), to.place())
+  build(edit walls, from.place(), to.place())
+  expect Set.of(pieces(walls)) == Set.of(pieces(before) + pieces(alone))
+}
+
+test "any gap removes the pieces under the brush, and no others" (from: Spot, to: Spot, seed: u32) {
+  before = scattered(seed)
+  var walls = copy before
+  knock_down(edit walls, from.place(), to.place(), 4)
+  standing = Set.of(pieces(walls))
+  expect standing.size == pieces(before).count(piece => standing.has(piece))
+  for (a, b) in pieces(before) {
+    distance = plain_distance(a.place().mix(b.place(), 0.5), from.place(), to.place())
+    if (distance - 4).abs() > 0.01 { expect standing.has((a, b)) == (distance > 4) }
+  }
 }
