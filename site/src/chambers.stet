@@ -22,6 +22,9 @@ pub fn Chambers.of(floor: Floor) -> Chambers {
   for k, heart in outward {
     invariant floor.is_between_floods(depths)
       and every j in 0..k { depths[outward[j]] != unreachable }
+
+    // Among the cells that have been flooded, a heart is shared across every link, and is inside
+    // any enclosure that its cell is in.
     invariant every a: Cell, b: Cell {
       if floor.joins(a, b) and depths[a] != unreachable { hearts[a] == hearts[b] }
     }
@@ -92,7 +95,6 @@ pub fn Chambers.stranded(self, tray: Tray) -> List<Stranded> {
   var found = List<Stranded>()
   for cell, grain in tray.grains {
     invariant found.size == tray.grains[..cell].count(passed => tray.is_walled_off(passed))
-    invariant every one in found { tray.is_walled_off(one.grain) }
 
     prove tray.is_walled_off(grain) == tray.walls.cut_off(cell, tray.destinations[grain])
     (is_in, belongs_in) = (@hearts[cell], @hearts[tray.destinations[grain]])
@@ -117,13 +119,6 @@ pub fn Chambers.goals(self, tray: Tray) -> PerCell<Cell> {
   borrowers = stranded.sorted_by(one => (one.is_in, one.brightness, one.grain))
   lenders = stranded.sorted_by(one => (one.belongs_in, one.brightness, one.grain))
   var goals = tray.destinations
-  for k, borrower in borrowers {
-    invariant every grain: Grain {
-      tray.is_walled_off(grain) or goals[grain] == tray.destinations[grain]
-    }
-
-    goals[borrower.grain] = tray.destinations[lenders[k].grain]
-  }
-
+  for k, borrower in borrowers { goals[borrower.grain] = tray.destinations[lenders[k].grain] }
   goals
 }

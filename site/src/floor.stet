@@ -121,6 +121,7 @@ pub fn Floor.flood(self, start: Cell, edit distances: PerCell<F32>) -> List<Cell
     before[cell] == unreachable or identical(distances[cell], before[cell])
   }
 
+  // It never leaves the start's chamber.
   claim every is_inside: PerCell<Bool> {
     if @encloses(is_inside) {
       every cell in result { is_inside[cell] == is_inside[start] }
@@ -148,7 +149,6 @@ pub fn Floor.flood(self, start: Cell, edit distances: PerCell<F32>) -> List<Cell
     distances[cell] = if done == 0 { 0 } else { arrival(across, along) }
     proof leaves_room(done, min(across, along), distances[cell])
     for side in 0..4 {
-      invariant done < reached.size and reached[0] == start and reached[done] == cell
       invariant @spreads(reached)
         and @has_gone_on_from(reached, done)
         and only_fills(reached, before, distances)
@@ -166,7 +166,6 @@ pub fn Floor.flood(self, start: Cell, edit distances: PerCell<F32>) -> List<Cell
     done += 1
   }
 
-  proof pigeonhole_in_range(reached, cell => cell, 0, cell_count)
   proof are_not_unreachable(reached, distances, done)
   prove every is_inside: PerCell<Bool> {
     if @encloses(is_inside) {

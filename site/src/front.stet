@@ -25,7 +25,6 @@ pub fn Front.new(take chambers: Chambers) -> Front {
   claim every cell: Cell { result.open_cells().has(cell) }
 
   open = List.filled_by(cell_count, cell => Cell(cell)).sorted_by(cell => -chambers.depths[cell])
-  proof grid.covers_all(open)
   Front { open, depths: chambers.depths }
 }
 
@@ -50,16 +49,7 @@ pub fn Front.advance(edit self, goal_from: fn(Cell) -> Cell, edit floor: Floor, 
   }
 
   var still_open = List<Cell>()
-  for k, cell in replace(edit @open, []) {
-    invariant plan.keeps_to(floor)
-    invariant every passed in (old @open)[..k] {
-      still_open.has(passed) or (floor.isolates(passed) and goal_from(passed) == passed)
-    }
-
-    invariant every any_cell: Cell {
-      if (old floor).isolates(any_cell) { floor.isolates(any_cell) }
-    }
-
+  for cell in replace(edit @open, []) {
     if @is_on_front(cell, floor) {
       if goal_from(cell) != cell {
         most_cells = if still_open.is_empty() { cell_count } else { short_search }

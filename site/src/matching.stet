@@ -47,8 +47,6 @@ pub proof fn is_in_rank_with_itself(picture: Picture, destinations: PerCell<Cell
 
   prove every cell: Cell {
     any rank: Cell { may_rank(picture, cell, rank) }
-  } by {
-    has_a_rank(picture, cell)
   }
 }
 

@@ -71,8 +71,6 @@ fn Traffic.plan_by(edit self, floor: Floor, edit plan: Plan, score: fn(Move, Mov
 
   first_turn = Int(@roll() % cell_count)
   for turn in first_turn..first_turn + cell_count {
-    invariant if (old plan).keeps_to(floor) { plan.keeps_to(floor) }
-
     cell = @turns[turn % cell_count]
     if not plan.is_free(cell) or (@wish_x[cell] == 0 and @wish_y[cell] == 0) { continue }
 

@@ -79,20 +79,11 @@ pub proof fn stay_walled_off(before: Tray, after: Tray) {
   claim every grain: Grain { after.is_walled_off(grain) == before.is_walled_off(grain) }
   claim after.walled_off_count() == before.walled_off_count()
 
-  grid.covers_all(before.grains)
-  grid.covers_all(after.grains)
   prove every from: Cell, to: Cell, goal: Cell {
     if after.grains[to] == before.grains[from] {
       before.walls.cut_off(from, goal) == before.walls.cut_off(to, goal)
     }
   }
-
-  prove every grain: Grain { after.is_walled_off(grain) == before.is_walled_off(grain) }
-  count_same(
-    after.grains,
-    grain => after.is_walled_off(grain),
-    grain => before.is_walled_off(grain),
-  )
 }
 
 pub fn Tray.address(edit self, take destinations: PerCell<Cell>) {

@@ -5,9 +5,6 @@ part of matching
 proof fn counts_up(cells: [Cell]) {
   require cells.size == cell_count, every i in 1..cell_count { cells[i - 1] < cells[i] }
   claim every i in 0..cell_count { cells[i] == i }
-
-  prove every i in 0..cell_count { cells[i] >= i }
-  prove every i in 0..cell_count { cells[cell_count - 1 - i] <= cell_count - 1 - i }
 }
 
 // Once the cells are sorted from dark to light, each one's position is a rank that it may have.
@@ -34,14 +31,6 @@ proof fn position_is_a_rank(picture: Picture, order: PerCell<Cell>, position: Ce
   count_join(so_far, rest, color => brightness(color) <= level)
   prove so_far.count(color => brightness(color) <= level) == position + 1
   prove position < sorted.count(color => brightness(color) <= level)
-}
-
-proof fn has_a_rank(picture: Picture, cell: Cell) {
-  claim any rank: Cell { may_rank(picture, cell, rank) }
-
-  level = brightness(picture[cell])
-  darker = picture.count(color => brightness(color) < level)
-  prove may_rank(picture, cell, darker)
 }
 
 // A band has just enough ranks to fill its positions, so sorting by band keeps each in its own.
