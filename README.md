@@ -23,27 +23,49 @@ own. Choosing a picture to start from refills the tray, and that's the only way 
 
 ## The rules
 
-These are proved, for any pictures, any walls and any swaps that the planner proposes:
+### Proved
 
-- The tray always has exactly as many grains of each color as the picture that it was filled from.
-- No two grains share a destination.
-- In a step, a grain either stays where it is or changes places with one neighbor.
-- No swap crosses a wall.
-- The tray makes each legal swap that's proposed, and no others.
-- Changing the walls or the second picture, smearing and shaking move no grain by themselves. The
-  grains only move in steps.
-- A delivery is reported as complete exactly when every grain is at its destination.
+These hold for any pictures, any walls, any commands and any swaps that the planner proposes.
 
-These are only tested:
+- **Colors.** The tray always has exactly as many grains of each color as the picture that it was
+  filled from. Only a refill changes the colors.
+- **Destinations.** No two grains share one. Put each picture's 23,040 cells in order from dark to
+  light, taking ties as you like: a grain's rank in the first is less than 480 from its destination's
+  in the second. That bounds rank and not brightness, which can differ a lot for a very dark or light
+  photo.
+- **Steps.** In a step, a grain either stays where it is or changes places with one neighbor. No swap
+  crosses a wall. The tray makes each legal swap that's proposed, and no others.
+- **Commands and frames.** No command moves a grain, except that a refill lays out the chosen picture.
+  A frame moves grains only by steps, so none gets into or out of a part that's walled off. Once the
+  viewer has chosen the walls, only a wall stroke, a gap or a layout changes them.
+- **What the scene is given.** Its walls are the ones that stop grains, piece for piece. Its colors
+  are the grains' own, and each grain's report says where it is and whether it's delivered. The
+  counters that tell it to redraw go up with every change of walls or colors.
+- **The headline's figures.** A delivery is reported as complete exactly when every grain is at its
+  destination. A count of grains that are delivered, or walled off, is exact. A grain is walled off if
+  walls enclose either it or its destination, and not both.
+- **No stopping short.** When a delivery finishes, every grain that isn't walled off is at its
+  destination, and the report is either "complete" or the number walled off.
 
-- A destination is of similar brightness. Grains and places are paired by rank, from dark to light.
-  For any two of the six pictures, the mean difference is under a tenth of the way from black to
-  white. It can be more for a very dark or light photo.
-- Every grain arrives in the end, unless it's walled off. front.stet says why that should hold for
-  any walls, but it isn't proved.
-- A stroke builds an unbroken wall where it was drawn, and the gap tool removes it.
-- All that's shown: the beads, walls, marks and text. A bead glides about a step behind its grain, so
-  it may seem to clip the end of a wall that the grain went round.
+The proofs stop at `World`, in world.stet, and say nothing about a call that panics or never ends.
+
+### Only tested
+
+- **That a delivery does finish.** front.stet says why it should for any walls. The tests run whole
+  deliveries through all the layouts, among scattered and scribbled walls, and after random strokes,
+  gaps, smears and shakes, and check most of them frame by frame against a plain model of the rooms.
+  There's no bound on the time. In one winding corridor, a cell wide and filling the tray, the front
+  sets only about one cell in a thousand steps.
+- For any two of the six pictures, the mean difference in brightness between a grain and its
+  destination is under a tenth of the way from black to white.
+- A stroke builds an unbroken wall where it was drawn, and the gap tool removes what's under it.
+- The tour, the pace, the mean distance in the headline, and the places that stranded grains borrow.
+- The page: that the controls send the right commands, and that the scene and the text show what the
+  world gives them. A bead glides about a step behind its grain, so it may seem to clip the end of a
+  wall that the grain went round.
+
+At run time, indexes, sums and ranges that the compiler couldn't prove safe are checked, and would
+panic. None of the rules above relies on such a check.
 
 The page's tests use a software GPU. It hasn't been run on a real one, or on a real phone.
 
@@ -56,6 +78,7 @@ It's all in site/src.
 | The rules | tray.stet, with grid, walls and plan. Only the tray can move a grain. |
 | Getting there | delivery.stet plans each step, and runs as Wasm. matching gives out the destinations, atlas and floor find ways round walls, traffic picks the swaps, and front and chambers finish the picture. |
 | The viewer's world | world.stet obeys commands, keeps time and runs the tour, with masonry, layouts, smear and tracker. |
+| The longer proofs | proofs/ has the lemmas for matching and for the floor's floods. |
 | What's seen | pictures/ paints the pictures, and scene/ draws the tray. |
 | The page | app.stet, with controls, keys, shelf and photo, and the views headline, toolbar and sidebar. |
 
