@@ -64,8 +64,8 @@ The proofs stop at `World`, in world.stet, and say nothing about a call that pan
   world gives them. A bead glides about a step behind its grain, so it may seem to clip the end of a
   wall that the grain went round.
 
-At run time, indexes, sums and ranges that the compiler couldn't prove safe are checked, and would
-panic. None of the rules above relies on such a check.
+Indexes, sums and ranges that the compiler couldn't prove safe are checked at run time. So a command
+that named a picture that doesn't exist would panic, though the page offers none.
 
 The page's tests use a software GPU. It hasn't been run on a real one, or on a real phone.
 
