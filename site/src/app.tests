@@ -322,6 +322,20 @@ test "a delivery carries on after the GPU is lost and found" {
   expect shows(tab, cell_at(114, 50), gallery.paint_all()[3].picture[cell_at(114, 50)])
 }
 
+test "the tray is drawn again if the GPU is lost and found while the tab is hidden" {
+  set_time_limit(240s)
+  tab = open_with_gpu()
+  drag(tab, (30.0, 10.0), (30.0, 50.0))
+  wait(100ms)
+  tab.hide()
+  tab.lose_gpu(missing_for: 1s)
+  wait(10s)
+  tab.show()
+  wait(100ms)
+  draw_frame(tab)
+  expect is_wall(tab, 30, 20)
+}
+
 test "the whole tray fits a phone, either way up" {
   tab = open_tab("/")
   (across, down) = each((390, 800), (800, 390))
