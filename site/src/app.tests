@@ -1,3 +1,4 @@
+import random
 import test_tabs { BrowserTab, TestColor, becomes_true, css, open_blank_tab, open_tab, role, wait }
 import ./grid { Cell, cell_at }
 import ./matching
@@ -334,6 +335,27 @@ test "the tray is drawn again if the GPU is lost and found while the tab is hidd
   wait(100ms)
   draw_frame(tab)
   expect is_wall(tab, 30, 20)
+}
+
+test "however the GPU and the tab come and go, the page ends up drawing and obeying" {
+  set_time_limit(480s)
+  tab = open_with_gpu()
+  var rng = random.new(1)
+  tab.click("Pause")
+  for round in 0..6 {
+    for _ in 0..6 {
+      if rng.chance(0.6) { tab.hide() } else { tab.show() }
+      if rng.chance(0.5) { tab.lose_gpu(missing_for: Duration.from_ms(rng.below(3000))) }
+      wait(Duration.from_ms(rng.below(4000)))
+    }
+
+    tab.show()
+    wait(6s)
+    x = F64(20 + 10 * round)
+    drag(tab, (x, 10.0), (x, 50.0))
+    draw_frame(tab)
+    expect is_wall(tab, 20, 20) and is_wall(tab, x, 20)
+  }
 }
 
 test "the whole tray fits a phone, either way up" {
