@@ -23,6 +23,7 @@ const longest_frame_ms = 34.0
 
 var screen: HTMLCanvasElement? = none
 var has_gpu: Bool? = none
+var gpu_losses = 0
 var status = Status {}
 
 // A browser may take its GPU away, as after a long sleep, and then have none for a while.
@@ -32,6 +33,7 @@ task find_gpu {
     if @has_gpu == true {
       await gpu.lost()
       @has_gpu = none
+      @gpu_losses += 1
     }
 
     await sleep(2s)
@@ -47,12 +49,15 @@ task play {
   }
 }
 
+// A scene goes with the GPU that it was made on, so this ends once that's lost. A hidden tab has no
+// frames, and may have found another GPU by the next one.
 fn animate(edit world: World, canvas: HTMLCanvasElement) {
+  earlier_losses = @gpu_losses
   var scene = Scene(world)
   var last_frame = await Window.next_frame()
   loop {
     now = await Window.next_frame()
-    if @has_gpu != true { return }
+    if @gpu_losses != earlier_losses { return }
     seconds = F32(min(now - last_frame, longest_frame_ms) / 1000)
     last_frame = now
 
