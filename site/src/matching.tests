@@ -20,6 +20,23 @@ test "dark grains go to the dark places, even if those are lighter than any grai
     == halves(0x303030, 0x101010)
 }
 
+// A black square, ten cells to a side, on white paper.
+fn blot(x: Int, y: Int) -> Picture {
+  List.filled_by(cell_count, cell => {
+    if x <= grid.column(cell) < x + 10 and y <= grid.row(cell) < y + 10 { 0 } else { 0xffffff }
+  })
+}
+
+test "one small drawing turns into another that has as much ink" {
+  wanted = blot(140, 60)
+  var misplaced = 0
+  for cell, color in delivered(blot(20, 80), wanted) {
+    if color != wanted[cell] { misplaced += 1 }
+  }
+
+  expect misplaced == 0
+}
+
 test "a picture that turns into itself stays as it is" {
   for exhibit in gallery.paint_all() {
     expect destinations(exhibit.picture, exhibit.picture)
