@@ -54,6 +54,7 @@ pub unique type Delivery {
 export fn Delivery.new(first: Picture) -> Delivery {
   claim result.tray.colors == first and result.tray.picture() == first
   claim matching.are_in_rank(result.tray.destinations, first, first)
+  claim matching.keep_contrast(result.tray.destinations, first, first)
 
   tray = Tray(first)
   proof matching.is_in_rank_with_itself(first, tray.destinations)
@@ -69,6 +70,7 @@ export fn Delivery.destination_of(self, grain: Grain) -> Cell { @tray.destinatio
 export fn Delivery.send_to(edit self, second: Picture) {
   claim (@tray.grains, @tray.colors, @tray.walls) == old (@tray.grains, @tray.colors, @tray.walls)
   claim matching.are_in_rank(@tray.destinations, @tray.colors, second)
+  claim matching.keep_contrast(@tray.destinations, @tray.colors, second)
 
   destinations = matching.destinations(@tray.colors, second)
   @start_streaming((edit changed) => changed.address(destinations))

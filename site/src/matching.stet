@@ -41,6 +41,16 @@ pub spec fn are_in_rank(destinations: PerCell<Cell>, first: Picture, second: Pic
   }
 }
 
+// If the darker of two grains has the lighter destination, then both the grains and their
+// destinations are less than 16 levels apart. So no exchange would make the picture much truer.
+pub spec fn keep_contrast(destinations: PerCell<Cell>, first: Picture, second: Picture) -> Bool {
+  every a: Cell, b: Cell {
+    grain_gap = brightness(first[b]) - brightness(first[a])
+    place_gap = brightness(second[destinations[a]]) - brightness(second[destinations[b]])
+    if grain_gap > 0 and place_gap > 0 { grain_gap < 16 and place_gap < 16 }
+  }
+}
+
 pub proof fn is_in_rank_with_itself(picture: Picture, destinations: PerCell<Cell>) {
   require every cell: Cell { destinations[cell] == cell }
   claim are_in_rank(destinations, picture, picture)
@@ -54,6 +64,7 @@ pub proof fn is_in_rank_with_itself(picture: Picture, destinations: PerCell<Cell
 pub fn destinations(first: Picture, second: Picture) -> PerCell<Cell> {
   claim are_distinct(result)
   claim are_in_rank(result, first, second)
+  claim keep_contrast(result, first, second)
 
   places = in_order(second)
   ranks_in(in_order(first)).map(rank => places[rank])

@@ -5,7 +5,7 @@ import ./delivery { Delivery, Summary }
 import ./grid { Cell, PerCell }
 import ./layouts { Layout }
 import ./masonry
-import ./matching { are_in_rank }
+import ./matching { are_in_rank, keep_contrast }
 import ./pictures/gallery { Exhibit }
 import ./reports { Report }
 import ./tracker { Tracker }
@@ -50,6 +50,11 @@ pub type World {
   // The grains are addressed to the picture that the headline names.
   claim @second < @exhibits.size
   claim are_in_rank(@delivery.tray.destinations, @delivery.tray.colors, @exhibits[@second].picture)
+  claim keep_contrast(
+    @delivery.tray.destinations,
+    @delivery.tray.colors,
+    @exhibits[@second].picture,
+  )
   // The scene keeps its walls until the edition changes, and its colors until the filling does. So
   // it misses no change.
   claim every method {
