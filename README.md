@@ -31,8 +31,9 @@ These hold for any pictures, any walls, any commands and any swaps that the plan
   filled from. Only a refill changes the colors.
 - **Destinations.** No two grains share one. Put each picture's 23,040 cells in order from dark to
   light, taking ties as you like: a grain's rank in the first is less than 480 from its destination's
-  in the second. That bounds rank and not brightness, which can differ a lot for a very dark or light
-  photo.
+  in the second. A darker grain only gets a lighter place than another if both the grains and their
+  places are less than 16 levels of brightness apart, out of 255. A grain can still be far from its
+  place's brightness if one picture is much darker than the other, since there are no other grains.
 - **Steps.** In a step, a grain either stays where it is or changes places with one neighbor. No swap
   crosses a wall. The tray makes each legal swap that's proposed, and no others.
 - **Commands and frames.** No command moves a grain, except that a refill lays out the chosen picture.

@@ -7,8 +7,10 @@ import ./tray { Color, Picture }
 
 part proofs/matching
 
-// Cells whose ranks are in the same band count as equally bright.
+// Cells whose ranks are in the same band count as equally bright. A band has up to this many ranks,
+// and spans up to this many levels of brightness in each picture.
 const band_size = cell_count / 48
+const band_levels = 16
 
 // From 0 for black to 255 for white.
 pub fn brightness(color: Color) -> Int {
@@ -66,38 +68,75 @@ pub fn destinations(first: Picture, second: Picture) -> PerCell<Cell> {
   claim are_in_rank(result, first, second)
   claim keep_contrast(result, first, second)
 
-  places = in_order(second)
-  ranks_in(in_order(first)).map(rank => places[rank])
+  (grains, places) = (dark_to_light(first), dark_to_light(second))
+  grain_levels: PerCell<Int> = grains.map(grain => brightness(first[grain]))
+  place_levels: PerCell<Int> = places.map(place => brightness(second[place]))
+  bands = bands_of(grain_levels, place_levels)
+
+  // Each rank in the first picture is paired with one of its own band in the second.
+  place_ranks = ranks_by_hue(second, places, bands)
+  partners = ranks_in(ranks_by_hue(first, grains, bands)).map(position => place_ranks[position])
+  prove every rank: Cell { bands[partners[rank]] == bands[rank] }
+
+  // A grain of a higher band is no darker, and nor is its place. So only those of one band cross.
+  prove every a: Cell, b: Cell {
+    if grain_levels[a] < grain_levels[b] and place_levels[partners[a]] > place_levels[partners[b]] {
+      bands[a] == bands[b]
+    }
+  }
+
+  ranks_in(grains).map(rank => places[partners[rank]])
+}
+
+fn dark_to_light(picture: Picture) -> PerCell<Cell> {
+  claim are_distinct(result) and never_falls(result.map(cell => brightness(picture[cell])))
+  claim every rank, cell in result { may_rank(picture, cell, rank) }
+
+  order = cells_by(cell => brightness(picture[cell]))
+  prove every rank in 0..cell_count { may_rank(picture, order[rank], rank) } by {
+    position_is_a_rank(picture, order, rank)
+  }
+
+  order
+}
+
+// The band of each rank, given its brightness in each picture. A band ends early at a change of
+// brightness, or a little ink would be mixed in with the paper that fills the rest of it.
+fn bands_of(first_levels: PerCell<Int>, second_levels: PerCell<Int>) -> PerCell<Int> {
+  proved require never_falls(first_levels) and never_falls(second_levels)
+  claim never_falls(result)
+  claim every a: Cell, b: Cell {
+    if result[a] == result[b] {
+      a - b < band_size
+        and first_levels[a] - first_levels[b] < band_levels
+        and second_levels[a] - second_levels[b] < band_levels
+    }
+  }
+
+  List.filled_by(cell_count, rank => {
+    rank / band_size
+      + first_levels[rank].floor_div(band_levels)
+      + second_levels[rank].floor_div(band_levels)
+  })
 }
 
 // Within a band, cells go from cool to warm, so that a blue sky gets the bluest grains that it can.
 // Those of one hue go from left to right, so that neighbors travel together.
-fn in_order(picture: Picture) -> PerCell<Cell> {
+fn ranks_by_hue(picture: Picture, cells: PerCell<Cell>, bands: PerCell<Int>) -> PerCell<Cell> {
+  proved require never_falls(bands)
   claim are_distinct(result)
-  claim every position, cell in result {
-    any rank: Cell {
-      may_rank(picture, cell, rank) and rank / band_size == position / band_size
-    }
-  }
+  claim every position, rank in result { bands[rank] == bands[position] }
 
-  dark_to_light = cells_by(cell => brightness(picture[cell]))
-  ranks = ranks_in(dark_to_light)
-  order = cells_by(cell => {
-    warmth = red(picture[cell]) - blue(picture[cell])
-    ranks[cell] / band_size * 1000 + warmth + grid.column(cell)
+  ranks = cells_by(rank => {
+    cell = cells[rank]
+    bands[rank] * 1000 + red(picture[cell]) - blue(picture[cell]) + grid.column(cell)
   })
 
-  prove every rank in 0..cell_count { may_rank(picture, dark_to_light[rank], rank) } by {
-    position_is_a_rank(picture, dark_to_light, rank)
+  prove every position in 0..cell_count { bands[ranks[position]] == bands[position] } by {
+    stays_in_band(ranks, bands, position)
   }
 
-  prove every position in 0..cell_count {
-    ranks[order[position]] / band_size == position / band_size
-  } by {
-    stays_in_band(order.map(cell => ranks[cell]), position)
-  }
-
-  order
+  ranks
 }
 
 // Where each cell comes in an order.

@@ -1,6 +1,10 @@
 // The counting arguments behind the matching's claims.
 part of matching
 
+spec fn never_falls(numbers: [Int]) -> Bool {
+  every i in 0..numbers.size, j in 0..i { numbers[j] <= numbers[i] }
+}
+
 // The only way to list all the cells in rising order is 0, 1, 2 and so on.
 proof fn counts_up(cells: [Cell]) {
   require cells.size == cell_count, every i in 1..cell_count { cells[i - 1] < cells[i] }
@@ -34,12 +38,16 @@ proof fn position_is_a_rank(picture: Picture, order: PerCell<Cell>, position: Ce
 }
 
 // A band has just enough ranks to fill its positions, so sorting by band keeps each in its own.
-proof fn stays_in_band(ranks: [Cell], position: Cell) {
-  require ranks.size == cell_count, are_distinct(ranks)
-  require every i in 0..cell_count, j in 0..i { ranks[j] / band_size <= ranks[i] / band_size }
-  claim ranks[position] / band_size == position / band_size
+proof fn stays_in_band(ranks: PerCell<Cell>, bands: PerCell<Int>, position: Cell) {
+  require are_distinct(ranks), never_falls(bands)
+  require every i in 0..cell_count, j in 0..i { bands[ranks[j]] <= bands[ranks[i]] }
+  claim bands[ranks[position]] == bands[position]
 
-  start = ranks[position] / band_size * band_size
-  pigeonhole_in_range(ranks[..position + 1], rank => rank, 0, start + band_size)
-  pigeonhole_in_range(ranks[position..], rank => rank, start, cell_count)
+  if bands[ranks[position]] < bands[position] {
+    pigeonhole_in_range(ranks[..position + 1], rank => rank, 0, position)
+  }
+
+  if bands[ranks[position]] > bands[position] {
+    pigeonhole_in_range(ranks[position..], rank => rank, position + 1, cell_count)
+  }
 }
