@@ -66,6 +66,10 @@ export fn Delivery.reports(self) -> PerCell<Report> { reports_from(@tray) }
 export fn Delivery.grain_in(self, cell: Cell) -> Grain { @tray.grains[cell] }
 export fn Delivery.destination_of(self, grain: Grain) -> Cell { @tray.destinations[grain] }
 
+export fn Delivery.cell_of(self, grain: Grain) -> Cell {
+  @tray.grains.find(grain) else panic("every grain is in the tray")
+}
+
 // Sends the grains to their places in another picture, from wherever they are.
 export fn Delivery.send_to(edit self, second: Picture) {
   claim (@tray.grains, @tray.colors, @tray.walls) == old (@tray.grains, @tray.colors, @tray.walls)

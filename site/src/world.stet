@@ -127,7 +127,7 @@ pub fn World.obey(edit self, command: Command) {
 }
 
 fn World.follow(edit self, cell: Cell) {
-  @tracker = Tracker(@delivery.grain_in(cell), grid.center(cell))
+  @tracker = Tracker(@delivery.grain_in(cell), cell)
 }
 
 fn World.rebuild(edit self, change: fn(edit Walls)) {
@@ -205,13 +205,13 @@ pub fn World.advance(edit self, seconds: F32) -> F32 {
     if not @delivery.is_finished() {
       @delivery.step()
       spec journey = Journey { stops: journey.stops + [@delivery.tray.grains] }
+      if edit @tracker is some(tracker) { tracker.update(@delivery.cell_of(tracker.grain), @walls) }
     }
 
     @steps_owed -= 1
   }
 
   @reports = @delivery.reports()
-  if edit @tracker is some(tracker) { tracker.update(@reports[tracker.grain]) }
   if @is_touring and @clock >= 0 and @delivery.summary() == :delivered { @linger(seconds) }
   steps
 }

@@ -2,6 +2,7 @@
 import gpu
 import graphics { RenderPass }
 import shading { Quad, Rgb, Vec2, abs, black, smoothstep, srgb, white }
+import ../grid { center }
 import ../masonry { distance_to_line }
 import ../tracker { Tracker }
 
@@ -17,15 +18,19 @@ pub fn ring(center: Vec2, radius: F32, color: Rgb = white) -> Mark {
 
 // The grain's trail, a ring round it, and a target on its destination.
 pub fn marks_of(tracker: Tracker, destination: Vec2) -> List<Mark> {
-  var marks = List<Mark>()
-  for k in 1..tracker.trail.size {
-    marks.push(Mark { from: tracker.trail[k - 1], to: tracker.trail[k], radius: 0, color: gold })
+  // The line joins the middles of the sides that the grain crossed, so a staircase comes out
+  // straight.
+  var marks = List<Mark>(), from = center(tracker.trail[0])
+  for k, cell in tracker.trail {
+    to = center(cell).mix(center(tracker.trail.get(k + 1) else cell), 0.5)
+    if to != from { marks.push(Mark { from, to, radius: 0, color: gold }) }
+    from = to
   }
 
   marks + [
     ring(destination, 1.4, color: gold),
     ring(destination, 3, color: gold),
-    ring(tracker.place, 2.2),
+    ring(center(tracker.cell()), 2.2),
   ]
 }
 

@@ -62,6 +62,6 @@ test "at any pace, a trail runs unbroken from where its grain was picked, and th
     }
 
     // A trail that refused to grow would cross no wall either.
-    expect (end - reports.place_in(world.reports[grain])).length() < 2
+    expect end == reports.place_in(world.reports[grain])
   }
 }
