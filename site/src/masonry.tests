@@ -29,6 +29,19 @@ test "a stroke along the rim builds nothing" {
   expect walls == Walls()
 }
 
+test "a stroke that leaves the tray meets the rim where the pointer did" {
+  var walls = Walls(), wanted = Walls()
+  build(edit walls, vec2(100, 5), vec2(130, -25))
+  build(edit wanted, vec2(100, 5), vec2(105, 0))
+  expect pieces(walls) == pieces(wanted)
+}
+
+test "a stroke that passes outside a corner builds nothing" {
+  var walls = Walls()
+  build(edit walls, vec2(-20, 10), vec2(10, -20))
+  expect pieces(walls).size == 0
+}
+
 test "knocking down opens a gap as wide as the brush" {
   var walls = divider(40, [])
   knock_down(edit walls, vec2(10, 20), vec2(60, 20), 2)
