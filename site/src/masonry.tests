@@ -1,3 +1,4 @@
+import math
 import random
 import ./helpers { chamber_count, divider }
 
@@ -49,9 +50,13 @@ test "knocking down opens a gap as wide as the brush" {
 }
 
 // A place in tenths of a cell, anywhere on the tray.
-data Spot { x: Int, y: Int } where 0 <= x <= 10 * width and 0 <= y <= 10 * height
+data Spot { x: Int, y: Int, is_spread: Bool } where 0 <= x <= 10 * width and 0 <= y <= 10 * height
 
-fn Spot.place(self) -> Vec2 { vec2(F32(@x), F32(@y)) / 10 }
+// Generated numbers are mostly small, which would keep every stroke in the top left corner.
+fn Spot.place(self) -> Vec2 {
+  if not @is_spread { return vec2(F32(@x), F32(@y)) / 10 }
+  vec2(F32(@x * 769 % (10 * width + 1)), F32(@y * 487 % (10 * height + 1))) / 10
+}
 
 // How far a place is from a stroke. It shares no code with distance_to_line.
 fn plain_distance(place: Vec2, from: Vec2, to: Vec2) -> F32 {
@@ -98,6 +103,41 @@ test "any stroke builds one unbroken wall from end to end, close to its line" (
 }
 
 fn inside_rim(place: Vec2) -> Vec2 { place.max(vec2(1, 1)).min(vec2(width - 1, height - 1)) }
+
+// A drag goes on beyond the rim, so this spreads the spots over the tray and as much again each
+// way.
+fn Spot.far_place(self) -> Vec2 { @place() * 3 - vec2(width, height) }
+
+test "a stroke on or off the tray has a wall all along it, and nowhere else" (
+  from: Spot,
+  to: Spot,
+) {
+  (start, end) = (from.far_place(), to.far_place())
+  var walls = Walls()
+  build(edit walls, start, end)
+  posts = pieces(walls).flat_map(((a, b)) => [a.place(), b.place()])
+  expect posts.all(post => plain_distance(post, start, end) < 1.42)
+
+  // A stroke that's shorter than a cell may build nothing, and so may one that skims the rim.
+  if (end - start).length() < 2 { return }
+  for k in 0..=200 {
+    place = start.mix(end, F32(k) / 200)
+    if 2 < place.x < width - 2 and 2 < place.y < height - 2 {
+      expect posts.any(post => (post - place).length() < 1.6)
+    }
+  }
+}
+
+test "a stroke right across the tray leaks nowhere, however far off its ends are" (
+  through: Spot,
+  degrees: u8,
+) {
+  middle = through.place().max(vec2(3, 3)).min(vec2(width - 3, height - 3))
+  reach = shading.direction(F32(degrees) * math.tau / 360) * 300
+  var walls = Walls()
+  build(edit walls, middle - reach, middle + reach)
+  expect chamber_count(walls) == 2
+}
 
 test "any stroke adds the same wall to those that stand, and removes none" (
   from: Spot,
