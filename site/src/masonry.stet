@@ -12,9 +12,29 @@ fn post_near(place: Vec2) -> Post {
   Post { x: place.x.round().to_int_clamped(0, width), y: place.y.round().to_int_clamped(0, height) }
 }
 
+// The part of a line that's on the tray. An end that's already there stays exactly where it is, so
+// that one stroke joins the next.
+fn clipped(from: Vec2, to: Vec2) -> (Vec2, Vec2)? {
+  (across, down) = (shares_beyond(from.x, to.x, width), shares_beyond(from.y, to.y, height))
+  (before, after) = (max(across.0, down.0), max(across.1, down.1))
+  if before + after > 1 { return none }
+  (from + (to - from) * before, to + (from - to) * after)
+}
+
+// On one axis, how much of a line is beyond the rim at its start, and at its end.
+fn shares_beyond(from: F32, to: F32, size: F32) -> (F32, F32) {
+  (near_from, near_to) = (from.clamp(0, size), to.clamp(0, size))
+  if from == to {
+    return if near_from == from { (0, 0) } else { (1, 1) }
+  }
+
+  (((near_from - from) / (to - from)).abs(), ((near_to - to) / (to - from)).abs())
+}
+
 // Builds an unbroken wall, as a staircase that keeps close to the line.
 pub fn build(edit walls: Walls, from: Vec2, to: Vec2) {
-  (start, end) = (post_near(from), post_near(to))
+  on_tray = clipped(from, to) else return
+  (start, end) = (post_near(on_tray.0), post_near(on_tray.1))
   (across, down) = ((end.x - start.x).abs(), (end.y - start.y).abs())
   var post = start
   while post != end {
