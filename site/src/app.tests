@@ -107,6 +107,19 @@ test "dragging draws a wall, the gap tool opens it, and a layout replaces it" {
   expect not is_wall(tab, 30, 40) and is_wall(tab, 48, 24)
 }
 
+test "a gap that's one cell wide can be seen" {
+  set_time_limit(240s)
+  tab = open_with_gpu()
+  drag(tab, (30.0, 10.0), (30.0, 30.0))
+  drag(tab, (30.0, 31.0), (30.0, 50.0))
+  point_at(tab, 5, 5)
+  draw_frame(tab)
+  expect is_wall(tab, 30, 29) and is_wall(tab, 30, 32)
+
+  // The sky there has little green, and a rail has a lot.
+  for y in [30.3, 30.5, 30.7] { expect color_at(tab, 30, y).g < 120 }
+}
+
 test "a second finger doesn't join in a stroke" {
   set_time_limit(240s)
   tab = open_with_gpu()
