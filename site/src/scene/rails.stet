@@ -7,6 +7,7 @@ import ../walls { Walls }
 
 const ivory = rgb(1, 0.95, 0.84)
 const ink = rgb(0.004, 0.003, 0.012)
+const ivory_radius: F32 = 0.5
 const smoothing_rounds = 8
 
 data Rail { from: Vec2, to: Vec2 }
@@ -61,7 +62,7 @@ pub fn Rails.draw(self, edit pass: RenderPass, pixel_size: F32) {
   })
 
   @draw_layer(edit pass, Layer { color: ink, radius: 0.8, blur: pixel_size * 0.6 })
-  @draw_layer(edit pass, Layer { color: ivory, radius: 0.5, blur: pixel_size * 0.6 })
+  @draw_layer(edit pass, Layer { color: ivory, radius: ivory_radius, blur: pixel_size * 0.6 })
 }
 
 data Layer { color: Rgb, opacity: F32 = 1, radius: F32, blur: F32, shift: Vec2 = Vec2.zero() }
