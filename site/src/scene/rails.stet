@@ -2,6 +2,7 @@
 import gpu
 import graphics { RenderPass }
 import shading { Quad, Rgb, Vec2, rgb, smoothstep, vec2 }
+import ../grid
 import ../masonry { Post, distance_to_line }
 import ../walls { Walls }
 
@@ -47,9 +48,15 @@ fn number_of(post: Post, edit numbers: Map<Post, Size>, edit joints: List<Joint>
 
 // A joint stays within half a cell of its post, so no grain is drawn on the wrong side of a rail.
 fn Joint.eased(self, place: Vec2, places: [Vec2]) -> Vec2 {
-  [before, after] = @neighbors else return @post
-  shift = (places[before] + place + places[after]) / 3 - @post
-  @post + shift.map(part => part.clamp(-0.5, 0.5))
+  is_on_rim = not (0 < @post.x < grid.width and 0 < @post.y < grid.height)
+  wanted = match @neighbors {
+    // A loose end is drawn back, or its round tip would hide a narrow gap.
+    [only] if not is_on_rim => @post + (places[only] - @post).normalize_or_zero() * ivory_radius
+    [before, after] => (places[before] + place + places[after]) / 3
+    else => @post
+  }
+
+  @post + (wanted - @post).map(part => part.clamp(-0.5, 0.5))
 }
 
 pub fn Rails.draw(self, edit pass: RenderPass, pixel_size: F32) {
