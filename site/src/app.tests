@@ -400,3 +400,10 @@ test "the grains wait while the world is paused, and then set off" {
   draw_frame(tab)
   expect probes.count(cell => shows(tab, cell, first[cell])) <= 1
 }
+
+test "holding P down leaves the world paused" {
+  tab = open_tab("/")
+  tab.key_down("p")
+  tab.key_repeat("p")
+  expect tab.is_visible("Play")
+}
