@@ -407,3 +407,17 @@ test "holding P down leaves the world paused" {
   tab.key_repeat("p")
   expect tab.is_visible("Play")
 }
+
+test "holding any letter down leaves the controls as one press did" {
+  tab = open_tab("/")
+  for letter in "abcdefghijklmnopqrstuvwxyz".chars {
+    tab.key_down("{letter}")
+    pressed = tab.screen()
+    for _ in 0..2 {
+      tab.key_repeat("{letter}")
+      expect tab.screen() == pressed
+    }
+
+    tab.key_up("{letter}")
+  }
+}
