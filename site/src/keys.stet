@@ -20,6 +20,9 @@ var listener = Listener()
 
 pub fn press(event: KeyEvent) {
   shortcut = @listener.press(event, @bindings) else return
+
+  // A key that's held goes on shaking, but doesn't flip a switch back and forth.
+  if event.repeat and shortcut != :shake { return }
   match shortcut {
     :choose(tool) => controls.choose_tool(tool)
     :shake => controls.send(:shake)
