@@ -107,6 +107,31 @@ test "dragging draws a wall, the gap tool opens it, and a layout replaces it" {
   expect not is_wall(tab, 30, 40) and is_wall(tab, 48, 24)
 }
 
+// Moves the focus on, as someone with no pointer would, until it gets to the tray.
+fn tab_to_tray(tab: BrowserTab) {
+  for _ in 0..40 {
+    if not tab.is_focused(css("#tray")) { tab.press("tab") }
+  }
+
+  expect tab.is_focused(css("#tray"))
+}
+
+fn press_times(tab: BrowserTab, key: Str, times: Int) {
+  for _ in 0..times { tab.press(key) }
+}
+
+test "a wall can be drawn with only the keyboard" {
+  set_time_limit(240s)
+  tab = open_with_gpu()
+  tab_to_tray(tab)
+
+  // The brush starts in the middle, and moves two cells at a time.
+  press_times(tab, "up", 5)
+  press_times(tab, "shift+left", 10)
+  draw_frame(tab)
+  expect is_wall(tab, 86, 50) and not is_wall(tab, 96, 55)
+}
+
 test "a gap that's one cell wide can be seen" {
   set_time_limit(240s)
   tab = open_with_gpu()
