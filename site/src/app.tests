@@ -1,5 +1,6 @@
 import random
 import test_tabs { BrowserTab, TestColor, becomes_true, css, open_blank_tab, open_tab, role, wait }
+import ./commands { Tool }
 import ./grid { Cell, cell_at }
 import ./matching
 import ./pictures/gallery
@@ -130,6 +131,28 @@ test "a wall can be drawn with only the keyboard" {
   press_times(tab, "shift+left", 10)
   draw_frame(tab)
   expect is_wall(tab, 86, 50) and not is_wall(tab, 96, 55)
+}
+
+test "every tool works with only the keyboard" {
+  set_time_limit(480s)
+  tab = open_with_gpu()
+  tab.press_in("Go on to the next picture", "space")
+  for tool in Tool.all {
+    // The picture is finished, and has a wall across its middle.
+    for label in ["Start from Sunset", "Turn into Sunset", "Gates"] { tab.press_in(label, "enter") }
+    tab_to_tray(tab)
+    tab.press(tool.key)
+
+    // This drags from the middle to (116, 60), and then takes the brush back there.
+    press_times(tab, "shift+right", 10)
+    press_times(tab, "left", 10)
+    wait(2500ms)
+    draw_frame(tab)
+    expect is_wall(tab, 99, 60) == (tool == :wall)
+    expect is_wall(tab, 110, 60) == (tool != :gap)
+    expect (summary(tab) != "Every pixel delivered") == (tool == :smear)
+    expect is_gold(color_at(tab, 116.5, 63.5)) == (tool == :follow)
+  }
 }
 
 test "a gap that's one cell wide can be seen" {
