@@ -17,6 +17,8 @@ and then a bright front closes in and sets it. Left alone, the same grains go on
 | See the **currents** | C | Each moving grain is colored by its heading. |
 | Pause | P | The slow speed shows single swaps. |
 
+With no pointer, Tab to the tray. The arrow keys move the brush, and with Shift they drag it.
+
 There are six pictures and six layouts of walls to choose from. A photo of your own can be either
 picture, and stays on your device. The walls change with each picture until you draw or choose your
 own. Choosing a picture to start from refills the tray, and that's the only way to get new colors.

@@ -38,7 +38,11 @@ main {
 
 .toolbar { grid-area: toolbar; display: flex; flex-wrap: wrap; align-items: center; gap: 0.5rem 1rem; }
 .toolbar > button[aria-pressed="true"] { background: var(--primary); color: var(--primary-foreground); }
-.hint { flex: 1 1 0; min-width: 0; margin: 0; overflow: hidden; text-overflow: ellipsis; white-space: nowrap; }
+.hint, #key-hint { flex: 1 1 0; min-width: 0; margin: 0; overflow: hidden; text-overflow: ellipsis; white-space: nowrap; }
+
+/* While the keyboard is on the tray and the pointer isn't, its hint takes the place of the tool's. */
+main:has(#tray:focus-visible:not(:hover)) .hint,
+main:not(:has(#tray:focus-visible:not(:hover))) #key-hint { display: none; }
 
 aside { grid-area: side; display: flex; flex-direction: column; gap: 1.1rem; min-height: 0; overflow-y: auto; }
 aside section { display: grid; gap: 0.35rem; }
@@ -58,7 +62,7 @@ aside header { display: flex; justify-content: space-between; align-items: cente
   .headline { flex-direction: column; }
   .stage { position: sticky; top: 0; z-index: 1; aspect-ratio: 1.6; }
   .toolbar { gap: 0.5rem; }
-  .hint { flex-basis: 100%; order: 1; }
+  .hint, #key-hint { flex-basis: 100%; order: 1; }
   aside { overflow: visible; }
 }
 
@@ -69,5 +73,5 @@ aside header { display: flex; justify-content: space-between; align-items: cente
 /* A phone on its side has little height to spare. */
 @media (max-height: 450px) {
   main { grid-template-columns: minmax(0, 1fr) 14rem; gap: 0.4rem 0.75rem; padding: 0.5rem; }
-  .hint { display: none; }
+  .hint, #key-hint { display: none; }
 }

@@ -77,14 +77,18 @@ view Page() {
     <DropZone class="stage" on.files={shelf.add_photo(:second, value)}>
       <canvas
         id="tray"
-        role="img"
+        role="application"
+        tabindex="0"
         aria-label="A tray of colored grains, which are sorting themselves into a picture"
+        aria-describedby="key-hint"
         on.mount={@screen = element}
         on.pointerdown={controls.press(event)}
         on.pointermove={controls.move(event)}
         on.pointerup={controls.release(event)}
         on.pointercancel={controls.release(event)}
         on.pointerleave={controls.leave()}
+        on.keydown={controls.steer(event)}
+        on.blur={controls.leave()}
       ></canvas>
       if @has_gpu == false {
         <p role="alert">"This page needs a browser that has WebGPU."</p>

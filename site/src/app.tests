@@ -124,7 +124,10 @@ fn press_times(tab: BrowserTab, key: Str, times: Int) {
 test "a wall can be drawn with only the keyboard" {
   set_time_limit(240s)
   tab = open_with_gpu()
+  hint = "Arrows move the brush, and Shift drags it."
+  expect not tab.is_visible(hint)
   tab_to_tray(tab)
+  expect tab.is_visible(hint)
 
   // The brush starts in the middle, and moves two cells at a time.
   press_times(tab, "up", 5)
@@ -143,7 +146,7 @@ test "every tool works with only the keyboard" {
     tab_to_tray(tab)
     tab.press(tool.key)
 
-    // This drags from the middle to (116, 60), and then takes the brush back there.
+    // This drags from the middle to (116, 60), and then takes the brush away.
     press_times(tab, "shift+right", 10)
     press_times(tab, "left", 10)
     wait(2500ms)

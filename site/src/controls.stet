@@ -15,7 +15,7 @@ pub var is_paused = false
 pub var shows_currents = false
 pub var is_touring = true
 
-// Where the pointer is, in cells, while it's over the tray or dragging.
+// Where the brush is, in cells, while a pointer or the arrow keys have it on the tray.
 pub var pointer: Vec2? = none
 
 // Only one pointer draws at a time, or a second finger would be joined to the first by a wall.
@@ -67,4 +67,23 @@ pub fn release(event: PointerEvent) {
 
 pub fn leave() {
   if @drawing_pointer is none { @pointer = none }
+}
+
+// The arrow keys move the brush two cells at a time, and with Shift they drag it.
+pub fn steer(event: KeyEvent) {
+  if @drawing_pointer is not none or event.alt or event.ctrl or event.meta { return }
+  stride = match event.key {
+    "ArrowLeft" => vec2(-2, 0)
+    "ArrowRight" => vec2(2, 0)
+    "ArrowUp" => vec2(0, -2)
+    "ArrowDown" => vec2(0, 2)
+    else => return
+  }
+
+  event.prevent_default()
+  corner = vec2(grid.width, grid.height)
+  from = @pointer else corner / 2
+  to = (from + stride).max(Vec2.zero()).min(corner)
+  if event.shift { send(:stroke(@tool, from, to)) }
+  @pointer = to
 }

@@ -28,6 +28,7 @@ pub view Toolbar() {
       "Shake"
     </button>
     <p class="muted hint">{controls.tool.hint}</p>
+    <p id="key-hint" class="muted">"Arrows move the brush, and Shift drags it."</p>
     <button
       aria-pressed={controls.shows_currents}
       data-tip="Color each grain by the way that it's heading"
