@@ -126,9 +126,7 @@ pub fn World.obey(edit self, command: Command) {
   }
 }
 
-fn World.follow(edit self, cell: Cell) {
-  @tracker = Tracker(@delivery.grain_in(cell), cell)
-}
+fn World.follow(edit self, cell: Cell) { @tracker = Tracker(@delivery.grain_in(cell), cell) }
 
 fn World.rebuild(edit self, change: fn(edit Walls)) {
   claim @walls == old @walls or @tour_layout is none
