@@ -20,8 +20,26 @@ and then a bright front closes in and sets it. Left alone, the same grains go on
 With no pointer, Tab to the tray. The arrow keys move the brush, and with Shift they drag it.
 
 There are six pictures and six layouts of walls to choose from. A photo of your own can be either
-picture, and stays on your device. The walls change with each picture until you draw or choose your
-own. Choosing a picture to start from refills the tray, and that's the only way to get new colors.
+picture, and stays on your device. Each time that the tour goes on to another picture it changes the
+walls, until you draw or choose your own. Choosing a picture to start from refills the tray, and
+that's the only way to get new colors.
+
+## Questions for the owner
+
+1. **Should a viewer's work be kept?** A click on a layout replaces the walls that they drew, with no
+   undo, and a reload loses their walls and photos.
+2. **Should the tour go on when a few grains are walled off?** It waits for a gap. But drawing twice
+   over a slanting wall shuts in cells that the wall itself hides, so the headline may say "40 grains
+   are walled off" with no enclosure in sight. Marking those grains would be another answer.
+3. **Should a photo's brightness be adjusted?** Its colors are kept as they are. A sunset at an eighth
+   of its brightness makes a dim sunflower, whose grains are a mean of 93 levels from their places.
+   And a plain background in the second picture comes out dark at the top and light at the bottom.
+4. **Does the slowest maze matter?** Zigzags and spirals such as a hand could draw take under two
+   minutes. But one winding corridor, a cell wide and filling the tray, is only a tenth delivered
+   after twenty. Mending that would take another way of finishing a picture.
+5. **May a bead seem to clip a wall?** It glides straight after its grain, so it cuts the corner when
+   that goes round a wall's end: by under a cell at 60 frames a second, but by up to five at the
+   fast speed and 30 frames. Following each swap would mean sending every step to the GPU.
 
 ## The rules
 
@@ -51,21 +69,23 @@ These hold for any pictures, any walls, any commands and any swaps that the plan
   destination, and the report is either "complete" or the number walled off.
 
 The proofs stop at `World`, in world.stet, and say nothing about a call that panics or never ends.
+They don't say that any grain moves, since a planner that proposed no swaps would meet them all.
 
 ### Only tested
 
 - **That a delivery does finish.** front.stet says why it should for any walls. The tests run whole
   deliveries through all the layouts, among scattered and scribbled walls, and after random strokes,
   gaps, smears and shakes, and check most of them frame by frame against a plain model of the rooms.
-  There's no bound on the time. In one winding corridor, a cell wide and filling the tray, the front
-  sets only about one cell in a thousand steps.
+  There's no bound on the time.
 - For any two of the six pictures, the mean difference in brightness between a grain and its
   destination is under a tenth of the way from black to white.
-- A stroke builds an unbroken wall where it was drawn, and the gap tool removes what's under it.
+- A stroke builds an unbroken wall where it was drawn, even if it leaves the tray, and the gap tool
+  removes what's under it. A wall that lacks a single piece is drawn with a break there.
+- A followed grain's trail is drawn round the walls, unless one is built across it later. Only the
+  adding of each cell to the trail is proved to keep to them.
 - The tour, the pace, the mean distance in the headline, and the places that stranded grains borrow.
 - The page: that the controls send the right commands, and that the scene and the text show what the
-  world gives them. A bead glides about a step behind its grain, so it may seem to clip the end of a
-  wall that the grain went round.
+  world gives them, even after the GPU has been lost.
 
 Indexes, sums and ranges that the compiler couldn't prove safe are checked at run time. So a command
 that named a picture that doesn't exist would panic, though the page offers none.

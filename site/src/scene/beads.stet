@@ -24,7 +24,7 @@ pub fn Beads.new(first: Picture, reports: [Report]) -> Beads {
 }
 
 // Moves the beads after their grains. Their lag is counted in steps, so that at any speed a bead
-// stays too close to its grain to cut the corner of a wall.
+// stays about a step behind its grain.
 pub fn Beads.follow(edit self, reports: [Report], steps: F32, seconds: F32) {
   latest = gpu.Buffer.of(reports)
   (head_pull, tail_pull, wake_pull) =
