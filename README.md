@@ -24,22 +24,33 @@ picture, and stays on your device. Each time that the tour goes on to another pi
 walls, until you draw or choose your own. Choosing a picture to start from refills the tray, and
 that's the only way to get new colors.
 
-## Questions for the owner
+The button of a layout is shown as chosen exactly while the walls that stand are that layout's,
+however they came to be. The Follow brush is a cross, and the followed grain has a ring. A mouse with
+no button held never draws.
 
-1. **Should a viewer's work be kept?** A click on a layout replaces the walls that they drew, with no
-   undo, and a reload loses their walls and photos.
-2. **Should the tour go on when a few grains are walled off?** It waits for a gap. But drawing twice
-   over a slanting wall shuts in cells that the wall itself hides, so the headline may say "40 grains
-   are walled off" with no enclosure in sight. Marking those grains would be another answer.
-3. **Should a photo's brightness be adjusted?** Its colors are kept as they are. A sunset at an eighth
-   of its brightness makes a dim sunflower, whose grains are a mean of 93 levels from their places.
-   And a plain background in the second picture comes out dark at the top and light at the bottom.
-4. **Does the slowest maze matter?** Zigzags and spirals such as a hand could draw take under two
-   minutes. But one winding corridor, a cell wide and filling the tray, is only a tenth delivered
-   after twenty. Mending that would take another way of finishing a picture.
-5. **May a bead seem to clip a wall?** It glides straight after its grain, so it cuts the corner when
-   that goes round a wall's end: by under a cell at 60 frames a second, but by up to five at the
-   fast speed and 30 frames. Following each swap would mean sending every step to the GPU.
+## When grains are walled off
+
+A room is a set of cells that grains can pass between. Take the rooms that hold a walled-off grain,
+and leave out the one with the most cells, or in a tie the one that starts first in reading order.
+The rest are **shut rooms**. Each piece of wall between a shut room and another room is marked in the
+headline's warning color, and a small shut room also gets a spot that's over five cells across. The
+marks are right by the next frame, even while paused, and only the walls and the pictures change them.
+
+The tour stays on a complete picture for 6 seconds. If a delivery finishes with grains walled off, it
+stays for 20, and then goes on with the walls as they stand. Either wait follows Pause and the speeds,
+and starts again at each command.
+
+## Limits
+
+- A layout replaces the walls that you drew, with no undo, and a reload forgets walls and photos.
+- A photo's colors are never adjusted, however dark it is. A sunset at an eighth of its brightness
+  makes a dim sunflower. A plain background in the second picture may come out as a gradient, dark at
+  the top and light at the bottom.
+- A delivery has no bound on its time. Zigzags and spirals such as a hand could draw take under two
+  minutes, but one winding corridor, a cell wide and filling the tray, is only a tenth delivered after
+  twenty.
+- A bead glides straight after its grain, so it may cut a wall's end: by under a cell at 60 frames a
+  second, and by up to five at the fast speed and 30 frames.
 
 ## The rules
 
