@@ -1,3 +1,5 @@
+import shading { vec2 }
+import ./commands { Command }
 import ./grid { Cell, Column, PerCell, Row, cell_at, cell_count, width }
 import ./walls { Walls }
 
@@ -32,3 +34,10 @@ pub fn rooms_of(walls: Walls) -> PerCell<Cell> {
 }
 
 pub fn chamber_count(walls: Walls) -> Int { Set.of(rooms_of(walls)).size }
+
+pub fn line(from: (F32, F32), to: (F32, F32)) -> Command {
+  :stroke(:wall, vec2(from.0, from.1), vec2(to.0, to.1))
+}
+
+// One slanting wall that's gone over twice, which shuts in some cells that it hides.
+pub fn doubled_wall() -> List<Command> { [line((40, 30), (150, 90)), line((40, 31), (150, 89))] }

@@ -1,7 +1,7 @@
 import random { Rng }
 import shading { Vec2, vec2 }
 import ./grid { cell_at, cell_count }
-import ./helpers { rooms_of }
+import ./helpers { doubled_wall, rooms_of }
 import ./pictures/gallery
 import ./reports
 
@@ -207,4 +207,26 @@ test "a tray that's scribbled over, or cut into columns or single cells, still c
 
 fn columns() -> List<(Vec2, Vec2)> {
   List.filled_by(grid.width, x => (vec2(F32(x), 0), vec2(F32(x), grid.height)))
+}
+
+// ## The tour, when grains are walled off
+
+// The tray has no walls but these.
+fn world_after(commands: [Command]) -> World {
+  var world = new_world()
+  world.obey(:lay_out(:open))
+  for command in commands { world.obey(command) }
+  world
+}
+
+test "the tour goes on twenty seconds after a wall that was drawn twice has held it up" {
+  set_time_limit(240s)
+  var world = world_after(doubled_wall())
+  drawn = world.walls
+  expect finish(edit world, 60) == 106
+  run_for(edit world, 19)
+  expect world.exhibits[world.second].title == "Owl"
+  run_for(edit world, 2)
+  expect world.exhibits[world.second].title == "Butterfly"
+  expect world.walls == drawn and masonry.pieces(world.walls).size == 268
 }
