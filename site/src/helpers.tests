@@ -41,3 +41,8 @@ pub fn line(from: (F32, F32), to: (F32, F32)) -> Command {
 
 // One slanting wall that's gone over twice, which shuts in some cells that it hides.
 pub fn doubled_wall() -> List<Command> { [line((40, 30), (150, 90)), line((40, 31), (150, 89))] }
+
+// The four sides of a box, from one corner to the opposite one.
+pub fn box(a: (F32, F32), b: (F32, F32)) -> List<Command> {
+  [line(a, (b.0, a.1)), line((b.0, a.1), b), line(b, (a.0, b.1)), line((a.0, b.1), a)]
+}

@@ -1,7 +1,7 @@
 import random { Rng }
 import shading { Vec2, vec2 }
 import ./grid { cell_at, cell_count }
-import ./helpers { doubled_wall, rooms_of }
+import ./helpers { box, doubled_wall, rooms_of }
 import ./pictures/gallery
 import ./reports
 
@@ -229,4 +229,54 @@ test "the tour goes on twenty seconds after a wall that was drawn twice has held
   run_for(edit world, 2)
   expect world.exhibits[world.second].title == "Butterfly"
   expect world.walls == drawn and masonry.pieces(world.walls).size == 268
+}
+
+test "with the tour off, a delivery that's held up stays as it is" {
+  set_time_limit(240s)
+  var world = world_after(doubled_wall() + [Command.set_touring(false)])
+  expect finish(edit world, 60) == 106
+  run_for(edit world, 120)
+  expect world.status().summary == :blocked(106) and world.exhibits[world.second].title == "Owl"
+}
+
+// The first picture has been shaken a little, so it doesn't take long to put right.
+fn stirred_world() -> World {
+  var world = world_after([:send_to(0), :shake])
+  run_for(edit world, 3)
+  world
+}
+
+fn any_box(edit rng: Rng) -> List<Command> {
+  (x, y) = (F32(rng.below(150)), F32(rng.below(80)))
+  box((x, y), (x + F32(2 + rng.below(40)), y + F32(2 + rng.below(40))))
+}
+
+test "however a delivery ends, the tour goes on when it has been left alone for its wait" {
+  set_time_limit(240s)
+  box_count = each(0..4)
+  var world = stirred_world(), rng = random.new(box_count)
+  for _ in 0..box_count {
+    for command in any_box(edit rng) { world.obey(command) }
+  }
+
+  drawn = world.walls
+  wait: F32 = if box_count == 0 { 6 } else { 20 }
+  var waited: F32 = 0
+  var interruptions: List<Command> = [:stop_following, :stroke(:gap, vec2(-9, -9), vec2(-9, -9))]
+  for _ in 0..2000 {
+    // A frame takes no time while the world is paused.
+    seconds = if rng.chance(0.2) { 0 } else { F32(rng.float() * 0.4) }
+    _ = world.advance(seconds)
+    expect world.walls == drawn
+    if world.second != 0 { break }
+    if world.delivery.is_finished() or world.status().summary == :delivered { waited += seconds }
+    expect waited < wait
+    if waited > wait / 2 and interruptions.pop() is some(command) {
+      world.obey(command)
+      waited = 0
+    }
+  }
+
+  expect (world.first, world.second, world.filling) == (0, 1, 0)
+  expect interruptions.is_empty() and waited > wait - 0.4
 }
