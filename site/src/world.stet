@@ -15,8 +15,10 @@ import ./walls { Walls }
 // A new first picture lies still for this many seconds, so that it can be seen.
 const opening_pause: F32 = 2
 
-// The tour stays on a finished picture for this many seconds.
+// The tour stays on a complete picture for this many seconds, and for longer on one whose last
+// grains are walled off, so that the viewer has time to open a gap.
 const tour_pause: F32 = 6
+const blocked_pause: F32 = 20
 
 // Redrawing this many of the atlas's maps takes about two milliseconds.
 const maps_per_frame = 6
@@ -191,6 +193,9 @@ pub fn World.advance(edit self, seconds: F32) -> F32 {
 
   claim if old @tour_layout is none { @walls == old @walls }
 
+  // With the tour off, nothing goes on.
+  claim @is_touring or (@second, @walls) == old (@second, @walls)
+
   @delivery.survey(maps_per_frame)
   @clock += seconds
   steps = if @clock < 0 { 0 } else { seconds * @steps_per_second() }
@@ -210,7 +215,14 @@ pub fn World.advance(edit self, seconds: F32) -> F32 {
   }
 
   @reports = @delivery.reports()
-  if @is_touring and @clock >= 0 and @delivery.summary() == :delivered { @linger(seconds) }
+  if @is_touring and @clock >= 0 {
+    if @delivery.summary() == :delivered {
+      @linger(seconds, tour_pause)
+    } else if @delivery.is_finished() {
+      @linger(seconds, blocked_pause)
+    }
+  }
+
   steps
 }
 
@@ -218,12 +230,12 @@ pub fn World.advance(edit self, seconds: F32) -> F32 {
 fn World.steps_per_second(self) -> F32 { mix(12, 130, smoothstep(0, 20, @clock)) }
 
 // The tour takes its walls away to show the finished picture, and then sends the same grains on.
-fn World.linger(edit self, seconds: F32) {
+fn World.linger(edit self, seconds: F32, pause: F32) {
   claim if old @tour_layout is none { @walls == old @walls }
 
   if @tour_layout is not none { @set_walls(Walls()) }
   @seconds_finished += seconds
-  if @seconds_finished < tour_pause { return }
+  if @seconds_finished < pause { return }
   @tour_layout = @tour_layout.map(layout => Layout.all[(Int(layout) + 1) % Layout.all.size])
   @send_to(@exhibit_after(@second))
 }
