@@ -37,7 +37,7 @@ main {
 }
 
 .toolbar { grid-area: toolbar; display: flex; flex-wrap: wrap; align-items: center; gap: 0.5rem 1rem; }
-.toolbar > button[aria-pressed="true"] { background: var(--primary); color: var(--primary-foreground); }
+:is(.toolbar, .layouts) > button[aria-pressed="true"] { background: var(--primary); color: var(--primary-foreground); }
 .hint, #key-hint { flex: 1 1 0; min-width: 0; margin: 0; overflow: hidden; text-overflow: ellipsis; white-space: nowrap; }
 
 /* While the keyboard is on the tray and the pointer isn't, its hint takes the place of the tool's. */

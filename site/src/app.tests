@@ -108,6 +108,28 @@ test "dragging draws a wall, the gap tool opens it, and a layout replaces it" {
   expect not is_wall(tab, 30, 40) and is_wall(tab, 48, 24)
 }
 
+fn chosen_layouts(tab: BrowserTab) -> List<Text> {
+  wait(100ms)
+  tab.texts(css(`.layouts [aria-pressed="true"]`))
+}
+
+test "a layout is shown as chosen while its walls are the ones that stand" {
+  set_time_limit(240s)
+  tab = open_with_gpu()
+  expect chosen_layouts(tab) == ["Gates"]
+  tab.click("Maze")
+  expect chosen_layouts(tab) == ["Maze"]
+  drag(tab, (10.0, 5.0), (20.0, 5.0))
+  expect chosen_layouts(tab).is_empty()
+
+  // Rubbing that wall out leaves the maze again.
+  tab.click("Gap")
+  drag(tab, (10.0, 5.0), (20.0, 5.0))
+  expect chosen_layouts(tab) == ["Maze"]
+  tab.click("No walls")
+  expect chosen_layouts(tab) == ["No walls"]
+}
+
 // Moves the focus on, as someone with no pointer would, until it gets to the tray.
 fn tab_to_tray(tab: BrowserTab) {
   for _ in 0..40 {

@@ -35,6 +35,15 @@ pub fn Layout.walls(self) -> Walls {
   walls
 }
 
+// Knows a layout by its walls.
+pub type Catalog { walls: List<Walls> }
+
+pub fn Catalog.new() -> Catalog { Catalog { walls: Layout.all.map(layout => layout.walls()) } }
+
+pub fn Catalog.layout_with(self, walls: Walls) -> Layout? {
+  Layout.all.first_where(layout => @walls[Int(layout)] == walls)
+}
+
 // Builds along a curve, which is given by its offset from the middle as `t` goes from 0 to 1.
 fn add_curve(edit walls: Walls, offset: fn(F32) -> Vec2) {
   for k in 0..curve_parts {

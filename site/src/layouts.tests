@@ -6,3 +6,14 @@ test "each layout leaves the tray in one piece" {
     expect (layout.walls() == Walls()) == (layout == :open)
   }
 }
+
+test "a layout is known by its walls, but not once a piece has been added or taken away" {
+  catalog = Catalog()
+  for layout in Layout.all {
+    var walls = layout.walls()
+    expect catalog.layout_with(walls) == layout
+    cell = walls.below.find(true) else 0
+    walls.below[cell] = not walls.below[cell]
+    expect catalog.layout_with(walls) is none
+  }
+}

@@ -21,7 +21,13 @@ pub view Sidebar(status: Status) {
       <h2>"Walls"</h2>
       <div class="layouts">
         for layout in Layout.all {
-          <button class="small" on.click={controls.send(:lay_out(layout))}>{layout.title}</button>
+          <button
+            class="small"
+            aria-pressed={status.layout == layout}
+            on.click={controls.send(:lay_out(layout))}
+          >
+            {layout.title}
+          </button>
         }
       </div>
     </section>

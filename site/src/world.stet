@@ -3,7 +3,7 @@ import shading { mix, smoothstep }
 import ./commands { Command, Tool }
 import ./delivery { Delivery, Summary }
 import ./grid { Cell, PerCell }
-import ./layouts { Layout }
+import ./layouts { Catalog, Layout }
 import ./masonry
 import ./matching { are_in_rank, keep_contrast }
 import ./pictures/gallery { Exhibit }
@@ -33,6 +33,10 @@ pub type World {
   pub readonly reports: PerCell<Report>,
   pub readonly walls: Walls = Walls(),
   pub readonly tracker: Tracker? = none,
+  // The layout that has just these walls, if there is one.
+  layout: Layout? = :open,
+  // Each layout's walls are kept, since they're compared at every stroke.
+  catalog: Catalog = Catalog(),
   // These go up whenever the tray is refilled, and whenever the walls change.
   pub readonly filling: Size = 0,
   pub readonly walls_edition: Size = 0,
@@ -149,6 +153,7 @@ fn World.take_charge(edit self, take walls: Walls) {
 fn World.set_walls(edit self, take walls: Walls) {
   if walls == @walls { return }
   @delivery.set_walls(walls)
+  @layout = @catalog.layout_with(walls)
   @walls = walls
   @walls_edition += 1
 }
@@ -243,7 +248,12 @@ fn World.linger(edit self, seconds: F32, pause: F32) {
 // ## What the page shows
 
 // There's no summary until the grains have had time for a step.
-pub data Status { first: Size = 0, second: Size = 1, summary: Summary? = none }
+pub data Status {
+  first: Size = 0,
+  second: Size = 1,
+  layout: Layout? = :gates,
+  summary: Summary? = none,
+}
 
 pub fn World.status(self) -> Status {
   claim (result.first, result.second) == (@first, @second)
@@ -256,6 +266,7 @@ pub fn World.status(self) -> Status {
   Status {
     first: @first,
     second: @second,
+    layout: @layout,
     summary: if @clock < 0.1 { none } else { @delivery.summary() },
   }
 }

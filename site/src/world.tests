@@ -83,6 +83,14 @@ test "the tour leaves the viewer's walls alone" {
   expect world.second == 1 and world.walls == drawn
 }
 
+test "the status names the layout that stands, as the tour changes it" {
+  expect new_world().status().layout == :gates
+  var world = finished_world()
+  expect world.status().layout == :open
+  run_for(edit world, 7)
+  expect world.status().layout == :rings
+}
+
 test "the tour can be stopped" {
   var world = finished_world()
   world.obey(:set_touring(false))
@@ -94,7 +102,7 @@ test "a refilled tray keeps its walls, and never sets out to make its own pictur
   var world = new_world()
   world.obey(:stroke(:wall, vec2(-1, 60), vec2(200, 60)))
   world.obey(:refill_from(1))
-  expect world.status() == Status { first: 1, second: 2, summary: none }
+  expect world.status() == Status { first: 1, second: 2, layout: none, summary: none }
   run_for(edit world, 4)
   expect crossed_count(world) == 0 and world.status().summary is some(:streaming(_))
 }
