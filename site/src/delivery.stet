@@ -2,6 +2,7 @@
 // heavy work, so the page runs it as Wasm, which is why its methods are marked `export`.
 import shading { Vec2 }
 import ./atlas { Atlas }
+import ./blame { Blame }
 import ./chambers { Chambers }
 import ./floor { Floor, unreachable }
 import ./front { Front }
@@ -62,6 +63,8 @@ export fn Delivery.new(first: Picture) -> Delivery {
 }
 
 export fn Delivery.reports(self) -> PerCell<Report> { reports_from(@tray) }
+
+export fn Delivery.blame(self) -> Blame { Blame.of(@tray) }
 
 export fn Delivery.grain_in(self, cell: Cell) -> Grain { @tray.grains[cell] }
 export fn Delivery.destination_of(self, grain: Grain) -> Cell { @tray.destinations[grain] }

@@ -1,7 +1,9 @@
 import shading { vec2 }
 import ./commands { Command }
 import ./grid { Cell, Column, PerCell, Row, cell_at, cell_count, width }
+import ./pictures/gallery
 import ./walls { Walls }
+import ./world { World }
 
 // A wall from the top of the tray to the bottom, on the left of a column. It's open at these rows.
 pub fn divider(x: Column, gaps: [Row]) -> Walls {
@@ -45,4 +47,12 @@ pub fn doubled_wall() -> List<Command> { [line((40, 30), (150, 90)), line((40, 3
 // The four sides of a box, from one corner to the opposite one.
 pub fn box(a: (F32, F32), b: (F32, F32)) -> List<Command> {
   [line(a, (b.0, a.1)), line((b.0, a.1), b), line(b, (a.0, b.1)), line((a.0, b.1), a)]
+}
+
+// The world as it opens, with No walls chosen, and then these commands.
+pub fn world_after(commands: [Command]) -> World {
+  var world = World(gallery.paint_all())
+  world.obey(:lay_out(:open))
+  for command in commands { world.obey(command) }
+  world
 }

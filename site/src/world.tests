@@ -1,7 +1,7 @@
 import random { Rng }
 import shading { Vec2, vec2 }
 import ./grid { cell_at, cell_count }
-import ./helpers { box, doubled_wall, rooms_of }
+import ./helpers { box, doubled_wall, rooms_of, world_after }
 import ./pictures/gallery
 import ./reports
 
@@ -218,14 +218,6 @@ fn columns() -> List<(Vec2, Vec2)> {
 }
 
 // ## The tour, when grains are walled off
-
-// The tray has no walls but these.
-fn world_after(commands: [Command]) -> World {
-  var world = new_world()
-  world.obey(:lay_out(:open))
-  for command in commands { world.obey(command) }
-  world
-}
 
 test "the tour goes on twenty seconds after a wall that was drawn twice has held it up" {
   set_time_limit(240s)
