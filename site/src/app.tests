@@ -1,3 +1,5 @@
+import colors
+import palette { Palette }
 import random
 import test_tabs { BrowserTab, TestColor, becomes_true, css, open_blank_tab, open_tab, role, wait }
 import ./commands { Tool }
@@ -340,6 +342,85 @@ test "the viewer is told how many grains are walled off" {
     8s,
     () => summary(tab) == "{crossing.with_commas()} grains are walled off. Open a gap!",
   )
+}
+
+// The headline's warning color, as the build works it out from style.css.
+const style: Str = embed "../style.css"
+expect style.contains("@palette \{ color: #f5b04c; gray: cool }")
+const warning = Palette(colors.rgb(0xf5, 0xb0, 0x4c), gray: :cool).color(:warning, :dark)
+
+fn is_marked(tab: BrowserTab, x: F64, y: F64) -> Bool {
+  seen = color_at(tab, x, y)
+  [seen.r - warning.red(), seen.g - warning.green(), seen.b - warning.blue()].all(
+    gap => gap.abs() <= 1
+  )
+}
+
+fn drag_box(tab: BrowserTab, a: (F64, F64), b: (F64, F64)) {
+  point_at(tab, a.0, a.1)
+  tab.pointer_down()
+  for (x, y) in [(b.0, a.1), b, (a.0, b.1), a] { point_at(tab, x, y) }
+  tab.pointer_up()
+}
+
+test "a wall that shuts grains off is marked at once, and stays so, while the others are plain" {
+  set_time_limit(240s)
+  tab = open_with_gpu()
+  tab.click("No walls")
+  drag(tab, (96.0, 0.2), (96.0, 125.0))
+  drag(tab, (96.0, 60.0), (120.0, 60.0))
+  drag(tab, (20.0, 20.0), (20.0, 60.0))
+  for key in ["s", "c", "x"] {
+    tab.press(key)
+    draw_frame(tab)
+    expect is_marked(tab, 96, 5) and is_marked(tab, 96, 115)
+    expect is_wall(tab, 110, 60) and is_wall(tab, 20, 40)
+    drag(tab, (80.0, 60.0), (110.0, 80.0))
+    wait(1s)
+  }
+}
+
+test "a one-cell room's mark is five cells across on a phone, even while paused or in a corner" {
+  set_time_limit(240s)
+  tab = open_with_gpu()
+  tab.resize(390, 800, pixel_ratio: 3)
+  tab.click("Pause")
+  tab.click("No walls")
+  drag_box(tab, (50.0, 50.0), (51.0, 51.0))
+  drag_box(tab, (191.0, 119.0), (191.7, 119.7))
+  point_at(tab, 5, 5)
+  draw_frame(tab)
+  for (x, y) in [(50.5, 50.5), (189.3, 117.3)] {
+    expect is_marked(tab, x - 2.5, y) and is_marked(tab, x + 2.5, y)
+    expect is_marked(tab, x, y - 2.5) and is_marked(tab, x, y + 2.5)
+
+    // A dark edge sets it off from a picture of the same color.
+    expect color_at(tab, x - 3.15, y).r < 40
+  }
+
+  tab.click("Gap")
+  drag(tab, (50.5, 50.5), (50.5, 50.5))
+  draw_frame(tab)
+  expect not is_marked(tab, 50.5, 50.5) and not is_marked(tab, 48, 50.5)
+  expect is_marked(tab, 186.8, 117.3)
+}
+
+test "the marks follow each change of picture, though the walls stay" {
+  set_time_limit(240s)
+  tab = open_with_gpu()
+  for label in ["Pause", "No walls", "Turn into Sunset"] { tab.click(label) }
+  drag_box(tab, (120.0, 70.0), (140.0, 90.0))
+  draw_frame(tab)
+  expect is_wall(tab, 130, 70)
+  tab.click("Turn into Butterfly")
+  draw_frame(tab)
+  expect is_marked(tab, 130, 70)
+  tab.click("Turn into Sunset")
+  draw_frame(tab)
+  expect is_wall(tab, 130, 70)
+  tab.click("Start from Planet")
+  draw_frame(tab)
+  expect is_marked(tab, 130, 70)
 }
 
 // A square BMP file, blue on the left and orange on the right. Its first and last rows are green.

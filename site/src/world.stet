@@ -37,7 +37,7 @@ pub type World {
   layout: Layout? = :open,
   // Each layout's walls are kept, since they're compared at every stroke.
   catalog: Catalog = Catalog(),
-  // These go up whenever the tray is refilled, and whenever the walls change.
+  // These go up whenever the tray is refilled, and whenever the walls or their marks may change.
   pub readonly filling: Size = 0,
   pub readonly walls_edition: Size = 0,
   is_touring: Bool = true,
@@ -177,6 +177,7 @@ fn World.send_to(edit self, exhibit: Size) {
   @delivery.send_to(@exhibits[exhibit].picture)
   @reports = @delivery.reports()
   (@second, @clock, @seconds_finished) = (exhibit, min(@clock, 0), 0)
+  @walls_edition += 1
   if @tour_layout is some(layout) { @set_walls(layout.walls()) }
 }
 

@@ -1,22 +1,48 @@
-// How the walls look: ivory rails that stand a little above the grains.
+// How the walls look: ivory rails that stand a little above the grains. Those that shut grains off
+// are thicker, and in the warning color.
 import gpu
 import graphics { RenderPass }
-import shading { Quad, Rgb, Vec2, rgb, smoothstep, vec2 }
-import ../grid
+import shading { Quad, Rgb, Vec2, rgb, smoothstep, srgb, vec2 }
+import ../blame { Blame }
+import ../grid { Cell }
 import ../masonry { Post, distance_to_line }
 import ../walls { Walls }
 
 const ivory = rgb(1, 0.95, 0.84)
 const ink = rgb(0.004, 0.003, 0.012)
 const ivory_radius: F32 = 0.5
+
+// This is the headline's, which the palette in style.css decides.
+const warning = srgb(0xfcb452)
+const warning_radius: F32 = 0.75
+const spot_radius: F32 = 2.7
+
 const smoothing_rounds = 8
 
 data Rail { from: Vec2, to: Vec2 }
 
-pub type Rails { items: gpu.Buffer<Rail> }
+pub type Rails { plain: gpu.Buffer<Rail>, marked: gpu.Buffer<Rail>, spots: gpu.Buffer<Rail> }
 
-pub fn Rails.new(walls: Walls) -> Rails {
-  Rails { items: gpu.Buffer.of(smoothed(masonry.pieces(walls))) }
+pub fn Rails.new(walls: Walls, blame: Blame) -> Rails {
+  pieces = masonry.pieces(walls)
+  blamed = Set.of(masonry.pieces(blame.walls))
+  var plain = List<Rail>(), marked = List<Rail>()
+  for k, rail in smoothed(pieces) {
+    if blamed.has(pieces[k]) { marked.push(rail) } else { plain.push(rail) }
+  }
+
+  Rails {
+    plain: gpu.Buffer.of(plain),
+    marked: gpu.Buffer.of(marked),
+    spots: gpu.Buffer.of(blame.small_rooms.map(spot_on)),
+  }
+}
+
+// A spot is a rail with no length. It keeps off the rim, so that none of it is cut off.
+fn spot_on(cell: Cell) -> Rail {
+  margin = vec2(spot_radius, spot_radius)
+  middle = grid.center(cell).max(margin).min(vec2(grid.width, grid.height) - margin)
+  Rail { from: middle, to: middle }
 }
 
 // A slanting wall is a staircase, so each post in a run is eased toward its two neighbors.
@@ -59,24 +85,26 @@ fn Joint.eased(self, place: Vec2, places: [Vec2]) -> Vec2 {
   @post + (wanted - @post).map(part => part.clamp(-0.5, 0.5))
 }
 
+// Each color has a dark edge, so that it shows on any picture. The plain rails go on top, since
+// they're the thinnest.
 pub fn Rails.draw(self, edit pass: RenderPass, pixel_size: F32) {
-  @draw_layer(edit pass, Layer {
-    color: ink,
-    opacity: 0.3,
-    radius: 1.2,
-    blur: 1.2,
-    shift: vec2(0.4, 0.7),
-  })
-
-  @draw_layer(edit pass, Layer { color: ink, radius: 0.8, blur: pixel_size * 0.6 })
-  @draw_layer(edit pass, Layer { color: ivory, radius: ivory_radius, blur: pixel_size * 0.6 })
+  shadow = Layer { color: ink, opacity: 0.3, radius: 1.2, blur: 1.2, shift: vec2(0.4, 0.7) }
+  blur = pixel_size * 0.6
+  draw_layer(edit pass, @plain, shadow)
+  draw_layer(edit pass, @marked, shadow)
+  draw_layer(edit pass, @spots, Layer { color: ink, radius: spot_radius + 0.9, blur })
+  draw_layer(edit pass, @spots, Layer { color: warning, radius: spot_radius, blur })
+  draw_layer(edit pass, @marked, Layer { color: ink, radius: warning_radius + 0.6, blur })
+  draw_layer(edit pass, @plain, Layer { color: ink, radius: 0.8, blur })
+  draw_layer(edit pass, @marked, Layer { color: warning, radius: warning_radius, blur })
+  draw_layer(edit pass, @plain, Layer { color: ivory, radius: ivory_radius, blur })
 }
 
 data Layer { color: Rgb, opacity: F32 = 1, radius: F32, blur: F32, shift: Vec2 = Vec2.zero() }
 
-fn Rails.draw_layer(self, edit pass: RenderPass, layer: Layer) {
+fn draw_layer(edit pass: RenderPass, rails: gpu.Buffer<Rail>, layer: Layer) {
   pass.draw_quads(
-    @items,
+    rails,
     :alpha,
     rail => Quad.square(rail.from.mix(rail.to, 0.5) + layer.shift, 0.5 + layer.radius + layer.blur),
     (pixel, rail) => {

@@ -23,7 +23,7 @@ pub fn Scene.new(world: World) -> Scene {
   Scene {
     beads: Beads(world.exhibits[world.first].picture, world.reports),
     filling: world.filling,
-    rails: Rails(world.walls),
+    rails: Rails(world.walls, world.delivery.blame()),
     walls_edition: world.walls_edition,
   }
 }
@@ -32,7 +32,7 @@ pub fn Scene.new(world: World) -> Scene {
 pub fn Scene.follow(edit self, world: World, steps: F32, seconds: F32) {
   if @filling != world.filling { self = Scene(world) }
   if @walls_edition != world.walls_edition {
-    (@rails, @walls_edition) = (Rails(world.walls), world.walls_edition)
+    (@rails, @walls_edition) = (Rails(world.walls, world.delivery.blame()), world.walls_edition)
   }
 
   @beads.follow(world.reports, steps, seconds)
