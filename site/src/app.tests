@@ -1,4 +1,5 @@
 import colors
+import math { tau }
 import palette { Palette }
 import random
 import test_tabs { BrowserTab, TestColor, becomes_true, css, open_blank_tab, open_tab, role, wait }
@@ -275,6 +276,25 @@ test "a grain that's followed has a ring round it, a trail, and a target on its 
   wait(5s)
   draw_frame(tab)
   expect is_gold(color_at(tab, 62.5, 85.5))
+}
+
+// How many of sixteen places on a circle are white.
+fn white_count(tab: BrowserTab, x: F64, y: F64, radius: F64) -> Int {
+  List
+    .filled_by(16, k => F64(k) * tau / 16)
+    .count(angle => is_white(color_at(tab, x + radius * angle.cos(), y + radius * angle.sin())))
+}
+
+test "the Follow brush can't be taken for the ring round the grain" {
+  set_time_limit(240s)
+  tab = open_with_gpu()
+  tab.resize(1920, 1100)
+  tab.click("Follow")
+  drag(tab, (60.5, 80.5), (60.5, 80.5))
+  point_at(tab, 80, 90)
+  draw_frame(tab)
+  expect white_count(tab, 60.5, 80.5, 2.2) == 16
+  expect white_count(tab, 80, 90, 2.2) == 4
 }
 
 fn is_gold(color: TestColor) -> Bool { color.r > 235 and 180 < color.g < 215 and color.b < 110 }
