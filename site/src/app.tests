@@ -297,6 +297,20 @@ test "the Follow brush can't be taken for the ring round the grain" {
   expect white_count(tab, 80, 90, 2.2) == 4
 }
 
+test "every tool's brush shows, and none is a ring of about the followed grain's size" {
+  set_time_limit(480s)
+  tab = open_with_gpu()
+  tab.resize(1920, 1100)
+  tab.click("Pause")
+  for tool in Tool.all {
+    tab.press(tool.key)
+    point_at(tab, 30, 100)
+    draw_frame(tab)
+    expect white_count(tab, 30, 100, F64(tool.radius)) >= 4
+    for radius in [1.6, 1.9, 2.2, 2.5, 2.8] { expect white_count(tab, 30, 100, radius) <= 4 }
+  }
+}
+
 fn is_gold(color: TestColor) -> Bool { color.r > 235 and 180 < color.g < 215 and color.b < 110 }
 fn is_white(color: TestColor) -> Bool { min(color.r, min(color.g, color.b)) > 235 }
 
