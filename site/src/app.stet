@@ -66,7 +66,7 @@ fn animate(edit world: World, canvas: HTMLCanvasElement) {
     @status = world.status()
     scene.follow(world, steps, seconds)
     graphics.resize_to_display(canvas)
-    brush = controls.pointer.map(center => marks.ring(center, controls.tool.radius))
+    brush = controls.pointer.map(center => marks.brush_of(controls.tool, center)) else []
     scene.draw(canvas, brush, controls.shows_currents)
   }
 }

@@ -1,7 +1,8 @@
 // The lines that are drawn over the tray: the brush, and the grain that's being followed.
 import gpu
 import graphics { RenderPass }
-import shading { Quad, Rgb, Vec2, abs, black, smoothstep, srgb, white }
+import shading { Quad, Rgb, Vec2, abs, black, smoothstep, srgb, vec2, white }
+import ../commands { Tool }
 import ../grid { center }
 import ../masonry { distance_to_line }
 import ../tracker { Tracker }
@@ -12,8 +13,19 @@ const gold = srgb(0xffc850)
 // line itself if the radius is 0.
 pub data Mark { from: Vec2, to: Vec2, radius: F32, color: Rgb }
 
-pub fn ring(center: Vec2, radius: F32, color: Rgb = white) -> Mark {
+fn ring(center: Vec2, radius: F32, color: Rgb = white) -> Mark {
   Mark { from: center, to: center, radius, color }
+}
+
+// A brush is a ring as wide as its tool's reach. Follow's is a cross, since its grain has a ring.
+pub fn brush_of(tool: Tool, center: Vec2) -> List<Mark> {
+  if tool != :follow { return [ring(center, tool.radius)] }
+  [vec2(1, 0), vec2(0, 1), vec2(-1, 0), vec2(0, -1)].map(way => Mark {
+    from: center + way * 1.2,
+    to: center + way * (tool.radius + 1.2),
+    radius: 0,
+    color: white,
+  })
 }
 
 // The grain's trail, a ring round it, and a target on its destination.

@@ -43,7 +43,7 @@ pub fn Scene.follow(edit self, world: World, steps: F32, seconds: F32) {
   }
 }
 
-pub fn Scene.draw(self, canvas: HTMLCanvasElement, brush: Mark?, shows_currents: Bool) {
+pub fn Scene.draw(self, canvas: HTMLCanvasElement, brush: [Mark], shows_currents: Bool) {
   frame = Frame(canvas)
   pixel_size = camera.size.y / F32(frame.height)
   frame.render_to_screen(gray(0.01), (edit pass) => {
@@ -51,6 +51,6 @@ pub fn Scene.draw(self, canvas: HTMLCanvasElement, brush: Mark?, shows_currents:
     @beads.draw(edit pass, pixel_size, shows_currents)
     @rails.draw(edit pass, pixel_size)
     draw_marks(edit pass, @tracking, pixel_size)
-    if brush is some(ring) { draw_marks(edit pass, [ring], pixel_size) }
+    draw_marks(edit pass, brush, pixel_size)
   })
 }
