@@ -133,6 +133,17 @@ test "a layout is shown as chosen while its walls are the ones that stand" {
   expect chosen_layouts(tab) == ["No walls"]
 }
 
+// The page hears a press in the middle of the tray, and never its release, as if a menu took that.
+fn lose_a_release(tab: BrowserTab) { tab.fire_event(css("#tray"), "pointerdown") }
+
+test "a mouse whose release was swallowed doesn't go on drawing" {
+  set_time_limit(240s)
+  tab = open_with_gpu()
+  lose_a_release(tab)
+  point_at(tab, 96, 20)
+  expect chosen_layouts(tab) == ["Gates"]
+}
+
 // Moves the focus on, as someone with no pointer would, until it gets to the tray.
 fn tab_to_tray(tab: BrowserTab) {
   for _ in 0..40 {
