@@ -144,6 +144,31 @@ test "a mouse whose release was swallowed doesn't go on drawing" {
   expect chosen_layouts(tab) == ["Gates"]
 }
 
+test "whichever releases are lost, the mouse builds just where it's dragged" {
+  set_time_limit(240s)
+  tab = open_with_gpu()
+  tab.click("Pause")
+  point_at(tab, 50, 20)
+  var rng = random.new(1), x = 50.0
+  for _ in 0..60 {
+    is_drag = rng.chance(0.2)
+    if rng.chance(0.5) { lose_a_release(tab) }
+    is_held = is_drag or rng.chance(0.5)
+    if is_held { tab.pointer_down() } else { x = F64(20 + rng.below(100)) }
+    point_at(tab, x + (if is_drag { 10 } else { 0.1 }), 20)
+    if is_held { tab.pointer_up() }
+    expect chosen_layouts(tab).is_empty() == is_drag
+
+    // Rubbing out just what was dragged leaves the layout as it was.
+    if is_drag {
+      tab.press("g")
+      drag(tab, (x + 10, 20.0), (x, 20.0))
+      tab.press("w")
+      expect chosen_layouts(tab) == ["Gates"]
+    }
+  }
+}
+
 // Moves the focus on, as someone with no pointer would, until it gets to the tray.
 fn tab_to_tray(tab: BrowserTab) {
   for _ in 0..40 {
