@@ -86,7 +86,10 @@ view Page() {
         on.pointermove={controls.move(event)}
         on.pointerup={controls.release(event)}
         on.pointercancel={controls.release(event)}
-        on.pointerleave={controls.leave()}
+        on.pointerleave={
+          controls.notice_release(event)
+          controls.leave()
+        }
         on.keydown={controls.steer(event)}
         on.blur={controls.leave()}
       ></canvas>

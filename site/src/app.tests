@@ -197,6 +197,17 @@ test "a wall can be drawn with only the keyboard" {
   expect is_wall(tab, 86, 50) and not is_wall(tab, 96, 55)
 }
 
+test "a mouse that leaves the tray after a lost release doesn't lock the keyboard out" {
+  set_time_limit(240s)
+  tab = open_with_gpu()
+  point_at(tab, 50, 20)
+  lose_a_release(tab)
+  tab.hover("Shake")
+  tab_to_tray(tab)
+  tab.press("shift+up")
+  expect chosen_layouts(tab).is_empty()
+}
+
 test "every tool works with only the keyboard" {
   set_time_limit(480s)
   tab = open_with_gpu()

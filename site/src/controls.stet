@@ -1,4 +1,5 @@
 // The state of the page's controls, and the commands that are waiting for the next frame.
+import browser
 import shading { Vec2, vec2 }
 import ./commands { Command, Tool }
 import ./grid
@@ -46,13 +47,22 @@ fn place_of(event: PointerEvent) -> Vec2 {
   share * vec2(grid.width, grid.height)
 }
 
+// A context menu can swallow a release, so the page also finds out from the pointer's next event.
+pub fn notice_release(event: PointerEvent) {
+  buttons = browser.event_of(event.handle)?.as<MouseEvent>()?.buttons
+  if buttons == 0 and not event.touch { release(event) }
+}
+
 pub fn press(event: PointerEvent) {
+  // A pointer that's pressed again has been let go since its last stroke.
+  release(event)
   if @drawing_pointer is not none or event.button != 0 { return }
   (@drawing_pointer, @pointer) = (event.id, place_of(event))
   send(:stroke(@tool, place_of(event), place_of(event)))
 }
 
 pub fn move(event: PointerEvent) {
+  notice_release(event)
   if @drawing_pointer is some(id) {
     if id != event.id { return }
     send(:stroke(@tool, @pointer else place_of(event), place_of(event)))
