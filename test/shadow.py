@@ -8,7 +8,9 @@ import zlib
 
 # In this window the tray is far above the toolbar.
 ROOMY = (1400, 1390)
-WINDOWS = [(390, 800)]
+
+# Phones and a tablet, either way up, and a laptop.
+WINDOWS = [(390, 800), (320, 568), (768, 1024), (800, 390), (1024, 768), (1200, 700)]
 
 
 def rows_of(path):
@@ -56,6 +58,5 @@ def button_colors(width, height):
 
 
 wanted = button_colors(*ROOMY)
-for window in WINDOWS:
-    seen = button_colors(*window)
-    assert seen == wanted, f"in a window of {window}, the buttons are {seen} and not {wanted}"
+dimmed = [window for window in WINDOWS if button_colors(*window) != wanted]
+assert not dimmed, f"the buttons are dimmed in windows of {dimmed}"
