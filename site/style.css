@@ -61,6 +61,8 @@ aside header { display: flex; justify-content: space-between; align-items: cente
   main { display: flex; flex-direction: column; height: auto; padding: 0.6rem; }
   .headline { flex-direction: column; }
   .stage { position: sticky; top: 0; z-index: 1; aspect-ratio: 1.6; }
+  /* The tray is on top here, so a shadow would dim whatever is below it. */
+  #tray { box-shadow: 0 0 0 1px #ffffff1a; }
   .toolbar { gap: 0.5rem; }
   .hint, #key-hint { flex-basis: 100%; order: 1; }
   aside { overflow: visible; }
