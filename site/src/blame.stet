@@ -3,7 +3,7 @@
 import ./chambers { Chambers }
 import ./floor { Floor }
 import ./grid { Cell, PerCell, are_neighbors, cell_count, column, width }
-import ./tray { Tray }
+import ./tray { Tray, is_one_step }
 import ./walls { Walls }
 
 part proofs/blame
@@ -37,11 +37,17 @@ spec fn holds_walled_off(tray: Tray, cell: Cell) -> Bool {
 }
 
 // Whether this cell's room holds a walled-off grain, and isn't the largest that does.
-pub spec fn is_in_shut_room(tray: Tray, cell: Cell) -> Bool {
+spec fn is_in_shut_room(tray: Tray, cell: Cell) -> Bool {
   opaque
   holds_walled_off(tray, cell) and any rival: Cell {
     holds_walled_off(tray, rival) and outranks(tray.walls, rival, cell)
   }
+}
+
+// The marks depend on this and the walls, and on nothing else.
+pub spec fn shut_cells(tray: Tray) -> List<Bool> {
+  opaque
+  grid.all_cells().map(cell => is_in_shut_room(tray, cell))
 }
 
 pub fn Blame.of(tray: Tray) -> Blame {

@@ -175,12 +175,14 @@ export fn Delivery.step(edit self) {
   claim (@tray.colors, @tray.walls) == old (@tray.colors, @tray.walls)
   claim @tray.destinations == old @tray.destinations
   claim is_one_step(old @tray.grains, @tray.grains, @tray.walls)
+  claim blame.shut_cells(@tray) == blame.shut_cells(old @tray)
 
   var plan = Plan()
   if @phase is :streaming(_) { @plan_streaming(edit plan) } else { @plan_setting(edit plan) }
   spec before = @tray
   @tray.step(plan)
   proof tray.stay_walled_off(before, @tray)
+  proof blame.stay_shut(before, @tray)
   @smear.tick()
 }
 

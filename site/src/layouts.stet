@@ -37,10 +37,18 @@ pub fn Layout.walls(self) -> Walls {
 
 // Knows a layout by its walls.
 pub type Catalog { walls: List<Walls> }
+  claim @walls.size == Layout.all.size
+    and every layout: Layout { @walls[Int(layout)] == layout.walls() }
 
 pub fn Catalog.new() -> Catalog { Catalog { walls: Layout.all.map(layout => layout.walls()) } }
 
 pub fn Catalog.layout_with(self, walls: Walls) -> Layout? {
+  claim if result is some(layout) {
+    walls == layout.walls()
+  } else {
+    every layout: Layout { walls != layout.walls() }
+  }
+
   Layout.all.first_where(layout => @walls[Int(layout)] == walls)
 }
 

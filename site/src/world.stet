@@ -1,5 +1,6 @@
 // What the viewer watches and changes: the pictures in play, the walls, and how fast steps come.
 import shading { mix, smoothstep }
+import ./blame { shut_cells }
 import ./commands { Command, Tool }
 import ./delivery { Delivery, Summary }
 import ./grid { Cell, PerCell }
@@ -61,8 +62,18 @@ pub type World {
     @delivery.tray.colors,
     @exhibits[@second].picture,
   )
-  // The scene keeps its walls until the edition changes, and its colors until the filling does. So
-  // it misses no change.
+  // The layout that's shown as chosen is the one that stands, if any does.
+  claim if @layout is some(layout) {
+    @walls == layout.walls()
+  } else {
+    every layout: Layout { @walls != layout.walls() }
+  }
+  // The scene keeps its walls and their marks until the edition changes, and its colors until the
+  // filling does. So it misses no change.
+  claim every method {
+    @walls_edition > old @walls_edition
+      or shut_cells(@delivery.tray) == shut_cells(old @delivery.tray)
+  }
   claim every method {
     @walls_edition > old @walls_edition or (@walls_edition, @walls) == old (@walls_edition, @walls)
   }
@@ -210,6 +221,7 @@ pub fn World.advance(edit self, seconds: F32) -> F32 {
   while @steps_owed >= 1 {
     invariant journey.leads(before, @delivery.tray.grains, old @walls)
     invariant journey.stops.size == 1 + Delivery.step.calls.size
+    invariant shut_cells(@delivery.tray) == shut_cells(old @delivery.tray)
 
     if not @delivery.is_finished() {
       @delivery.step()
@@ -257,7 +269,7 @@ pub data Status {
 }
 
 pub fn World.status(self) -> Status {
-  claim (result.first, result.second) == (@first, @second)
+  claim (result.first, result.second, result.layout) == (@first, @second, @layout)
   claim if result.summary is some(summary) {
     summary.is_true_of(@delivery.tray)
   } else {

@@ -177,3 +177,46 @@ proof fn blames_just_when_walled_off(tray: Tray, rooms: PerCell<Cell>) {
     if holds_walled_off(tray, cell) { tray.walled_off_count() > 0 }
   }
 }
+
+// A step keeps each grain in its room, so it changes no mark.
+pub proof fn stay_shut(before: Tray, after: Tray) {
+  require before.walls == after.walls, before.destinations == after.destinations
+  require is_one_step(before.grains, after.grains, before.walls)
+  claim shut_cells(after) == shut_cells(before)
+
+  grid.covers_all(before.grains)
+  grid.covers_all(after.grains)
+  prove every cell: Cell {
+    holds_walled_off(after, cell) == holds_walled_off(before, cell)
+  } by {
+    if holds_walled_off(before, cell) { goes_on_holding(before, after, cell) }
+    if holds_walled_off(after, cell) { goes_on_holding(after, before, cell) }
+  }
+
+  prove every cell: Cell {
+    is_in_shut_room(after, cell) == is_in_shut_room(before, cell)
+  } by {
+    unfold is_in_shut_room(after, cell)
+    unfold is_in_shut_room(before, cell)
+  }
+
+  unfold shut_cells(after)
+  unfold shut_cells(before)
+}
+
+proof fn goes_on_holding(before: Tray, after: Tray, cell: Cell) {
+  require before.walls == after.walls, before.destinations == after.destinations
+  require is_one_step(before.grains, after.grains, before.walls), holds_walled_off(before, cell)
+  claim holds_walled_off(after, cell)
+
+  grid.covers_all(after.grains)
+  prove every from: Cell, to: Cell, other: Cell {
+    if after.grains[to] == before.grains[from] {
+      before.walls.cut_off(from, other) == before.walls.cut_off(to, other)
+        and before.walls.cut_off(other, from) == before.walls.cut_off(other, to)
+    }
+  }
+
+  unfold holds_walled_off(before, cell)
+  unfold holds_walled_off(after, cell)
+}
