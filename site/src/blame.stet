@@ -89,12 +89,7 @@ fn sizes_of(rooms: PerCell<Cell>) -> PerCell<Int> {
   claim every room: Cell { result[room] == rooms.count_of(room) }
 
   var sizes = List.filled(cell_count, 0)
-  for cell, room in rooms {
-    invariant every any_room: Cell { sizes[any_room] == rooms[..cell].count_of(any_room) }
-
-    sizes[room] += 1
-  }
-
+  for room in rooms { sizes[room] += 1 }
   sizes
 }
 
@@ -135,6 +130,7 @@ fn first_largest(rooms: PerCell<Cell>, is_holding: PerCell<Bool>, sizes: PerCell
 
   var largest: Cell? = none
   for cell, room in rooms {
+    // A later cell only takes over if its room is larger, so the first wins a tie.
     invariant is_first_largest(largest, cell, rooms, is_holding, sizes)
 
     if not is_holding[room] { continue }

@@ -8,12 +8,6 @@ spec fn are_rooms(rooms: PerCell<Cell>, walls: Walls) -> Bool {
 proof fn sizes_are_counts(walls: Walls, rooms: PerCell<Cell>) {
   require are_rooms(rooms, walls)
   claim every cell: Cell { room_size(walls, cell) == rooms.count_of(rooms[cell]) } by {
-    unfold room_size(walls, cell)
-    count_same(
-      grid.all_cells(),
-      other => not walls.cut_off(cell, other),
-      other => rooms[other] == rooms[cell],
-    )
     prove grid.all_cells().map(other => rooms[other]) == rooms
   }
 }
@@ -52,7 +46,6 @@ proof fn all_but_one_are_shut(tray: Tray, rooms: PerCell<Cell>, largest: Cell) {
       if rooms[a] == rooms[b] { holds_walled_off(tray, a) == holds_walled_off(tray, b) }
     }
 
-    unfold is_in_shut_room(tray, cell)
     if holds_walled_off(tray, cell) and rooms[cell] != rooms[largest] {
       prove outranks(tray.walls, largest, cell)
     }
@@ -69,14 +62,12 @@ proof fn has_one_too_many(tray: Tray, rooms: PerCell<Cell>, outsider: Cell) {
   if not holds_walled_off(tray, tray.destination_from(outsider)) {
     inside = grid.all_cells().filter(cell => rooms[cell] == room)
     prove every cell: Cell { inside.has(cell) == (rooms[cell] == room) }
-    prove every cell in inside { rooms[tray.destination_from(cell)] == room }
     prove grid.are_distinct(inside)
-    prove grid.are_distinct(inside + [outsider])
     pigeonhole(inside + [outsider], cell => tray.destination_from(cell), inside)
   }
 }
 
-// With no walls the tray is in one piece, so any room but the whole tray has an edge.
+// The grid is in one piece, so a room that has no edge has every cell or none.
 proof fn has_no_edge(rooms: PerCell<Cell>, room: Cell, cell: Cell) {
   require every a: Cell, b: Cell {
     if are_neighbors(a, b) { (rooms[a] == room) == (rooms[b] == room) }
@@ -87,7 +78,6 @@ proof fn has_no_edge(rooms: PerCell<Cell>, room: Cell, cell: Cell) {
 
   if cell > 0 {
     earlier = if cell >= width { cell - width } else { cell - 1 }
-    prove are_neighbors(earlier, cell)
     has_no_edge(rooms, room, earlier)
   }
 }
@@ -113,9 +103,6 @@ proof fn blames_one_of_two(tray: Tray, rooms: PerCell<Cell>, shut: Cell, rival: 
   first = rooms.find(rooms[shut]) else shut
   second = rooms.find(rooms[rival]) else rival
   prove outranks(tray.walls, first, second) or outranks(tray.walls, second, first)
-  unfold is_in_shut_room(tray, first)
-  unfold is_in_shut_room(tray, second)
-  prove is_in_shut_room(tray, first) or is_in_shut_room(tray, second)
 }
 
 proof fn blames_for(tray: Tray, rooms: PerCell<Cell>, outsider: Cell) {
@@ -124,7 +111,6 @@ proof fn blames_for(tray: Tray, rooms: PerCell<Cell>, outsider: Cell) {
 
   home = tray.destination_from(outsider)
   has_one_too_many(tray, rooms, outsider)
-  prove holds_walled_off(tray, outsider)
   blames_one_of_two(tray, rooms, outsider, home)
   prove every a: Cell, b: Cell {
     if rooms[a] == rooms[b] { is_in_shut_room(tray, a) == is_in_shut_room(tray, b) }
@@ -148,9 +134,6 @@ proof fn share_a_room(tray: Tray, rooms: PerCell<Cell>, a: Cell, b: Cell) {
   prove every rival: Cell {
     outranks(tray.walls, rival, a) == outranks(tray.walls, rival, b)
   }
-
-  unfold is_in_shut_room(tray, a)
-  unfold is_in_shut_room(tray, b)
 }
 
 proof fn blames_just_when_walled_off(tray: Tray, rooms: PerCell<Cell>) {
@@ -161,16 +144,10 @@ proof fn blames_just_when_walled_off(tray: Tray, rooms: PerCell<Cell>) {
     tray.is_walled_off(tray.grains[cell]) == (rooms[cell] != rooms[tray.destination_from(cell)])
   }
 
-  prove (tray.walled_off_count() > 0)
-    == any cell: Cell { rooms[cell] != rooms[tray.destination_from(cell)] }
   prove every cell: Cell {
     if rooms[cell] != rooms[tray.destination_from(cell)] { has_blame(tray, rooms) }
   } by {
     blames_for(tray, rooms, cell)
-  }
-
-  prove every cell: Cell {
-    if is_in_shut_room(tray, cell) { holds_walled_off(tray, cell) }
   }
 
   prove every cell: Cell {
@@ -184,24 +161,17 @@ pub proof fn stay_shut(before: Tray, after: Tray) {
   require is_one_step(before.grains, after.grains, before.walls)
   claim shut_cells(after) == shut_cells(before)
 
-  grid.covers_all(before.grains)
-  grid.covers_all(after.grains)
   prove every cell: Cell {
     holds_walled_off(after, cell) == holds_walled_off(before, cell)
   } by {
+    // A step that's run backward is a step too.
     if holds_walled_off(before, cell) { goes_on_holding(before, after, cell) }
     if holds_walled_off(after, cell) { goes_on_holding(after, before, cell) }
   }
 
   prove every cell: Cell {
     is_in_shut_room(after, cell) == is_in_shut_room(before, cell)
-  } by {
-    unfold is_in_shut_room(after, cell)
-    unfold is_in_shut_room(before, cell)
   }
-
-  unfold shut_cells(after)
-  unfold shut_cells(before)
 }
 
 proof fn goes_on_holding(before: Tray, after: Tray, cell: Cell) {
@@ -216,7 +186,4 @@ proof fn goes_on_holding(before: Tray, after: Tray, cell: Cell) {
         and before.walls.cut_off(other, from) == before.walls.cut_off(other, to)
     }
   }
-
-  unfold holds_walled_off(before, cell)
-  unfold holds_walled_off(after, cell)
 }
