@@ -118,3 +118,14 @@ pub fn pieces(walls: Walls) -> List<(Post, Post)> {
 
   found
 }
+
+// Whether a piece that stands in some walls also stands in these.
+pub fn has_piece(walls: Walls, piece: (Post, Post)) -> Bool {
+  claim every a: Cell, b: Cell {
+    if lies_between(piece, a, b) { result == walls.separate(a, b) }
+  }
+
+  (from, to) = piece
+  (x, y) = (min(from.x, to.x), min(from.y, to.y))
+  if from.x == to.x { walls.right_of[cell_at(x - 1, y)] } else { walls.below[cell_at(x, y - 1)] }
+}

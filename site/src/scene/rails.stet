@@ -25,10 +25,9 @@ pub type Rails { plain: gpu.Buffer<Rail>, marked: gpu.Buffer<Rail>, spots: gpu.B
 
 pub fn Rails.new(walls: Walls, blame: Blame) -> Rails {
   pieces = masonry.pieces(walls)
-  blamed = Set.of(masonry.pieces(blame.walls))
   var plain = List<Rail>(), marked = List<Rail>()
   for k, rail in smoothed(pieces) {
-    if blamed.has(pieces[k]) { marked.push(rail) } else { plain.push(rail) }
+    if masonry.has_piece(blame.walls, pieces[k]) { marked.push(rail) } else { plain.push(rail) }
   }
 
   Rails {
