@@ -33,8 +33,9 @@ no button held never draws.
 A room is a set of cells that grains can pass between. Take the rooms that hold a walled-off grain,
 and leave out the one with the most cells, or in a tie the one that starts first in reading order.
 The rest are **shut rooms**. Each piece of wall between a shut room and another room is marked in the
-headline's warning color, and a small shut room also gets a spot that's over five cells across. The
-marks are right by the next frame, even while paused, and only the walls and the pictures change them.
+headline's warning color, and a shut room of up to 16 cells also gets a spot that's over five cells
+across. The marks are right by the next frame, even while paused, and only the walls and the pictures
+change them.
 
 The tour stays on a complete picture for 6 seconds. If a delivery finishes with grains walled off, it
 stays for 20, and then goes on with the walls as they stand. Either wait follows Pause and the speeds,
@@ -69,10 +70,16 @@ These hold for any pictures, any walls, any commands and any swaps that the plan
   crosses a wall. The tray makes each legal swap that's proposed, and no others.
 - **Commands and frames.** No command moves a grain, except that a refill lays out the chosen picture.
   A frame moves grains only by steps, so none gets into or out of a part that's walled off. Once the
-  viewer has chosen the walls, only a wall stroke, a gap or a layout changes them.
+  viewer has chosen the walls, only a wall stroke, a gap or a layout changes them, so the tour's going
+  on doesn't. With the tour off, a frame changes neither the second picture nor the walls.
 - **What the scene is given.** Its walls are the ones that stop grains, piece for piece. Its colors
   are the grains' own, and each grain's report says where it is and whether it's delivered. The
-  counters that tell it to redraw go up with every change of walls or colors.
+  counters that tell it to redraw go up with every change of walls, marks or colors.
+- **Marks.** The pieces that the scene is given to mark are exactly those between a shut room and
+  another room. So each stands between two rooms, and there's one exactly when some grain is walled
+  off. No step changes them. Finding them changes nothing in the tray.
+- **The chosen layout.** The one that's reported has just the walls that stand, and none is reported
+  only if no layout has them.
 - **The headline's figures.** A delivery is reported as complete exactly when every grain is at its
   destination. A count of grains that are delivered, or walled off, is exact. A grain is walled off if
   walls enclose either it or its destination, and not both.
@@ -94,9 +101,13 @@ They don't say that any grain moves, since a planner that proposed no swaps woul
   removes what's under it. A wall that lacks a single piece is drawn with a break there.
 - A followed grain's trail is drawn round the walls, unless one is built across it later. Only the
   adding of each cell to the trail is proved to keep to them.
-- The tour, the pace, the mean distance in the headline, and the places that stranded grains borrow.
+- How the marks are drawn: their color, a spot's size, and that they show by the next frame.
+- That no two layouts have the same walls, and that none walls a grain off.
+- The tour's waits and its going on, the pace, the mean distance in the headline, and the places that
+  stranded grains borrow.
 - The page: that the controls send the right commands, and that the scene and the text show what the
-  world gives them, even after the GPU has been lost.
+  world gives them, even after the GPU has been lost. A lost release is tested with a made-up press,
+  and not with a real context menu. test/shadow.py checks that nothing dims the tool buttons.
 
 Indexes, sums and ranges that the compiler couldn't prove safe are checked at run time. So a command
 that named a picture that doesn't exist would panic, though the page offers none.
@@ -105,14 +116,14 @@ The page's tests use a software GPU. It hasn't been run on a real one, or on a r
 
 ## The code
 
-It's all in site/src.
+It's all in site/src, apart from that one script.
 
 | | |
 |-|-|
 | The rules | tray.stet, with grid, walls and plan. Only the tray can move a grain. |
 | Getting there | delivery.stet plans each step, and runs as Wasm. matching gives out the destinations, atlas and floor find ways round walls, traffic picks the swaps, and front and chambers finish the picture. |
-| The viewer's world | world.stet obeys commands, keeps time and runs the tour, with masonry, layouts, smear and tracker. |
-| The longer proofs | proofs/ has the lemmas for matching and for the floor's floods. |
+| The viewer's world | world.stet obeys commands, keeps time and runs the tour, with masonry, layouts, smear and tracker. blame finds the walls to mark. |
+| The longer proofs | proofs/ has the lemmas for matching, the floor's floods and the marks. |
 | What's seen | pictures/ paints the pictures, and scene/ draws the tray. |
 | The page | app.stet, with controls, keys, shelf and photo, and the views headline, toolbar and sidebar. |
 
