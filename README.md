@@ -16,6 +16,8 @@ and then a bright front closes in and sets it. Left alone, the same grains go on
 | **Shake** the tray | X | |
 | See the **currents** | C | Each moving grain is colored by its heading. |
 | Pause | P | The slow speed shows single swaps. |
+| **Rewind** | R | This plays backward, and pauses at the oldest moment that's kept. |
+| **Step** back or forward | , . | These pause the page, as the Time slider does. |
 
 With no pointer, Tab to the tray. The arrow keys move the brush, and with Shift they drag it.
 
@@ -39,11 +41,32 @@ change them.
 
 The tour stays on a complete picture for 6 seconds. If a delivery finishes with grains walled off, it
 stays for 20, and then goes on with the walls as they stand. Either wait follows Pause and the speeds,
-and starts again at each command.
+and starts again at each command. In the past it stands still.
+
+## Going back in time
+
+Steps are counted from 0 at the last refill, and only a step that moves a grain counts. **Moment** N
+is how things last stood with N steps made: each grain's cell and destination, the walls and the
+second picture. The present and the 10,000 moments before it are kept, until a refill or a reload.
+
+- **Looking back** shows a moment's grains, walls, marks, layout and pictures, and changes nothing in
+  the present. Play shows the steps again at the pace that they first had, with no waits, and carries
+  on live at the present. There, Step forward makes one new step, unless the delivery has finished.
+- **Taking over.** In the past, a stroke that changes a wall, a smear, a shake, and choosing a layout
+  or a second picture all make the shown moment the present. The later steps are dropped for good,
+  and a smear or shake that was under way is forgotten. A page that was rewinding plays forward.
+- **The tour** goes on from the layout that it had got to at that moment, unless you have ever chosen
+  the walls, even in the dropped steps.
+- **A refill doesn't take over.** It keeps the present's walls and second picture, whichever moment is
+  shown.
+- **A followed grain's trail** starts afresh at each jump or backward step.
+- **Currents** show the way that the grains move on the screen, so Rewind gives the opposite colors.
+  After a jump or a single step, they show the way that the grains were going at that moment.
 
 ## Limits
 
-- A layout replaces the walls that you drew, with no undo, and a reload forgets walls and photos.
+- A layout replaces the walls that you drew, and only a kept moment can bring them back. So walls that
+  no step was made among can't be got back. A reload forgets walls and photos.
 - A photo's colors are never adjusted, however dark it is. A sunset at an eighth of its brightness
   makes a dim sunflower. A plain background in the second picture may come out as a gradient, dark at
   the top and light at the bottom.
