@@ -36,6 +36,16 @@ pub fn Tray.new(first: Picture) -> Tray {
   Tray { grains: cells, colors: first, destinations: cells, walls: Walls() }
 }
 
+// The same grains as they stood at another time.
+pub fn Tray.rearranged(
+  self,
+  take grains: PerCell<Grain>,
+  take destinations: PerCell<Cell>,
+  take walls: Walls,
+) -> Tray {
+  Tray { grains, colors: @colors, destinations, walls }
+}
+
 // The color that each cell shows now.
 pub fn Tray.picture(self) -> Picture {
   claim every color: Color { result.count_of(color) == @colors.count_of(color) }
