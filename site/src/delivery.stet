@@ -7,6 +7,7 @@ import ./chambers { Chambers }
 import ./floor { Floor, unreachable }
 import ./front { Front }
 import ./grid { Cell, PerCell, cell_count }
+import ./history { History, Note, Span }
 import ./matching
 import ./plan { Plan }
 import ./reports { Report, reports_from }
@@ -22,6 +23,7 @@ type Phase = streaming(Progress) | setting(Front)
 pub unique type Delivery {
   // The page only has a handle on a delivery, so it reads this in its claims and tests alone.
   pub readonly tray: Tray,
+  pub readonly history: History = History(),
   // Where each grain is making for, which is its destination unless it's stranded.
   goals: PerCell<Cell>,
   // How many grains were found to be stranded, and how far the grains had to go at the last step.
@@ -61,6 +63,8 @@ export fn Delivery.new(first: Picture) -> Delivery {
   proof matching.is_in_rank_with_itself(first, tray.destinations)
   Delivery { goals: tray.destinations, floor: Floor(tray.walls), tray }
 }
+
+export fn Delivery.span(self) -> Span { @history.span() }
 
 export fn Delivery.reports(self) -> PerCell<Report> { reports_from(@tray) }
 
@@ -171,7 +175,8 @@ export fn Delivery.is_finished(self) -> Bool {
   @phase is :setting(front) and front.open_cells().is_empty()
 }
 
-export fn Delivery.step(edit self) {
+// If a grain moves, the moment that's left behind is kept, with the note.
+export fn Delivery.step(edit self, note: Note = Note {}) {
   claim (@tray.colors, @tray.walls) == old (@tray.colors, @tray.walls)
   claim @tray.destinations == old @tray.destinations
   claim is_one_step(old @tray.grains, @tray.grains, @tray.walls)
@@ -180,9 +185,11 @@ export fn Delivery.step(edit self) {
   var plan = Plan()
   if @phase is :streaming(_) { @plan_streaming(edit plan) } else { @plan_setting(edit plan) }
   spec before = @tray
+  grains = copy @tray.grains
   @tray.step(plan)
   proof tray.stay_walled_off(before, @tray)
   proof blame.stay_shut(before, @tray)
+  if @tray.grains != grains { @history.add(grains, @tray, note, proof_only(before)) }
   @smear.tick()
 }
 

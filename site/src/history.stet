@@ -13,7 +13,11 @@ pub const most_moments = 10_000
 const landmark_spacing = 125
 
 // What the world was doing at a moment, beyond what's in the tray.
-pub data Note { second: Size, tour_layout: Layout?, clock: F32 }
+pub data Note { second: Size = 0, tour_layout: Layout? = none, clock: F32 = 0 }
+
+// How many steps have been made at the oldest moment that's kept, at the one that's shown, and at
+// the present.
+pub data Span { oldest: Int = 0, shown: Int = 0, present: Int = 0 }
 
 // Moments share their walls and their destinations for as long as those stay the same.
 pub type KeptMoment {
@@ -39,9 +43,11 @@ pub type History {
 
 pub fn History.new() -> History { History {} }
 
-// How many steps have been made at the present, and at the moment that's shown.
 pub fn History.present_step(self) -> Int { @oldest + @moments.size }
-pub fn History.shown_step(self) -> Int { @past?.step else @present_step() }
+
+pub fn History.span(self) -> Span {
+  Span { oldest: @oldest, shown: @past?.step else @present_step(), present: @present_step() }
+}
 
 pub fn History.moment(self, step: Int) -> read KeptMoment { @moments[step - @oldest] }
 

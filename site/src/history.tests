@@ -16,7 +16,7 @@ fn step_at_random(edit history: History, edit tray: Tray, edit rng: Rng) -> Tray
 
   left = copy tray
   tray.step(plan)
-  history.add(left.grains, tray, Note { second: 0, tour_layout: none, clock: 0 }, proof_only(left))
+  history.add(left.grains, tray, Note {}, proof_only(left))
   left
 }
 

@@ -4,6 +4,7 @@ import ./blame { shut_cells }
 import ./commands { Command, Tool }
 import ./delivery { Delivery, Summary }
 import ./grid { Cell, PerCell }
+import ./history { Note, Span }
 import ./layouts { Catalog, Layout }
 import ./masonry
 import ./matching { are_in_rank, keep_contrast }
@@ -224,7 +225,7 @@ pub fn World.advance(edit self, seconds: F32) -> F32 {
     invariant shut_cells(@delivery.tray) == shut_cells(old @delivery.tray)
 
     if not @delivery.is_finished() {
-      @delivery.step()
+      @delivery.step(Note { second: @second, tour_layout: @tour_layout, clock: @clock })
       spec journey = Journey { stops: journey.stops + [@delivery.tray.grains] }
       if edit @tracker is some(tracker) { tracker.update(@delivery.cell_of(tracker.grain), @walls) }
     }
@@ -266,6 +267,7 @@ pub data Status {
   second: Size = 1,
   layout: Layout? = :gates,
   summary: Summary? = none,
+  span: Span = Span {},
 }
 
 pub fn World.status(self) -> Status {
@@ -281,5 +283,6 @@ pub fn World.status(self) -> Status {
     second: @second,
     layout: @layout,
     summary: if @clock < 0.1 { none } else { @delivery.summary() },
+    span: @delivery.span(),
   }
 }

@@ -280,3 +280,22 @@ test "however a delivery ends, the tour goes on when it has been left alone for 
   expect (world.first, world.second, world.filling) == (0, 1, 0)
   expect interruptions.is_empty() and waited > wait - 0.4
 }
+
+// ## Counting steps
+
+test "only a step that moves a grain is counted, and a refill starts again from 0" {
+  expect finished_world().status().span == Span {}
+
+  var world = new_world(), moves = 0
+  for _ in 0..300 {
+    before = copy world.reports
+    _ = world.advance(0.01)
+    if world.reports != before { moves += 1 }
+  }
+
+  expect moves == 12 and world.status().span == Span { oldest: 0, shown: 12, present: 12 }
+  world.obey(:send_to(2))
+  expect world.status().span.present == 12
+  world.obey(:refill_from(3))
+  expect world.status().span == Span {}
+}
