@@ -12,6 +12,9 @@ pub table Tool | title: Str | key: Str | radius: F32  | hint: Str {
   follow       | "Follow"   | "f"      | 2.2          | "Click a grain to follow it home."
 }
 
+// A move in time, to a moment that's known by its count of steps.
+pub type Travel = to(step: Int) | back | forward
+
 // A stroke's ends are measured in cells.
 pub type Command =
   | stroke(tool: Tool, from: Vec2, to: Vec2)
@@ -22,3 +25,4 @@ pub type Command =
   | refill_from(exhibit: Size)
   | send_to(exhibit: Size)
   | set_touring(Bool)
+  | travel(Travel)

@@ -51,8 +51,8 @@ pub unique type Delivery {
       front.open_cells().has(cell) or (@floor.isolates(cell) and @goals[grain] == cell)
     }
   }
-  // Only a step moves a grain, so a method that's added later can't.
-  claim every method except [step] { @tray.grains == old @tray.grains }
+  // Only a step or taking over moves a grain, so a method that's added later can't.
+  claim every method except [step, take_over] { @tray.grains == old @tray.grains }
 
 export fn Delivery.new(first: Picture) -> Delivery {
   claim result.tray.colors == first and result.tray.picture() == first
@@ -64,18 +64,39 @@ export fn Delivery.new(first: Picture) -> Delivery {
   Delivery { goals: tray.destinations, floor: Floor(tray.walls), tray }
 }
 
-export fn Delivery.span(self) -> Span { @history.span() }
+// ## What's shown
 
-export fn Delivery.reports(self) -> PerCell<Report> { reports_from(@tray) }
+// The tray of the moment that's being looked at, or else the present one.
+pub fn Delivery.shown(self) -> read Tray { history.tray_of(@history.past, @tray) }
 
-export fn Delivery.blame(self) -> Blame { Blame.of(@tray) }
+export fn Delivery.reports(self) -> PerCell<Report> { reports_from(@shown()) }
 
-export fn Delivery.grain_in(self, cell: Cell) -> Grain { @tray.grains[cell] }
-export fn Delivery.destination_of(self, grain: Grain) -> Cell { @tray.destinations[grain] }
+export fn Delivery.walls(self) -> Walls { @shown().walls }
+export fn Delivery.blame(self) -> Blame { Blame.of(@shown()) }
+export fn Delivery.delivered_count(self) -> Int { @shown().delivered_count() }
+
+export fn Delivery.grain_in(self, cell: Cell) -> Grain { @shown().grains[cell] }
+export fn Delivery.destination_of(self, grain: Grain) -> Cell { @shown().destinations[grain] }
 
 export fn Delivery.cell_of(self, grain: Grain) -> Cell {
-  @tray.grains.find(grain) else panic("every grain is in the tray")
+  @shown().grains.find(grain) else panic("every grain is in the tray")
 }
+
+// ## The past
+
+export fn Delivery.span(self) -> Span { @history.span() }
+export fn Delivery.note_at(self, step: Int) -> Note { @history.moment(step).note }
+
+export fn Delivery.show(edit self, step: Size) -> Bool { @history.show(step, @tray) }
+
+// Makes the moment that's shown the present.
+export fn Delivery.take_over(edit self) {
+  past = @history.cut() else return
+  @start_streaming((edit changed) => changed = past)
+  (@smear, @mean_distance) = (Smear(), 0)
+}
+
+// ## The present
 
 // Sends the grains to their places in another picture, from wherever they are.
 export fn Delivery.send_to(edit self, second: Picture) {
@@ -128,20 +149,21 @@ pub type Summary =
   | arriving(delivered: Int)
   | blocked(stranded: Int)
   | delivered
+  | looking_back(delivered: Int)
 
 // This leaves out the mean distance, which is only an estimate.
 pub spec fn Summary.is_true_of(self, tray: Tray) -> Bool {
-  (self == :delivered) == (every cell: Cell { tray.destination_from(cell) == cell })
-    and match self {
-      :arriving(delivered) =>
-        delivered == grid.all_cells().count(cell => tray.destination_from(cell) == cell)
-      :blocked(stranded) => stranded == tray.walled_off_count() and stranded > 0
-      :streaming(_) | :delivered => true
-    }
+  is_complete = every cell: Cell { tray.destination_from(cell) == cell }
+  (self is :looking_back(_) or (self == :delivered) == is_complete) and match self {
+    :arriving(delivered) | :looking_back(delivered) =>
+      delivered == grid.all_cells().count(cell => tray.destination_from(cell) == cell)
+    :blocked(stranded) => stranded == tray.walled_off_count() and stranded > 0
+    :streaming(_) | :delivered => true
+  }
 }
 
 export fn Delivery.summary(self) -> Summary {
-  claim result.is_true_of(@tray)
+  claim result.is_true_of(@tray) and result is not :looking_back(_)
 
   delivered = @tray.delivered_count()
   if delivered == cell_count { return :delivered }
@@ -177,6 +199,7 @@ export fn Delivery.is_finished(self) -> Bool {
 
 // If a grain moves, the moment that's left behind is kept, with the note.
 export fn Delivery.step(edit self, note: Note = Note {}) {
+  require @history.past is none
   claim (@tray.colors, @tray.walls) == old (@tray.colors, @tray.walls)
   claim @tray.destinations == old @tray.destinations
   claim is_one_step(old @tray.grains, @tray.grains, @tray.walls)

@@ -27,8 +27,10 @@ fn describe(summary: Summary?) -> Text {
     :arriving(delivered) => "{delivered.with_commas()} of {cell_count.with_commas()} delivered"
     :blocked(stranded) => "{stranded.with_commas()} grains are walled off. Open a gap!"
     :delivered => "Every pixel delivered"
+    :looking_back(delivered) => "Looking back, with {describe(:arriving(delivered))}"
   }
 }
 
 expect describe(:arriving(1234)) == "1,234 of 23,040 delivered"
+expect describe(:looking_back(1234)) == "Looking back, with 1,234 of 23,040 delivered"
 expect describe(:blocked(2880)) == "2,880 grains are walled off. Open a gap!"

@@ -34,6 +34,10 @@ pub type KeptMoment {
 // The moment that's being looked at.
 pub data Past { step: Size, tray: Tray }
 
+pub fn tray_of(past: Past?, present: Tray) -> read Tray {
+  if past is some(earlier) { earlier.tray } else { present }
+}
+
 // The first of the moments is the one with `oldest` steps made.
 pub type History {
   pub readonly oldest: Size = 0,
@@ -120,9 +124,20 @@ fn History.known_from(self, step: Size, present: Tray) -> (Size, PerCell<Grain>)
   (@present_step(), present.grains)
 }
 
-// Looks at a kept moment, or else at the present.
-pub fn History.show(edit self, step: Size, present: Tray) {
-  @past = if step == @present_step() { none } else { Past { step, tray: @tray_at(step, present) } }
+// Looks at a kept moment, or else at the present. Returns false if the walls and their marks are
+// sure to be the same as before.
+pub fn History.show(edit self, step: Size, present: Tray) -> ignorable Bool {
+  past: Past? = if step == @present_step() {
+    none
+  } else {
+    Past { step, tray: @tray_at(step, present) }
+  }
+
+  is_adjacent = (step - @span().shown).abs() == 1
+  (from, to) = (tray_of(@past, present), tray_of(past, present))
+  is_alike = is_adjacent and from.walls == to.walls and from.destinations == to.destinations
+  @past = past
+  not is_alike
 }
 
 // Drops the moment that's being looked at and all the later ones, and returns its tray.

@@ -1,7 +1,7 @@
 // What the viewer watches and changes: the pictures in play, the walls, and how fast steps come.
 import shading { mix, smoothstep }
 import ./blame { shut_cells }
-import ./commands { Command, Tool }
+import ./commands { Command, Tool, Travel }
 import ./delivery { Delivery, Summary }
 import ./grid { Cell, PerCell }
 import ./history { Note, Span }
@@ -27,11 +27,11 @@ const maps_per_frame = 6
 
 pub type World {
   pub readonly exhibits: List<Exhibit>,
-  // The exhibit that the grains came from, and the one that they're making.
+  // The exhibit that the grains came from, and the one that they're making at the present.
   pub readonly first: Size = 0,
   pub readonly second: Size = 0,
   pub readonly delivery: Delivery,
-  // The page's copies of what's in the tray, which it draws from.
+  // The page's copies of what's in the tray at the moment that's shown, which it draws from.
   pub readonly reports: PerCell<Report>,
   pub readonly walls: Walls = Walls(),
   pub readonly tracker: Tracker? = none,
@@ -51,10 +51,10 @@ pub type World {
   steps_owed: F32 = 0,
 }
   // The walls that are drawn are the ones that stop the grains.
-  claim @walls == @delivery.tray.walls
+  claim @walls == @delivery.shown().walls
   // The beads are painted from the first picture and placed by the reports, so they're the grains.
   claim @first < @exhibits.size and @exhibits[@first].picture == @delivery.tray.colors
-  claim reports.tell_of(@reports, @delivery.tray)
+  claim reports.tell_of(@reports, @delivery.shown())
   // The grains are addressed to the picture that the headline names.
   claim @second < @exhibits.size
   claim are_in_rank(@delivery.tray.destinations, @delivery.tray.colors, @exhibits[@second].picture)
@@ -73,7 +73,7 @@ pub type World {
   // filling does. So it misses no change.
   claim every method {
     @walls_edition > old @walls_edition
-      or shut_cells(@delivery.tray) == shut_cells(old @delivery.tray)
+      or shut_cells(@delivery.shown()) == shut_cells((old @delivery).shown())
   }
   claim every method {
     @walls_edition > old @walls_edition or (@walls_edition, @walls) == old (@walls_edition, @walls)
@@ -90,7 +90,7 @@ pub type World {
   claim every method except [obey, refill_from] {
     @delivery.tray.colors == old @delivery.tray.colors
   }
-  claim every method except [obey, refill_from, advance] {
+  claim every method except [obey, refill_from, advance, travel, step_by_hand, take_over, rebuild] {
     @delivery.tray.grains == old @delivery.tray.grains
   }
 
@@ -106,28 +106,32 @@ pub fn World.new(take exhibits: List<Exhibit>) -> World {
 // ## Commands
 
 pub fn World.obey(edit self, command: Command) {
-  spec before = old @delivery.tray
+  spec before = (old @delivery).shown()
 
-  // A refill lays out the chosen picture. No other command moves a grain or changes a color.
+  // A refill lays out the chosen picture. No other command changes a color, and only a move in time
+  // moves a grain.
   claim if command is :refill_from(exhibit) {
     @first == exhibit and @delivery.tray.picture() == @exhibits[exhibit].picture
   } else {
-    (@delivery.tray.grains, @delivery.tray.colors) == (before.grains, before.colors)
+    @delivery.shown().colors == before.colors
+      and (command is :travel(_) or @delivery.shown().grains == before.grains)
   }
 
   // Only choosing a picture changes a destination.
   claim if command is :send_to(exhibit) { @second == exhibit }
-  claim command is :refill_from(_) | :send_to(_)
-    or @delivery.tray.destinations == before.destinations
+  claim command is :refill_from(_) | :send_to(_) | :travel(_)
+    or @delivery.shown().destinations == before.destinations
 
   // Once the viewer has chosen the walls, they stay until the viewer changes them.
   claim if command is :lay_out(layout) { @walls == layout.walls() and @tour_layout is none }
   claim if command is :stroke(_, _, _) and @walls != old @walls { @tour_layout is none }
   claim if old @tour_layout is none and @walls != old @walls {
-    command is :lay_out(_) | :stroke(:wall | :gap, _, _)
+    command is :lay_out(_) | :stroke(:wall | :gap, _, _) | :travel(_)
+      or (command is :refill_from(_) and @walls == old @delivery.tray.walls)
   }
 
-  @seconds_finished = 0
+  if command is :stroke(:smear, _, _) | :shake | :lay_out(_) | :send_to(_) { @take_over() }
+  if command is not :travel(_) and not @is_looking_back() { @seconds_finished = 0 }
   match command {
     :stroke(:wall, from, to) => @rebuild((edit walls) => masonry.build(edit walls, from, to))
     :stroke(:gap, from, to) =>
@@ -137,10 +141,14 @@ pub fn World.obey(edit self, command: Command) {
     :lay_out(layout) => @take_charge(layout.walls())
     :shake => @delivery.shake()
     :add(exhibit) => @exhibits.push(exhibit)
-    :refill_from(exhibit) => @refill_from(exhibit)
+    :refill_from(exhibit) => {
+      @go_to(@delivery.span().present)
+      @refill_from(exhibit)
+    }
     :send_to(exhibit) => @send_to(exhibit)
     :stop_following => @tracker = none
     :set_touring(is_on) => @is_touring = is_on
+    :travel(travel) => @travel(travel)
   }
 }
 
@@ -151,7 +159,9 @@ fn World.rebuild(edit self, change: fn(edit Walls)) {
 
   var walls = @walls
   change(edit walls)
-  if walls != @walls { @take_charge(walls) }
+  if walls == @walls { return }
+  @take_over()
+  @take_charge(walls)
 }
 
 // Once the viewer has chosen the walls, the tour leaves them alone.
@@ -195,6 +205,70 @@ fn World.send_to(edit self, exhibit: Size) {
 
 fn World.exhibit_after(self, exhibit: Size) -> Size { (exhibit + 1) % @exhibits.size }
 
+// ## Moving in time
+
+pub fn World.is_looking_back(self) -> Bool {
+  span = @delivery.span()
+  span.shown < span.present
+}
+
+fn World.travel(edit self, travel: Travel) {
+  shown = @delivery.span().shown
+  match travel {
+    :to(step) => @go_to(step)
+    :back => @go_to(shown - 1)
+    :forward => if @is_looking_back() { @go_to(shown + 1) } else { @step_by_hand() }
+  }
+}
+
+// A step that isn't kept stands for the nearest one that is.
+fn World.go_to(edit self, step: Int) {
+  span = @delivery.span()
+  nearest = step.clamp(span.oldest, span.present)
+  if nearest != span.shown { @show(nearest) }
+}
+
+fn World.show(edit self, step: Size) {
+  is_next = step == @delivery.span().shown + 1
+  has_other_walls = @delivery.show(step)
+  @reports = @delivery.reports()
+  if edit @tracker is some(tracker) {
+    // A step kept to the walls of the moment before it, which are still the ones here.
+    cell = @delivery.cell_of(tracker.grain)
+    if is_next { tracker.update(cell, @walls) } else { tracker = Tracker(tracker.grain, cell) }
+  }
+
+  if not has_other_walls { return }
+  @walls = @delivery.walls()
+  @layout = @catalog.layout_with(@walls)
+  @walls_edition += 1
+}
+
+// Goes on until a grain has moved, since no other step counts.
+fn World.step_by_hand(edit self) {
+  start = @delivery.span()
+  while @delivery.span() == start and not @delivery.is_finished() {
+    @clock = max(@clock, 0) + 1 / steps_per_second(@clock)
+    step(
+      edit @delivery,
+      Note { second: @second, tour_layout: @tour_layout, clock: @clock },
+      edit @tracker,
+      @walls,
+    )
+  }
+
+  @reports = @delivery.reports()
+}
+
+// Makes the moment that's shown the present.
+fn World.take_over(edit self) {
+  if not @is_looking_back() { return }
+  note = @delivery.note_at(@delivery.span().shown)
+  @delivery.take_over()
+  (@second, @clock, @seconds_finished) = (note.second, note.clock, 0)
+  if @tour_layout is not none { @tour_layout = note.tour_layout }
+}
+
 // ## Time
 
 // Moves the world on by one frame. Returns how many steps that was worth, which may be a fraction.
@@ -214,9 +288,10 @@ pub fn World.advance(edit self, seconds: F32) -> F32 {
   // With the tour off, nothing goes on.
   claim @is_touring or (@second, @walls) == old (@second, @walls)
 
+  if @is_looking_back() { return 0 }
   @delivery.survey(maps_per_frame)
   @clock += seconds
-  steps = if @clock < 0 { 0 } else { seconds * @steps_per_second() }
+  steps = if @clock < 0 { 0 } else { seconds * steps_per_second(@clock) }
   @steps_owed += steps
   spec var journey = Journey { stops: [before] }
   while @steps_owed >= 1 {
@@ -225,9 +300,13 @@ pub fn World.advance(edit self, seconds: F32) -> F32 {
     invariant shut_cells(@delivery.tray) == shut_cells(old @delivery.tray)
 
     if not @delivery.is_finished() {
-      @delivery.step(Note { second: @second, tour_layout: @tour_layout, clock: @clock })
+      step(
+        edit @delivery,
+        Note { second: @second, tour_layout: @tour_layout, clock: @clock },
+        edit @tracker,
+        @walls,
+      )
       spec journey = Journey { stops: journey.stops + [@delivery.tray.grains] }
-      if edit @tracker is some(tracker) { tracker.update(@delivery.cell_of(tracker.grain), @walls) }
     }
 
     @steps_owed -= 1
@@ -245,8 +324,13 @@ pub fn World.advance(edit self, seconds: F32) -> F32 {
   steps
 }
 
+fn step(edit delivery: Delivery, note: Note, edit tracker: Tracker?, walls: Walls) {
+  delivery.step(note)
+  if edit tracker is some(following) { following.update(delivery.cell_of(following.grain), walls) }
+}
+
 // The steps start slowly, while everything's on the move, and quicken as the traffic thins.
-fn World.steps_per_second(self) -> F32 { mix(12, 130, smoothstep(0, 20, @clock)) }
+fn steps_per_second(clock: F32) -> F32 { mix(12, 130, smoothstep(0, 20, clock)) }
 
 // The tour takes its walls away to show the finished picture, and then sends the same grains on.
 fn World.linger(edit self, seconds: F32, pause: F32) {
@@ -271,18 +355,22 @@ pub data Status {
 }
 
 pub fn World.status(self) -> Status {
-  claim (result.first, result.second, result.layout) == (@first, @second, @layout)
+  claim (result.first, result.layout) == (@first, @layout)
+  claim @is_looking_back() or result.second == @second
   claim if result.summary is some(summary) {
-    summary.is_true_of(@delivery.tray)
+    summary.is_true_of(@delivery.shown()) and (summary is :looking_back(_)) == @is_looking_back()
   } else {
-    @clock < 0.1
+    @clock < 0.1 and not @is_looking_back()
   }
 
-  Status {
-    first: @first,
-    second: @second,
-    layout: @layout,
-    summary: if @clock < 0.1 { none } else { @delivery.summary() },
-    span: @delivery.span(),
+  span = @delivery.span()
+  var status = Status { first: @first, second: @second, layout: @layout, span }
+  if @is_looking_back() {
+    status.second = @delivery.note_at(span.shown).second
+    status.summary = :looking_back(@delivery.delivered_count())
+  } else if not (@clock < 0.1) {
+    status.summary = @delivery.summary()
   }
+
+  status
 }

@@ -1,0 +1,189 @@
+// Going back in time. The numbered cases are those of the ticket that asked for it.
+import shading { vec2 }
+import ./commands { Command }
+import ./grid { cell_at, cell_count }
+import ./helpers { line, world_after }
+import ./history { Span }
+import ./masonry
+import ./pictures/gallery
+import ./reports
+import ./walls { Walls }
+import ./world { World }
+
+fn new_world() -> World { World(gallery.paint_all()) }
+
+fn go_to(edit world: World, step: Int) { world.obey(:travel(:to(step))) }
+
+// A paused page still has frames, which take no time.
+fn step_on_to(edit world: World, step: Int) {
+  while world.status().span.shown < step {
+    _ = world.advance(0)
+    world.obey(:travel(:forward))
+  }
+}
+
+// Plays until something is so, and returns how many seconds that took.
+fn play_until(edit world: World, is_done: fn(World) -> Bool) -> F32 {
+  for frame in 0..6000 {
+    if is_done(world) { return F32(frame) / 50 }
+    _ = world.advance(0.02)
+  }
+
+  panic("it never happened")
+}
+
+fn count(world: World) -> (Int, Int) { (world.status().span.shown, world.status().span.present) }
+
+fn shows_exactly(world: World, exhibit: Int) -> Bool {
+  world.reports.map(reports.cell_in) == List.filled_by(cell_count, cell => u32(cell))
+    and world.first == exhibit
+}
+
+fn is_delivered(world: World) -> Bool { world.status().summary == :delivered }
+
+test "case 1: steps are made by hand, taken back, and made again" {
+  var world = new_world(), seen = List<List<u32>>()
+  world.obey(:travel(:back))
+  expect count(world) == (0, 0) and world.status().summary is none
+  for _ in 0..3 {
+    world.obey(:travel(:forward))
+    seen.push(world.reports)
+  }
+
+  expect count(world) == (3, 3)
+  for _ in 0..3 { world.obey(:travel(:back)) }
+  expect count(world) == (0, 3) and shows_exactly(world, 0)
+  expect world.status().summary == :looking_back(2)
+  for reports_then in seen {
+    world.obey(:travel(:forward))
+    expect world.reports == reports_then
+  }
+
+  world.obey(:travel(:forward))
+  expect count(world) == (4, 4)
+}
+
+fn walled_at_300() -> World {
+  var world = world_after([])
+  step_on_to(edit world, 300)
+  world.obey(line((96, 0), (96, 120)))
+  step_on_to(edit world, 600)
+  world
+}
+
+fn are_left(world: World) -> List<Bool> {
+  world.reports.map(report => reports.place_in(report).x < 96)
+}
+
+test "case 3: a moment has the walls that its next step kept to" {
+  set_time_limit(240s)
+  var world = walled_at_300()
+  go_to(edit world, 299)
+  expect world.walls == Walls() and world.status().layout == :open
+  go_to(edit world, 300)
+  expect masonry.pieces(world.walls).size == 120 and world.delivery.blame().walls == world.walls
+  expect world.status().layout is none
+  left = are_left(world)
+  for step in 301..=600 {
+    go_to(edit world, step)
+    expect are_left(world) == left
+  }
+}
+
+test "case 4: a shake takes over, and a stroke that changes nothing doesn't" {
+  set_time_limit(240s)
+  var world = walled_at_300()
+  go_to(edit world, 299)
+  before = copy world.reports
+  for tool in [commands.Tool.gap, :wall, :follow] {
+    world.obey(:stroke(tool, vec2(20, 20), vec2(20, 20)))
+  }
+
+  expect count(world) == (299, 600)
+  world.obey(:shake)
+  expect count(world) == (299, 299) and world.walls == Walls() and world.reports == before
+  _ = play_until(edit world, is_delivered)
+  expect world.status().second == 1
+  _ = play_until(edit world, now => now.status().second == 2)
+  expect world.walls == Walls()
+}
+
+fn scenery(world: World) -> (Text, Text?) {
+  (
+    world.exhibits[world.status().second].title,
+    world.status().layout.map(layout => Text(layout.title)),
+  )
+}
+
+test "case 5: the tour waits while an earlier picture is shown, and goes on from one taken over" {
+  set_time_limit(240s)
+  var world = new_world()
+  _ = play_until(edit world, now => now.second == 2 and now.status().summary is some(:streaming(_)))
+  (present, left) = (world.status().span.present, copy world.reports)
+  go_to(edit world, 100)
+  expect scenery(world) == ("Owl", "Gates")
+  go_to(edit world, present)
+  expect scenery(world) == ("Butterfly", "Rings") and world.reports == left
+
+  go_to(edit world, 100)
+  world.obey(:shake)
+  _ = play_until(edit world, now => {
+    expect is_delivered(now) or scenery(now) == ("Owl", "Gates")
+    is_delivered(now)
+  })
+
+  _ = play_until(edit world, now => now.status().second != 1)
+  expect scenery(world) == ("Butterfly", "Rings")
+}
+
+test "walls that were chosen in the dropped steps still stop the tour from changing them" {
+  set_time_limit(120s)
+  var world = new_world()
+  step_on_to(edit world, 5)
+  world.obey(:lay_out(:maze))
+  step_on_to(edit world, 10)
+  go_to(edit world, 2)
+  world.obey(:send_to(0))
+  expect count(world) == (2, 2) and scenery(world) == ("Sunset", "Gates")
+  _ = play_until(edit world, now => now.status().second == 1)
+  expect scenery(world) == ("Owl", "Gates")
+}
+
+test "a refill in the past keeps the present's walls and second picture" {
+  var world = new_world()
+  step_on_to(edit world, 5)
+  for command in [Command.lay_out(:maze), :send_to(4), :travel(:to(2)), :refill_from(3)] {
+    world.obey(command)
+  }
+
+  expect count(world) == (0, 0) and shows_exactly(world, 3)
+  expect scenery(world) == ("Sunflower", "Maze")
+}
+
+test "a shake that was under way is forgotten by taking over" {
+  set_time_limit(120s)
+  var world = world_after([:set_touring(false), :send_to(0), :shake])
+  step_on_to(edit world, 20)
+  go_to(edit world, 1)
+  world.obey(:lay_out(:open))
+
+  // One step from home, the grains need few to get back. A shake goes on for 220.
+  _ = play_until(edit world, is_delivered)
+  expect world.status().span.present < 50
+}
+
+test "Step forward passes over steps that move nothing, and makes none once all is delivered" {
+  set_time_limit(120s)
+  var world = world_after([:set_touring(false), :send_to(0), :travel(:forward)])
+  expect count(world) == (0, 0) and world.delivery.is_finished()
+  world.obey(:stroke(:smear, vec2(90, 60), vec2(94, 60)))
+  while not world.delivery.is_finished() {
+    (before, steps) = (copy world.reports, count(world).1)
+    world.obey(:travel(:forward))
+    made = count(world).1 - steps
+    expect made == (if world.reports == before { 0 } else { 1 })
+    expect made == 1 or world.delivery.is_finished()
+  }
+
+  expect count(world).1 > 0 and is_delivered(world)
+}
