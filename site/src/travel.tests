@@ -7,6 +7,7 @@ import ./history { Span }
 import ./masonry
 import ./pictures/gallery
 import ./reports
+import ./tracker
 import ./walls { Walls }
 import ./world { World }
 
@@ -186,4 +187,90 @@ test "Step forward passes over steps that move nothing, and makes none once all 
   }
 
   expect count(world).1 > 0 and is_delivered(world)
+}
+
+// ## Playing and rewinding
+
+test "case 2: a whole delivery is rewound and played again, in the time that it first took" {
+  set_time_limit(240s)
+  var world = world_after([:set_touring(false)])
+  first_took = play_until(edit world, is_delivered) - 2
+  total = count(world).1
+  expect 1600 < total < 1800
+  for _ in 0..600 { _ = world.advance(0.1) }
+  world.obey(:travel(:forward))
+  expect count(world) == (total, total)
+
+  world.obey(:travel(:rewind))
+  rewound_in = play_until(edit world, now => count(now).0 == 0)
+  _ = world.advance(1)
+  expect count(world) == (0, total) and shows_exactly(world, 0)
+  world.obey(:travel(:stop_rewinding))
+  replayed_in = play_until(edit world, is_delivered)
+  expect count(world) == (total, total)
+  expect (rewound_in - first_took).abs() < 0.1 and (replayed_in - first_took).abs() < 0.1
+}
+
+test "a replay changes the walls and pictures without a wait, and carries on live at the present" {
+  set_time_limit(240s)
+  var world = new_world()
+  _ = play_until(edit world, is_delivered)
+  last_of_owl = count(world).1
+  _ = play_until(edit world, now => count(now).1 >= last_of_owl + 5)
+  go_to(edit world, last_of_owl - 1)
+  expect scenery(world) == ("Owl", "Gates")
+  expect play_until(edit world, now => count(now).0 >= last_of_owl) < 0.03
+  expect scenery(world) == ("Butterfly", "Rings")
+  expect play_until(edit world, now => count(now).1 > last_of_owl + 5) < 0.6
+  expect not world.is_looking_back()
+}
+
+test "the tour's wait stands still in the past, whatever is done there short of taking over" {
+  set_time_limit(120s)
+  var world = world_after([:send_to(0), :stroke(:smear, vec2(90, 60), vec2(94, 60))])
+  _ = play_until(edit world, now => now.delivery.is_finished())
+  world.obey(:stop_following)
+  _ = world.advance(4)
+  world.obey(:travel(:rewind))
+  for _ in 0..60 { _ = world.advance(1) }
+  for command in [Command.stop_following, line((9, 9), (9, 9)), :set_touring(true)] {
+    world.obey(command)
+  }
+
+  go_to(edit world, count(world).1)
+  expect (play_until(edit world, now => now.second == 1) - 2).abs() < 0.05
+}
+
+test "taking over or refilling during a rewind plays forward, even before it has left the present" {
+  command: Command =
+    each(:shake, :lay_out(:maze), :send_to(3), :refill_from(2), line((1, 1), (9, 9)))
+  var world = new_world()
+  step_on_to(edit world, 10)
+  world.obey(:travel(:rewind))
+  _ = world.advance(each(F32(0), 0.3))
+  world.obey(command)
+  (shown, present) = count(world)
+  _ = world.advance(2.5)
+  expect shown == present and count(world).0 > shown and not world.status().is_rewinding
+}
+
+fn followed(world: World) -> tracker.Tracker { world.tracker else panic("no grain is followed") }
+
+test "case 7: a followed grain's trail starts afresh at a jump or a step back, and grows again" {
+  set_time_limit(240s)
+  var world = new_world()
+  step_on_to(edit world, 500)
+  world.obey(:stroke(:follow, vec2(60, 80), vec2(60, 80)))
+  grain = followed(world).grain
+  target = world.delivery.destination_of(grain)
+  expect followed(world).trail == [cell_at(60, 80)]
+  go_to(edit world, 0)
+  expect followed(world).trail == [grain] and world.delivery.destination_of(grain) == target
+
+  _ = play_until(edit world, now => count(now).0 >= 490)
+  trail = followed(world).trail
+  expect trail[0] == grain and trail.size > 20
+  for k in 1..trail.size { expect world.walls.allow_swap(trail[k - 1], trail[k]) }
+  world.obey(:travel(:back))
+  expect followed(world).trail == [Int(reports.cell_in(world.reports[grain]))]
 }

@@ -49,6 +49,9 @@ pub type World {
   clock: F32 = -opening_pause,
   seconds_finished: F32 = 0,
   steps_owed: F32 = 0,
+  // Replays keep their own time, so that they leave the present's alone.
+  replay_seconds_owed: F32 = 0,
+  is_rewinding: Bool = false,
 }
   // The walls that are drawn are the ones that stop the grains.
   claim @walls == @delivery.shown().walls
@@ -142,7 +145,7 @@ pub fn World.obey(edit self, command: Command) {
     :shake => @delivery.shake()
     :add(exhibit) => @exhibits.push(exhibit)
     :refill_from(exhibit) => {
-      @go_to(@delivery.span().present)
+      @travel(:to(@delivery.span().present))
       @refill_from(exhibit)
     }
     :send_to(exhibit) => @send_to(exhibit)
@@ -213,11 +216,13 @@ pub fn World.is_looking_back(self) -> Bool {
 }
 
 fn World.travel(edit self, travel: Travel) {
+  (@is_rewinding, @replay_seconds_owed) = (travel == :rewind, 0)
   shown = @delivery.span().shown
   match travel {
     :to(step) => @go_to(step)
     :back => @go_to(shown - 1)
     :forward => if @is_looking_back() { @go_to(shown + 1) } else { @step_by_hand() }
+    :rewind | :stop_rewinding => {}
   }
 }
 
@@ -244,6 +249,24 @@ fn World.show(edit self, step: Size) {
   @walls_edition += 1
 }
 
+// Shows the kept steps again, either way, each at the pace that it first had. Returns how many
+// steps the time was worth.
+fn World.replay(edit self, seconds: F32) -> F32 {
+  @replay_seconds_owed += seconds
+  var pace: F32 = 0
+  loop {
+    span = @delivery.span()
+    next = span.shown + (if @is_rewinding { -1 } else { 1 })
+    if not (span.oldest <= next <= span.present) { break }
+    pace = steps_per_second(@delivery.note_at(min(span.shown, next)).clock)
+    if @replay_seconds_owed * pace < 1 { break }
+    @replay_seconds_owed -= 1 / pace
+    @show(next)
+  }
+
+  seconds * pace
+}
+
 // Goes on until a grain has moved, since no other step counts.
 fn World.step_by_hand(edit self) {
   start = @delivery.span()
@@ -262,6 +285,7 @@ fn World.step_by_hand(edit self) {
 
 // Makes the moment that's shown the present.
 fn World.take_over(edit self) {
+  @is_rewinding = false
   if not @is_looking_back() { return }
   note = @delivery.note_at(@delivery.span().shown)
   @delivery.take_over()
@@ -288,7 +312,7 @@ pub fn World.advance(edit self, seconds: F32) -> F32 {
   // With the tour off, nothing goes on.
   claim @is_touring or (@second, @walls) == old (@second, @walls)
 
-  if @is_looking_back() { return 0 }
+  if @is_looking_back() or @is_rewinding { return @replay(seconds) }
   @delivery.survey(maps_per_frame)
   @clock += seconds
   steps = if @clock < 0 { 0 } else { seconds * steps_per_second(@clock) }
@@ -352,6 +376,7 @@ pub data Status {
   layout: Layout? = :gates,
   summary: Summary? = none,
   span: Span = Span {},
+  is_rewinding: Bool = false,
 }
 
 pub fn World.status(self) -> Status {
@@ -364,7 +389,14 @@ pub fn World.status(self) -> Status {
   }
 
   span = @delivery.span()
-  var status = Status { first: @first, second: @second, layout: @layout, span }
+  var status = Status {
+    first: @first,
+    second: @second,
+    layout: @layout,
+    span,
+    is_rewinding: @is_rewinding,
+  }
+
   if @is_looking_back() {
     status.second = @delivery.note_at(span.shown).second
     status.summary = :looking_back(@delivery.delivered_count())
