@@ -1,6 +1,8 @@
-import shading { vec2 }
-import ./commands { Command }
+import random { Rng }
+import shading { Vec2, vec2 }
+import ./commands { Command, Tool }
 import ./grid { Cell, Column, PerCell, Row, cell_at, cell_count, width }
+import ./layouts { Layout }
 import ./pictures/gallery
 import ./walls { Walls }
 import ./world { World }
@@ -55,4 +57,27 @@ pub fn world_after(commands: [Command]) -> World {
   world.obey(:lay_out(:open))
   for command in commands { world.obey(command) }
   world
+}
+
+// A drag can go on beyond the tray's rim.
+pub fn any_place(edit rng: Rng) -> Vec2 {
+  vec2(F32(rng.float() * 250 - 29), F32(rng.float() * 180 - 30))
+}
+
+// One thing that a viewer might do. A drag is a few strokes end to end, which may close in a loop.
+pub fn any_action(edit rng: Rng) -> List<Command> {
+  tool: Tool = match rng.below(14) {
+    0 => return [:shake]
+    1 => return [:lay_out(Layout.all[rng.below(Layout.all.size)])]
+    2 => return [:send_to(rng.below(6))]
+    3 => return [:refill_from(rng.below(6))]
+    4 => :follow
+    5 | 6 => :smear
+    7 | 8 => :gap
+    else => :wall
+  }
+
+  var places = List.filled_by(2 + rng.below(3), _ => any_place(edit rng))
+  if rng.chance(0.5) { places.push(places[0]) }
+  List.filled_by(places.size - 1, k => Command.stroke(tool, places[k], places[k + 1]))
 }

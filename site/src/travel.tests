@@ -1,9 +1,11 @@
 // Going back in time. The numbered cases are those of the ticket that asked for it.
+import random { Rng }
 import shading { vec2 }
-import ./commands { Command }
+import ./commands { Command, Tool, Travel }
 import ./grid { cell_at, cell_count }
-import ./helpers { line, world_after }
+import ./helpers { any_action, any_place, line, rooms_of, world_after }
 import ./history { Span }
+import ./layouts { Layout }
 import ./masonry
 import ./pictures/gallery
 import ./reports
@@ -96,9 +98,7 @@ test "case 4: a shake takes over, and a stroke that changes nothing doesn't" {
   var world = walled_at_300()
   go_to(edit world, 299)
   before = copy world.reports
-  for tool in [commands.Tool.gap, :wall, :follow] {
-    world.obey(:stroke(tool, vec2(20, 20), vec2(20, 20)))
-  }
+  for tool in [Tool.gap, :wall, :follow] { world.obey(:stroke(tool, vec2(20, 20), vec2(20, 20))) }
 
   expect count(world) == (299, 600)
   world.obey(:shake)
@@ -273,4 +273,171 @@ test "case 7: a followed grain's trail starts afresh at a jump or a step back, a
   for k in 1..trail.size { expect world.walls.allow_swap(trail[k - 1], trail[k]) }
   world.obey(:travel(:back))
   expect followed(world).trail == [Int(reports.cell_in(world.reports[grain]))]
+}
+
+// ## However long, and whatever the viewer does
+
+test "case 6: the present and the 10,000 moments before it are kept" {
+  set_time_limit(480s)
+  var world = new_world()
+  _ = play_until(edit world, now => count(now).1 > 1900)
+  while count(world).1 < 2000 { _ = world.advance(0.005) }
+  at_2000 = copy world.reports
+  while count(world).1 < 11_980 { _ = world.advance(0.1) }
+  while count(world).1 < 12_000 { _ = world.advance(0.005) }
+  go_to(edit world, 0)
+  world.obey(:travel(:back))
+  expect world.status().span == Span { oldest: 2000, shown: 2000, present: 12_000 }
+  expect world.reports == at_2000
+  world.obey(:refill_from(3))
+  expect world.status().span == Span {} and shows_exactly(world, 3)
+}
+
+// All that the page draws from. The plain model of the past is a list of these.
+data Sight {
+  reports: List<u32>,
+  destinations: List<Int>,
+  walls: Walls,
+  layout: Layout?,
+  second: Int,
+}
+
+fn sight_of(world: World) -> Sight {
+  Sight {
+    reports: world.reports,
+    destinations: List.filled_by(cell_count, grain => world.delivery.destination_of(grain)),
+    walls: world.walls,
+    layout: world.status().layout,
+    second: world.status().second,
+  }
+}
+
+// Whether some grain has moved, and each that has went to a neighbor's cell, in exchange for it.
+fn is_legal_step(before: Sight, after: Sight) -> Bool {
+  var goes_to = List.filled(cell_count, 0), has_moved = false
+  for grain, report in before.reports {
+    goes_to[reports.cell_in(report)] = reports.cell_in(after.reports[grain])
+  }
+
+  for from, to in goes_to {
+    if from == to { continue }
+    if goes_to[to] != from or not before.walls.allow_swap(from, to) { return false }
+    has_moved = true
+  }
+
+  has_moved
+}
+
+fn any_travel(edit rng: Rng, present: Int) -> Travel {
+  match rng.below(6) {
+    0 => :back
+    1 => :forward
+    2 => :rewind
+    3 => :to(present)
+    else => :to(present - rng.below(25))
+  }
+}
+
+// Whether a command takes over, in the ticket's words.
+fn takes_over(command: Command, walls: Walls) -> Bool {
+  var changed = copy walls
+  match command {
+    :stroke(:wall, from, to) => masonry.build(edit changed, from, to)
+    :stroke(:gap, from, to) => masonry.knock_down(edit changed, from, to, Tool.gap.radius)
+    :stroke(:smear, _, _) | :shake | :lay_out(_) | :send_to(_) => return true
+    else => {}
+  }
+
+  changed != walls
+}
+
+test "whatever the viewer does, each moment is shown as it last stood, and all are delivered" {
+  set_time_limit(480s)
+  var world = new_world(), rng = random.new(each(0..4)), moments: List<Sight> = [sight_of(world)]
+  var past_frames = 0, takeovers = 0
+  while takeovers < 6 or past_frames < 300 {
+    commands: List<Command> = if rng.chance(0.3) {
+      any_action(edit rng).filter(command => command is not :refill_from(_) or rng.chance(0.2))
+    } else if rng.chance(0.6) {
+      [:travel(any_travel(edit rng, moments.size - 1))]
+    } else {
+      [:travel(:stop_rewinding), :travel(:forward), :travel(:forward)]
+    }
+
+    for command in commands {
+      (shown, present) = count(world)
+      if command is :refill_from(_) {
+        moments.truncate(1)
+      } else if takes_over(command, world.walls) {
+        moments.truncate(shown + 1)
+        if shown < present { takeovers += 1 }
+      }
+
+      world.obey(command)
+      compare(world, edit moments, may_step: command == :travel(:forward) and shown == present)
+    }
+
+    // These frames are too short for two steps, even at 130 a second.
+    for _ in 0..rng.below(60) {
+      was_live = not world.is_looking_back() and not world.status().is_rewinding
+      if not was_live { past_frames += 1 }
+      _ = world.advance(0.0075)
+      compare(world, edit moments, may_step: was_live)
+    }
+  }
+
+  for step, moment in moments {
+    go_to(edit world, step)
+    expect sight_of(world) == moment
+    expect step == 0 or is_legal_step(moments[step - 1], moment)
+  }
+
+  go_to(edit world, rng.below(moments.size))
+  for command in [Command.set_touring(false), :shake] { world.obey(command) }
+  while not world.delivery.is_finished() { _ = world.advance(0.1) }
+  rooms = rooms_of(world.walls)
+  for grain, report in world.reports {
+    destination = world.delivery.destination_of(grain)
+    expect reports.cell_in(report) == destination
+      or rooms[reports.cell_in(report)] != rooms[destination]
+  }
+}
+
+// In the past, the world has to show the model's moment. At the present, the model takes note.
+fn compare(world: World, edit moments: List<Sight>, may_step: Bool = false) {
+  sight = sight_of(world)
+  (shown, present) = count(world)
+  if may_step and present == moments.size { moments.push(sight) }
+  expect present == moments.size - 1
+  if shown == present {
+    moments[present] = sight
+  } else {
+    expect sight == moments[shown]
+    expect world.status().summary == :looking_back(sight.reports.count(reports.is_delivered))
+  }
+}
+
+test "a world that's looked back on goes on just as one that isn't" {
+  set_time_limit(240s)
+  var visited = new_world(), untouched = new_world(), rng = random.new(each(0..2))
+  for _ in 0..12 {
+    for command in any_action(edit rng) {
+      visited.obey(command)
+      untouched.obey(command)
+    }
+
+    for _ in 0..25 { _ = (visited.advance(0.1), untouched.advance(0.1)) }
+    present = count(visited).1
+    for _ in 0..5 {
+      go_to(edit visited, rng.below(present + 1))
+      visited.obey(:travel(:rewind))
+      _ = visited.advance(0.5)
+      if visited.is_looking_back() {
+        visited.obey(:stroke(:follow, vec2(0, 0), any_place(edit rng)))
+      }
+    }
+
+    go_to(edit visited, present)
+    expect sight_of(visited) == sight_of(untouched) and visited.status() == untouched.status()
+  }
 }

@@ -1,7 +1,7 @@
 import random { Rng }
 import shading { Vec2, vec2 }
 import ./grid { cell_at, cell_count }
-import ./helpers { box, doubled_wall, rooms_of, world_after }
+import ./helpers { any_action, any_place, box, doubled_wall, rooms_of, world_after }
 import ./pictures/gallery
 import ./reports
 
@@ -160,29 +160,6 @@ test "every grain is delivered through each ready-made layout" {
   world.obey(:lay_out(layout))
   world.obey(:send_to(1 + Int(layout) % 5))
   expect finish(edit world, 60) == 0
-}
-
-// A drag can go on beyond the tray's rim.
-fn any_place(edit rng: Rng) -> Vec2 {
-  vec2(F32(rng.float() * 250 - 29), F32(rng.float() * 180 - 30))
-}
-
-// One thing that a viewer might do. A drag is a few strokes end to end, which may close in a loop.
-fn any_action(edit rng: Rng) -> List<Command> {
-  tool: Tool = match rng.below(14) {
-    0 => return [:shake]
-    1 => return [:lay_out(Layout.all[rng.below(Layout.all.size)])]
-    2 => return [:send_to(rng.below(6))]
-    3 => return [:refill_from(rng.below(6))]
-    4 => :follow
-    5 | 6 => :smear
-    7 | 8 => :gap
-    else => :wall
-  }
-
-  var places = List.filled_by(2 + rng.below(3), _ => any_place(edit rng))
-  if rng.chance(0.5) { places.push(places[0]) }
-  List.filled_by(places.size - 1, k => Command.stroke(tool, places[k], places[k + 1]))
 }
 
 test "whatever the viewer does, each grain arrives or is counted as walled off" {
