@@ -7,7 +7,7 @@ html, body { margin: 0; background: #0c0c14; }
 
 main {
   display: grid;
-  grid-template: "headline side" auto "stage side" 1fr "toolbar side" auto / minmax(0, 1fr) 17rem;
+  grid-template: "headline side" auto "stage side" 1fr "timeline side" auto "toolbar side" auto / minmax(0, 1fr) 17rem;
   gap: 0.75rem 1.25rem;
   height: 100dvh;
   padding: 1.25rem;
@@ -36,8 +36,13 @@ main {
   touch-action: none;
 }
 
+.timeline { grid-area: timeline; display: flex; flex-wrap: wrap; align-items: center; gap: 0.25rem 0.35rem; touch-action: manipulation; }
+.timeline input { flex: 1 1 6rem; width: auto; min-width: 0; height: 2rem; margin: 0 0.5rem; }
+/* The count has room for its longest, or the slider would change its length under a drag. */
+#count { min-width: 19ch; margin: 0 0 0 auto; text-align: right; font-variant-numeric: tabular-nums; color: var(--muted-foreground); }
+
 .toolbar { grid-area: toolbar; display: flex; flex-wrap: wrap; align-items: center; gap: 0.5rem 1rem; }
-:is(.toolbar, .layouts) > button[aria-pressed="true"] { background: var(--primary); color: var(--primary-foreground); }
+:is(.timeline, .toolbar, .layouts) > button[aria-pressed="true"] { background: var(--primary); color: var(--primary-foreground); }
 .hint, #key-hint { flex: 1 1 0; min-width: 0; margin: 0; overflow: hidden; text-overflow: ellipsis; white-space: nowrap; }
 
 /* While the keyboard is on the tray and the pointer isn't, its hint takes the place of the tool's. */
@@ -45,6 +50,7 @@ main:has(#tray:focus-visible:not(:hover)) .hint,
 main:not(:has(#tray:focus-visible:not(:hover))) #key-hint { display: none; }
 
 aside { grid-area: side; display: flex; flex-direction: column; gap: 1.1rem; min-height: 0; overflow-y: auto; }
+aside > .segmented { align-self: start; flex: none; }
 aside section { display: grid; gap: 0.35rem; }
 h1 { margin: 0; font: 600 1.55rem/1.2 Georgia, "Times New Roman", serif; }
 aside h2 { margin: 0; font-size: 0.8rem; font-weight: 600; color: var(--muted-foreground); }
@@ -63,6 +69,7 @@ aside header { display: flex; justify-content: space-between; align-items: cente
   .stage { position: sticky; top: 0; z-index: 1; aspect-ratio: 1.6; }
   /* The tray is on top here, so a shadow would dim whatever is below it. */
   #tray { box-shadow: 0 0 0 1px #ffffff1a; }
+  .timeline input { flex-basis: 100%; order: 1; margin: 0; }
   .toolbar { gap: 0.5rem; }
   .hint, #key-hint { flex-basis: 100%; order: 1; }
   aside { overflow: visible; }

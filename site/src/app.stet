@@ -13,6 +13,7 @@ import ./scene/marks
 import ./scene/scene { Scene }
 import ./shelf
 import ./sidebar { Sidebar }
+import ./timeline { Timeline }
 import ./toolbar { Toolbar }
 import ./world { Status, World }
 
@@ -64,6 +65,7 @@ fn animate(edit world: World, canvas: HTMLCanvasElement) {
     for command in controls.take_commands() { world.obey(command) }
     steps = world.advance(if controls.is_paused { 0 } else { seconds * controls.speed.factor })
     @status = world.status()
+    if @status.is_rewinding and @status.span.shown == @status.span.oldest { controls.pause() }
     scene.follow(world, steps, seconds)
     graphics.resize_to_display(canvas)
     brush = controls.pointer.map(center => marks.brush_of(controls.tool, center)) else []
@@ -97,6 +99,7 @@ view Page() {
         <p role="alert">"This page needs a browser that has WebGPU."</p>
       }
     </DropZone>
+    <Timeline span={@status.span} is_rewinding={@status.is_rewinding}/>
     <Toolbar/>
     <Sidebar status={@status}/>
     <Tooltips/>

@@ -656,3 +656,164 @@ test "holding any letter down leaves the controls as one press did" {
     tab.key_up("{letter}")
   }
 }
+
+// ## The timeline
+
+// The count is right by the next frame.
+fn step_count(tab: BrowserTab) -> Text {
+  wait(34ms)
+  tab.texts(css("#count")).join("")
+}
+
+fn slider_at(tab: BrowserTab) -> Int {
+  wait(34ms)
+  tab.value("Time").to_int() else panic("a slider holds a number")
+}
+
+// The page, paused when this many steps have been made by hand.
+fn open_at(step: Int) -> BrowserTab {
+  tab = open_with_gpu()
+  press_times(tab, ".", step)
+  expect step_count(tab) == "Step {step} of {step}"
+  tab
+}
+
+test "comma and full stop move a step at a time, and the count and the headline follow" {
+  set_time_limit(240s)
+  tab = open_with_gpu()
+  tab.click("Pause")
+  tab.click("Step back")
+  expect step_count(tab) == "Step 0 of 0"
+  press_times(tab, ".", 3)
+  expect step_count(tab) == "Step 3 of 3"
+  press_times(tab, ",", 3)
+  expect step_count(tab) == "Step 0 of 3"
+  expect summary(tab) == "Looking back, with 2 of 23,040 delivered"
+
+  // A key that's held goes on stepping.
+  tab.key_down(".")
+  for _ in 0..2 { tab.key_repeat(".") }
+  tab.key_up(".")
+  expect step_count(tab) == "Step 3 of 3"
+  tab.click("Step forward")
+  expect step_count(tab) == "Step 4 of 4"
+}
+
+test "the slider and the step buttons pause the page, even where they go nowhere" {
+  set_time_limit(240s)
+  tab = open_with_gpu()
+  wait(2500ms)
+  for way in 0..5 {
+    expect tab.is_visible("Pause")
+    match way {
+      0 => tab.press_in("Time", "end")
+      1 => tab.click("Step forward")
+      2 => tab.click("Step back")
+      3 => tab.type("Time", "3")
+      else => tab.click("Time")
+    }
+
+    paused_at = step_count(tab)
+    wait(300ms)
+    expect step_count(tab) == paused_at
+    tab.click("Play")
+    wait(300ms)
+    expect step_count(tab) != paused_at
+  }
+}
+
+test "Rewind plays backward until Pause or the oldest moment, and Play goes forward" {
+  set_time_limit(240s)
+  tab = open_at(20)
+  tab.press("r")
+  wait(500ms)
+  expect tab.attribute("Rewind", "aria-pressed") == "true"
+  tab.click("Pause")
+  wait(500ms)
+
+  // These first steps came at about thirteen a second.
+  expect step_count(tab) == "Step 14 of 20"
+  tab.click("Fast")
+  tab.click("Play")
+  wait(134ms)
+  expect step_count(tab) == "Step 18 of 20"
+
+  tab.click("Rewind")
+  wait(1s)
+  expect step_count(tab) == "Step 0 of 20" and tab.is_visible("Play")
+  expect tab.attribute("Rewind", "aria-pressed") == "false"
+  tab.press("r")
+  expect step_count(tab) == "Step 0 of 20" and tab.is_visible("Play")
+  tab.press("p")
+  wait(1s)
+  expect slider_at(tab) > 20 and not summary(tab).starts_with("Looking back")
+}
+
+test "the past has its own pictures and layout, until a shake takes over" {
+  set_time_limit(240s)
+  tab = open_at(10)
+  for label in ["Turn into Planet", "Maze", "Step forward"] { tab.click(label) }
+  tab.type("Time", "9")
+  expect chosen_layouts(tab) == ["Gates"] and tab.texts(css(".headline h2")) == ["Sunset into Owl"]
+  expect tab.attribute("Turn into Owl", "aria-pressed") == "true"
+  tab.press(".")
+  expect chosen_layouts(tab) == ["Maze"]
+  expect tab.texts(css(".headline h2")) == ["Sunset into Planet"]
+
+  for label in ["Step back", "Gap", "Currents", "Fast"] { tab.click(label) }
+  drag(tab, (20.0, 20.0), (20.0, 20.0))
+  expect step_count(tab) == "Step 9 of 11"
+  tab.click("Shake")
+  expect step_count(tab) == "Step 9 of 9" and tab.is_visible("Play")
+  expect chosen_layouts(tab) == ["Gates"]
+}
+
+test "the timeline, Pause and the tools are in view with the whole tray" {
+  tab = open_tab("/")
+  (across, down) = each((1200, 700), (390, 800), (800, 390))
+  tab.resize(across, down)
+  boxes = tab.bounding_boxes(css("#tray, .timeline > *, .toolbar button"))
+  expect boxes.size == 13 and boxes.has(tab.bounding_box("Pause"))
+  for k, box in boxes {
+    expect box.x >= 0 and box.x + box.width <= F64(across)
+    expect box.y >= 0 and box.y + box.height <= F64(down)
+    expect not boxes[..k].any(other => box.overlaps(other))
+  }
+}
+
+test "the slider works with only the keyboard, and tells a screen reader the count" {
+  set_time_limit(240s)
+  tab = open_at(12)
+  for _ in 0..40 {
+    if not tab.is_focused("Time") { tab.press("tab") }
+  }
+
+  for (key, step) in [
+    ("left", 11), ("home", 0), ("right", 1), (".", 2), ("end", 12), ("right", 12),
+  ] {
+    tab.press(key)
+    expect step_count(tab) == "Step {step} of 12" and slider_at(tab) == step
+    expect tab.attribute("Time", "aria-valuetext") == "Step {step} of 12"
+  }
+
+  // None is lost if several come in one frame.
+  press_times(tab, "left", 3)
+  expect step_count(tab) == "Step 9 of 12"
+  expect tab.attribute(css("#count"), "aria-live") == "polite"
+  tab.press("p")
+  expect tab.attribute(css("#count"), "aria-live") == "off"
+}
+
+test "a finger can drag the slider" {
+  set_time_limit(240s)
+  tab = open_at(12)
+  tab.resize(390, 800)
+  box = tab.bounding_box("Time")
+  tab.finger_down("Time", box.width - 8, box.height / 2)
+  tab.finger_move("Time", box.width / 2, box.height / 2)
+  expect step_count(tab) == "Step 6 of 12"
+  tab.finger_move("Time", 0, box.height / 2)
+  tab.finger_up()
+  tab.tap("Step forward")
+  expect step_count(tab) == "Step 1 of 12"
+}

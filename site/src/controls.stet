@@ -1,7 +1,7 @@
 // The state of the page's controls, and the commands that are waiting for the next frame.
 import browser
 import shading { Vec2, vec2 }
-import ./commands { Command, Tool }
+import ./commands { Command, Tool, Travel }
 import ./grid
 
 pub table Speed | title: Str | factor: F32 {
@@ -32,7 +32,24 @@ pub fn choose_tool(chosen: Tool) {
 
 pub fn choose_speed(chosen: Speed) { @speed = chosen }
 pub fn toggle_currents() { @shows_currents = not @shows_currents }
-pub fn toggle_pause() { @is_paused = not @is_paused }
+
+// Pause stops a rewind, and Play always goes forward.
+pub fn toggle_pause() {
+  @is_paused = not @is_paused
+  send(:travel(:stop_rewinding))
+}
+
+pub fn pause() { move_in_time(:stop_rewinding) }
+
+pub fn move_in_time(travel: Travel) {
+  @is_paused = true
+  send(:travel(travel))
+}
+
+pub fn rewind() {
+  @is_paused = false
+  send(:travel(:rewind))
+}
 
 pub fn set_touring(is_on: Bool) {
   @is_touring = is_on

@@ -3,7 +3,7 @@ import widgets/shortcuts { Command, Listener }
 import ./commands { Tool }
 import ./controls
 
-type Shortcut = choose(Tool) | shake | currents | pause
+type Shortcut = choose(Tool) | shake | currents | pause | rewind | step_back | step_forward
 
 live bindings = Tool.all.map(tool => Command {
   id: Shortcut.choose(tool),
@@ -14,6 +14,9 @@ live bindings = Tool.all.map(tool => Command {
     Command { id: Shortcut.shake, label: "Shake", keys: "x" },
     Command { id: Shortcut.currents, label: "Currents", keys: "c" },
     Command { id: Shortcut.pause, label: "Pause", keys: "p" },
+    Command { id: Shortcut.rewind, label: "Rewind", keys: "r" },
+    Command { id: Shortcut.step_back, label: "Step back", keys: "," },
+    Command { id: Shortcut.step_forward, label: "Step forward", keys: "." },
   ]
 
 var listener = Listener()
@@ -21,12 +24,15 @@ var listener = Listener()
 pub fn press(event: KeyEvent) {
   shortcut = @listener.press(event, @bindings) else return
 
-  // A key that's held goes on shaking, but doesn't flip a switch back and forth.
-  if event.repeat and shortcut != :shake { return }
+  // A key that's held goes on shaking or stepping, but doesn't flip a switch back and forth.
+  if event.repeat and shortcut is not :shake | :step_back | :step_forward { return }
   match shortcut {
     :choose(tool) => controls.choose_tool(tool)
     :shake => controls.send(:shake)
     :currents => controls.toggle_currents()
     :pause => controls.toggle_pause()
+    :rewind => controls.rewind()
+    :step_back => controls.move_in_time(:back)
+    :step_forward => controls.move_in_time(:forward)
   }
 }

@@ -45,25 +45,12 @@ pub view Sidebar(status: Status) {
 }
 
 view Pace() {
-  live label = if controls.is_paused { "Play" } else { "Pause" }
-
-  <div class="row">
-    <button
-      class="icon"
-      aria-label={@label}
-      data-tip={@label}
-      data-tip-keys="P"
-      on.click={controls.toggle_pause()}
-    >
-      <Icon name={if controls.is_paused { icons.play } else { icons.pause }}/>
-    </button>
-    <div class="segmented" role="group" aria-label="Speed">
-      for speed in Speed.all {
-        <button aria-pressed={controls.speed == speed} on.click={controls.choose_speed(speed)}>
-          {speed.title}
-        </button>
-      }
-    </div>
+  <div class="segmented" role="group" aria-label="Speed">
+    for speed in Speed.all {
+      <button aria-pressed={controls.speed == speed} on.click={controls.choose_speed(speed)}>
+        {speed.title}
+      </button>
+    }
   </div>
 }
 

@@ -1,0 +1,51 @@
+// The row under the tray that pauses it, and moves it back and forth in time.
+import icons { Icon }
+import ./controls
+import ./history { Span }
+
+// A slider says nothing when one of these leaves it where it was, but it should still pause.
+const slider_keys: List<Text> = [
+  "ArrowLeft", "ArrowRight", "ArrowUp", "ArrowDown", "Home", "End", "PageUp", "PageDown",
+]
+
+pub view Timeline(span: Span, is_rewinding: Bool) {
+  live count = "Step {span.shown.with_commas()} of {span.present.with_commas()}"
+  live pause_label = if controls.is_paused { "Play" } else { "Pause" }
+
+  <div class="timeline" role="group" aria-label="Timeline">
+    <TimeButton label="Rewind" keys="R" aria-pressed={is_rewinding} on.click={controls.rewind()}>
+      <Icon name={icons.rewind}/>
+    </TimeButton>
+    <TimeButton label="Step back" keys="," on.click={controls.move_in_time(:back)}>
+      <Icon name={icons.step_back}/>
+    </TimeButton>
+    <TimeButton label={@pause_label} keys="P" on.click={controls.toggle_pause()}>
+      <Icon name={if controls.is_paused { icons.play } else { icons.pause }}/>
+    </TimeButton>
+    <TimeButton label="Step forward" keys="." on.click={controls.move_in_time(:forward)}>
+      <Icon name={icons.step_forward}/>
+    </TimeButton>
+    <input
+      type="range"
+      aria-label="Time"
+      aria-valuetext={@count}
+      min={span.oldest}
+      max={span.present}
+      value={span.shown}
+      on.input={controls.move_in_time(:to(value))}
+      on.pointerdown={controls.pause()}
+      on.keydown={if slider_keys.has(event.key) { controls.pause() }}
+    />
+
+    // A screen reader can't keep up with the count while it runs.
+    <p id="count" aria-live={if controls.is_paused { "polite" } else { "off" }}>
+      {@count}
+    </p>
+  </div>
+}
+
+view TimeButton(label: Str, keys: Str, children: view(), ...button) {
+  <button class="icon" aria-label={label} data-tip={label} data-tip-keys={keys} ...>
+    children()
+  </button>
+}
