@@ -8,6 +8,7 @@ import ./grid { Cell, cell_at }
 import ./matching
 import ./pictures/gallery
 import ./tray { Color }
+import ./world { World }
 
 with test_tabs
 
@@ -816,4 +817,114 @@ test "a finger can drag the slider" {
   tab.finger_up()
   tab.tap("Step forward")
   expect step_count(tab) == "Step 1 of 12"
+}
+
+// The colors at twenty places all over the tray, both in the middles of cells and between them.
+fn sample(tab: BrowserTab) -> List<TestColor> {
+  draw_frame(tab)
+  List.filled_by(20, k => color_at(tab, 4.5 + F64(k) * 9.3, 3.5 + F64(k * 37 % 113)))
+}
+
+test "by the frame after a jump, a step or a rewind, each bead is in its cell" {
+  set_time_limit(480s)
+  tab = open_with_gpu()
+  sunset = sample(tab)
+  wait(4s)
+  expect sample(tab) != sunset
+  tab.press_in("Time", "home")
+  expect sample(tab) == sunset
+  tab.press(".")
+  at_1 = sample(tab)
+  expect at_1 != sunset
+
+  // A replay that's paused leaves no bead half way either.
+  tab.press("p")
+  wait(1s)
+  tab.press("p")
+  paused = sample(tab)
+  tab.press(",")
+  expect sample(tab) != paused
+  tab.press(".")
+  expect sample(tab) == paused
+
+  tab.press("r")
+  expect becomes_true(2s, () => tab.is_visible("Play"))
+  expect sample(tab) == sunset
+}
+
+test "a step that's made by hand is drawn as the world has it" {
+  set_time_limit(240s)
+  tab = open_with_gpu()
+  var world = World(gallery.paint_all()), moved = 0
+
+  // Both have thirty frames to finish their maps, so that they plan the same steps.
+  wait(1s)
+  for _ in 0..30 { _ = world.advance(0) }
+  press_times(tab, ".", 3)
+  draw_frame(tab)
+  for _ in 0..3 { world.obey(:travel(:forward)) }
+  colors_now = world.delivery.tray.picture()
+
+  // These cross the edge of the sail, where a grain that's a cell out has another color.
+  for x in 40..80 {
+    cell = cell_at(x, 80)
+    expect shows(tab, cell, colors_now[cell])
+    if not shows(tab, cell, world.exhibits[0].picture[cell]) { moved += 1 }
+  }
+
+  expect moved > 5
+}
+
+test "a moment's walls and marks are drawn by the next frame" {
+  set_time_limit(240s)
+  tab = open_at(3)
+  tab.click("No walls")
+  drag(tab, (96.0, 0.2), (96.0, 125.0))
+  press_times(tab, ".", 3)
+  tab.hover("Shake")
+  for step in [2, 3, 0, 6] {
+    tab.type("Time", "{step}")
+    draw_frame(tab)
+    expect is_marked(tab, 96, 20) == (step >= 3) and is_wall(tab, 10, 60) == (step < 3)
+  }
+}
+
+test "after a jump, a followed grain's ring is on that moment's cell, and its trail grows again" {
+  set_time_limit(480s)
+  tab = open_with_gpu()
+  exhibits = gallery.paint_all()
+  target =
+    grid.center(matching.destinations(exhibits[0].picture, exhibits[1].picture)[cell_at(62, 85)])
+  tab.click("Follow")
+  drag(tab, (62.5, 85.5), (62.5, 85.5))
+  tab.hover("Shake")
+  wait(6s)
+  tab.press_in("Time", "home")
+  draw_frame(tab)
+  expect is_white(color_at(tab, 62.5, 85.5 + 2.2)) and not is_gold(color_at(tab, 62.5, 85.5))
+  expect is_gold(color_at(tab, F64(target.x) + 3, F64(target.y)))
+  tab.press("p")
+  wait(3s)
+  draw_frame(tab)
+  expect summary(tab).starts_with("Looking back") and is_gold(color_at(tab, 62.5, 85.5))
+}
+
+test "the currents show in the past, after a jump and in either direction" {
+  set_time_limit(480s)
+  tab = open_with_gpu()
+  tab.press("c")
+  wait(7s)
+  tab.press_in("Time", "home")
+  draw_frame(tab)
+  expect colored_count(tab) == 0
+  tab.type("Time", "70")
+  draw_frame(tab)
+  expect colored_count(tab) >= 10
+  for (from, key) in [("0", "p"), ("90", "r")] {
+    tab.type("Time", from)
+    tab.press(key)
+    wait(3500ms)
+    draw_frame(tab)
+    expect summary(tab).starts_with("Looking back") and colored_count(tab) >= 10
+  }
 }

@@ -71,6 +71,13 @@ pub fn Delivery.shown(self) -> read Tray { history.tray_of(@history.past, @tray)
 
 export fn Delivery.reports(self) -> PerCell<Report> { reports_from(@shown()) }
 
+// The reports from this many steps earlier, or from the oldest moment if that one isn't kept.
+export fn Delivery.earlier_reports(self, steps: Size) -> PerCell<Report> {
+  span = @span()
+  step = max(span.shown - steps, span.oldest)
+  if step == span.shown { @reports() } else { reports_from(@history.tray_at(step, @tray)) }
+}
+
 export fn Delivery.walls(self) -> Walls { @shown().walls }
 export fn Delivery.blame(self) -> Blame { Blame.of(@shown()) }
 export fn Delivery.delivered_count(self) -> Int { @shown().delivered_count() }

@@ -42,6 +42,8 @@ pub type World {
   // These go up whenever the tray is refilled, and whenever the walls or their marks may change.
   pub readonly filling: Size = 0,
   pub readonly walls_edition: Size = 0,
+  // This goes up whenever the viewer moves to another moment, by the slider or by a step.
+  pub readonly jumps: Size = 0,
   is_touring: Bool = true,
   // The tour has a layout for each picture, until the viewer takes charge of the walls.
   tour_layout: Layout? = :gates,
@@ -224,6 +226,8 @@ fn World.travel(edit self, travel: Travel) {
     :forward => if @is_looking_back() { @go_to(shown + 1) } else { @step_by_hand() }
     :rewind | :stop_rewinding => {}
   }
+
+  if @delivery.span().shown != shown { @jumps += 1 }
 }
 
 // A step that isn't kept stands for the nearest one that is.

@@ -11,6 +11,9 @@ import ../tray { Picture }
 // `wake` lags far behind the bead, so it shows even a slow drift.
 data Bead { color: Rgb, head: Vec2, tail: Vec2, wake: Vec2, rest: F32 = 1, spark: F32 = 0 }
 
+// A wake is about this many steps behind its bead.
+pub const wake_steps = 24
+
 // They're listed by grain.
 pub type Beads { items: gpu.Buffer<Bead> }
 
@@ -28,7 +31,7 @@ pub fn Beads.new(first: Picture, reports: [Report]) -> Beads {
 pub fn Beads.follow(edit self, reports: [Report], steps: F32, seconds: F32) {
   latest = gpu.Buffer.of(reports)
   (head_pull, tail_pull, wake_pull) =
-    (1 - exp(-steps / 1.3), 1 - exp(-steps / 4), 1 - exp(-steps / 24))
+    (1 - exp(-steps / 1.3), 1 - exp(-steps / 4), 1 - exp(-steps / wake_steps))
   @items.each((grain, edit bead) => {
     report = latest.items()[grain]
     bead.head = bead.head.mix(place_in(report), head_pull)
@@ -36,6 +39,22 @@ pub fn Beads.follow(edit self, reports: [Report], steps: F32, seconds: F32) {
     bead.wake = bead.wake.mix(bead.head, wake_pull)
     bead.settle(is_delivered(report), seconds)
   })
+}
+
+// Puts each bead in its cell at once.
+pub fn Beads.land(edit self, reports: [Report]) {
+  latest = gpu.Buffer.of(reports)
+  @items.each((grain, edit bead) => {
+    report = latest.items()[grain]
+    (bead.head, bead.tail) = (place_in(report), place_in(report))
+    (bead.rest, bead.spark) = (if is_delivered(report) { 1 } else { 0 }, 0)
+  })
+}
+
+// Puts each wake where its grain was a while ago, so that the currents show without a run-up.
+pub fn Beads.set_wakes(edit self, earlier: [Report]) {
+  places = gpu.Buffer.of(earlier)
+  @items.each((grain, edit bead) => bead.wake = place_in(places.items()[grain]))
 }
 
 // A grain often passes through its destination, so a bead takes a moment to believe it.

@@ -4,7 +4,7 @@ import graphics { Frame }
 import shading { Camera2d, Vec2, gray, vec2 }
 import ../grid
 import ../world { World }
-import ./beads { Beads }
+import ./beads { Beads, wake_steps }
 import ./marks { Mark, draw_marks, marks_of }
 import ./rails { Rails }
 
@@ -14,6 +14,7 @@ const camera = Camera2d { top_left: Vec2.zero(), size: vec2(grid.width, grid.hei
 pub type Scene {
   beads: Beads,
   filling: Size,
+  jumps: Size,
   rails: Rails,
   walls_edition: Size,
   tracking: List<Mark> = [],
@@ -23,6 +24,7 @@ pub fn Scene.new(world: World) -> Scene {
   Scene {
     beads: Beads(world.exhibits[world.first].picture, world.reports),
     filling: world.filling,
+    jumps: world.jumps,
     rails: Rails(world.walls, world.delivery.blame()),
     walls_edition: world.walls_edition,
   }
@@ -35,7 +37,15 @@ pub fn Scene.follow(edit self, world: World, steps: F32, seconds: F32) {
     (@rails, @walls_edition) = (Rails(world.walls, world.delivery.blame()), world.walls_edition)
   }
 
-  @beads.follow(world.reports, steps, seconds)
+  // Beads only glide while steps are being played. A past that stands still is shown exactly.
+  has_jumped = replace(edit @jumps, world.jumps) != world.jumps
+  if has_jumped { @beads.set_wakes(world.delivery.earlier_reports(wake_steps)) }
+  if has_jumped or (steps == 0 and world.is_looking_back()) {
+    @beads.land(world.reports)
+  } else {
+    @beads.follow(world.reports, steps, seconds)
+  }
+
   @tracking = if world.tracker is some(tracker) {
     marks_of(tracker, grid.center(world.delivery.destination_of(tracker.grain)))
   } else {
