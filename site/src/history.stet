@@ -10,7 +10,7 @@ import ./tray { Grain, Tray, is_one_step }
 pub const most_moments = 10_000
 
 // One moment in this many keeps its grains, which bounds the steps that a jump has to undo.
-const landmark_spacing = 125
+const landmark_spacing = 100
 
 // What the world was doing at a moment, beyond what's in the tray.
 pub data Note { second: Size = 0, tour_layout: Layout? = none, clock: F32 = 0 }
@@ -25,7 +25,7 @@ pub type KeptMoment {
   walls: Frozen<Sides>,
   destinations: Frozen<PerCell<Cell>>,
   swaps: Sides,
-  grains: PerCell<Grain>?,
+  grains: PerCell<u16>?,
   // For proofs, the tray as it really stood, and where the next step really put its grains.
   pub readonly tray: ProofOnly<Tray>,
   pub readonly next: ProofOnly<PerCell<Grain>>,
@@ -58,7 +58,7 @@ pub fn History.moment(self, step: Int) -> read KeptMoment { @moments[step - @old
 // Keeps the moment that a step has just left, given where the grains were then.
 pub fn History.add(
   edit self,
-  take before: PerCell<Grain>,
+  before: PerCell<Grain>,
   after: Tray,
   note: Note,
   left: ProofOnly<Tray>,
@@ -73,7 +73,11 @@ pub fn History.add(
     },
     destinations: @shared(after.destinations, note.second),
     swaps: Sides.crossed(before, after.grains),
-    grains: if @present_step() % landmark_spacing == 0 { before } else { none },
+    grains: if @present_step() % landmark_spacing == 0 {
+      before.map(grain => u16(grain))
+    } else {
+      none
+    },
     tray: left,
     next: proof_only(after.grains),
   }
@@ -118,7 +122,7 @@ fn History.grains_at(self, step: Size, present: Tray) -> PerCell<Grain> {
 fn History.known_from(self, step: Size, present: Tray) -> (Size, PerCell<Grain>) {
   for later in step..@present_step() {
     if @past is some(past) and past.step == later { return (later, past.tray.grains) }
-    if @moment(later).grains is some(grains) { return (later, grains) }
+    if @moment(later).grains is some(grains) { return (later, grains.map(grain => Grain(grain))) }
   }
 
   (@present_step(), present.grains)
