@@ -1,4 +1,5 @@
 import random { Rng }
+import sim
 import ./grid { cell_count, width }
 import ./plan { Plan }
 
@@ -45,4 +46,20 @@ test "each moment comes back as a whole copy of it does, however often the later
     expect tray == copies[step] and history.present_step() == step
     copies.truncate(step)
   }
+}
+
+test "the moments take under 130 MB, even if the walls change at every step" {
+  set_time_limit(120s)
+  var history = History(), tray = blank_tray(), bytes = 0
+  for step in 0..most_moments / 10 {
+    tray.walls.below[step] = true
+    var plan = Plan()
+    plan.pair(0, 1)
+    left = copy tray
+    tray.step(plan)
+    was: ProofOnly<Tray> = proof_only(left)
+    bytes += sim.bytes_allocated(() => history.add(left.grains, tray, Note {}, was))
+  }
+
+  expect 100_000_000 < 10 * bytes < 130_000_000
 }
