@@ -51,11 +51,16 @@ pub unique type Delivery {
       front.open_cells().has(cell) or (@floor.isolates(cell) and @goals[grain] == cell)
     }
   }
-  // Only a step or taking over moves a grain, so a method that's added later can't.
+  // The moments that are kept are the ones that led to this tray.
+  claim @history.leads_to(@tray)
+  // Only a step or taking over moves a grain or changes what's kept, so a method that's added later
+  // can't.
   claim every method except [step, take_over] { @tray.grains == old @tray.grains }
+  claim every method except [step, take_over, show] { identical(@history, old @history) }
 
 export fn Delivery.new(first: Picture) -> Delivery {
   claim result.tray.colors == first and result.tray.picture() == first
+  claim result.history.present_step() == 0 and result.history.past is none
   claim matching.are_in_rank(result.tray.destinations, first, first)
   claim matching.keep_contrast(result.tray.destinations, first, first)
 
@@ -94,13 +99,42 @@ export fn Delivery.cell_of(self, grain: Grain) -> Cell {
 export fn Delivery.span(self) -> Span { @history.span() }
 export fn Delivery.note_at(self, step: Int) -> Note { @history.moment(step).note }
 
-export fn Delivery.show(edit self, step: Size) -> Bool { @history.show(step, @tray) }
+// Whether the two differ in nothing but the moment that they show.
+pub spec fn Delivery.has_present_of(self, other: Delivery) -> Bool {
+  identical((@history.oldest, @history.moments), (other.history.oldest, other.history.moments))
+    and identical(
+      (@tray, @goals, @stranded, @mean_distance, @floor),
+      (other.tray, other.goals, other.stranded, other.mean_distance, other.floor),
+    )
+    and identical(
+      (@phase, @atlas, @traffic, @smear, @stale_maps),
+      (other.phase, other.atlas, other.traffic, other.smear, other.stale_maps),
+    )
+}
+
+// Returns false if the walls and their marks are sure to be the same as before.
+export fn Delivery.show(edit self, step: Size) -> Bool {
+  spec before = (old self).shown()
+  claim @has_present_of(old self) and @span().shown == step
+  claim result
+    or (@shown().walls == before.walls and blame.shut_cells(@shown()) == blame.shut_cells(before))
+
+  @history.show(step, @tray)
+}
 
 // Makes the moment that's shown the present.
 export fn Delivery.take_over(edit self) {
-  past = @history.cut() else return
-  @start_streaming((edit changed) => changed = past)
-  (@smear, @mean_distance) = (Smear(), 0)
+  claim @tray == (old self).shown() and @history.past is none
+  claim @history.oldest == old @history.oldest
+    and @history.present_step() == (old self).span().shown
+  claim @history.agrees_with(old @history)
+
+  @tray = @history.cut() else return
+
+  // All that was worked out from the later tray is forgotten, and so is any smear.
+  (@phase, @smear) = (:streaming(Progress {}), Smear())
+  (@goals, @stranded, @mean_distance) = (@tray.destinations, 0, 0)
+  (@floor, @stale_maps) = (Floor(@tray.walls), atlas.map_count)
 }
 
 // ## The present
@@ -211,6 +245,12 @@ export fn Delivery.step(edit self, note: Note = Note {}) {
   claim @tray.destinations == old @tray.destinations
   claim is_one_step(old @tray.grains, @tray.grains, @tray.walls)
   claim blame.shut_cells(@tray) == blame.shut_cells(old @tray)
+  claim @history.past is none
+  claim if @tray.grains == old @tray.grains {
+    identical(@history, old @history)
+  } else {
+    @history.extends(old @history, old @tray, note)
+  }
 
   var plan = Plan()
   if @phase is :streaming(_) { @plan_streaming(edit plan) } else { @plan_setting(edit plan) }

@@ -1,6 +1,5 @@
 import random
 import ./plan { Plan }
-import ./tray { Tray }
 
 test "walls come back from their sides, however many there are" {
   share = each(0.0, 0.01, 0.5, 1.0)
@@ -23,7 +22,7 @@ test "the sides that a step crossed make it again, and undo it" {
 
     before = copy tray.grains
     tray.step(plan)
-    crossed = Sides.crossed(before, tray.grains)
+    crossed = Sides.crossed(before, tray)
     expect tray.grains != before
     expect crossed.swapped(before) == tray.grains and crossed.swapped(tray.grains) == before
   }

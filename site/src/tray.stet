@@ -1,5 +1,5 @@
 // The tray of grains, which keeps the world's rules. Other modules can only move a grain by calling
-// `step`, so the claims here hold whatever they do.
+// `step`, or rebuild a tray that there has been, so the claims here hold whatever they do.
 import ./grid { Cell, PerCell, are_distinct, are_neighbors, cell_count }
 import ./plan { Plan }
 import ./walls { Walls }
@@ -36,13 +36,18 @@ pub fn Tray.new(first: Picture) -> Tray {
   Tray { grains: cells, colors: first, destinations: cells, walls: Walls() }
 }
 
-// The same grains as they stood at another time.
+// Rebuilds another tray of the same colors from its parts.
 pub fn Tray.rearranged(
   self,
   take grains: PerCell<Grain>,
   take destinations: PerCell<Cell>,
   take walls: Walls,
+  other: ProofOnly<Tray>,
 ) -> Tray {
+  proved require (other.grains, other.colors) == (grains, @colors)
+  proved require (other.destinations, other.walls) == (destinations, walls)
+  claim result == other
+
   Tray { grains, colors: @colors, destinations, walls }
 }
 

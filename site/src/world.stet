@@ -4,14 +4,14 @@ import ./blame { shut_cells }
 import ./commands { Command, Tool, Travel }
 import ./delivery { Delivery, Summary }
 import ./grid { Cell, PerCell }
-import ./history { Note, Span }
+import ./history { History, Note, Span }
 import ./layouts { Catalog, Layout }
 import ./masonry
 import ./matching { are_in_rank, keep_contrast }
 import ./pictures/gallery { Exhibit }
 import ./reports { Report }
 import ./tracker { Tracker }
-import ./tray { Journey }
+import ./tray { Journey, Picture, Tray, is_one_step }
 import ./walls { Walls }
 
 // A new first picture lies still for this many seconds, so that it can be seen.
@@ -68,6 +68,7 @@ pub type World {
     @delivery.tray.colors,
     @exhibits[@second].picture,
   )
+  claim are_addressed(@delivery.history, @exhibits)
   // The layout that's shown as chosen is the one that stands, if any does.
   claim if @layout is some(layout) {
     @walls == layout.walls()
@@ -87,6 +88,10 @@ pub type World {
     @filling > old @filling
       or (@filling, @delivery.tray.colors) == old (@filling, @delivery.tray.colors)
   }
+  // A moment stays as it happened for as long as it's kept, however often the viewer takes over.
+  claim every method {
+    @filling > old @filling or @delivery.history.agrees_with(old @delivery.history)
+  }
   // The tour never takes the walls back from the viewer.
   claim every method {
     if old @tour_layout is none { @tour_layout is none }
@@ -98,6 +103,45 @@ pub type World {
   claim every method except [obey, refill_from, advance, travel, step_by_hand, take_over, rebuild] {
     @delivery.tray.grains == old @delivery.tray.grains
   }
+  // Only these change what's kept of the past, which moment is shown, or which way it's played.
+  claim every method except [
+    obey,
+    refill_from,
+    advance,
+    travel,
+    step_by_hand,
+    take_over,
+    rebuild,
+    go_to,
+    show,
+    replay,
+  ] {
+    identical(@delivery.history, old @delivery.history) and @is_rewinding == old @is_rewinding
+  }
+
+// Whether each kept moment's grains are addressed to the picture that its note names.
+spec fn are_addressed(history: History, exhibits: [Exhibit]) -> Bool {
+  every k in 0..history.moments.size {
+    (then, second) = (history.moments[k].tray, history.moments[k].note.second)
+    second < exhibits.size and is_addressed(then, exhibits[second].picture)
+  }
+}
+
+spec fn is_addressed(tray: Tray, picture: Picture) -> Bool {
+  opaque
+  are_in_rank(tray.destinations, tray.colors, picture)
+    and keep_contrast(tray.destinations, tray.colors, picture)
+}
+
+// Whether the two have the same present, down to the tour's wait, and keep the same moments.
+spec fn World.has_present_of(self, other: World) -> Bool {
+  @delivery.has_present_of(other.delivery)
+    and (@first, @second, @tour_layout) == (other.first, other.second, other.tour_layout)
+    and identical(
+      (@clock, @seconds_finished, @steps_owed),
+      (other.clock, other.seconds_finished, other.steps_owed),
+    )
+}
 
 pub fn World.new(take exhibits: List<Exhibit>) -> World {
   require exhibits.size >= 2
@@ -112,6 +156,7 @@ pub fn World.new(take exhibits: List<Exhibit>) -> World {
 
 pub fn World.obey(edit self, command: Command) {
   spec before = (old @delivery).shown()
+  spec span = (old @delivery).span()
 
   // A refill lays out the chosen picture. No other command changes a color, and only a move in time
   // moves a grain.
@@ -134,6 +179,21 @@ pub fn World.obey(edit self, command: Command) {
     command is :lay_out(_) | :stroke(:wall | :gap, _, _) | :travel(_)
       or (command is :refill_from(_) and @walls == old @delivery.tray.walls)
   }
+
+  // Taking over drops the later steps and keeps the earlier ones. Short of that or a refill,
+  // nothing that's done in the past changes the present.
+  claim if command is :refill_from(_) {
+    @delivery.span() == Span {}
+  } else if command is :stroke(:smear, _, _) | :shake | :lay_out(_) | :send_to(_)
+      or (command is :stroke(_, _, _) and @walls != old @walls) {
+    @delivery.span() == Span { ..span, present: span.shown } and not @is_rewinding
+  } else {
+    (command is :travel(_) or @delivery.span() == span)
+      and (span.shown == span.present or @has_present_of(old self))
+  }
+
+  // A move in time goes where it's asked, or as near as it can.
+  claim if command is :travel(travel) { @has_traveled(travel, old self) }
 
   if command is :stroke(:smear, _, _) | :shake | :lay_out(_) | :send_to(_) { @take_over() }
   if command is not :travel(_) and not @is_looking_back() { @seconds_finished = 0 }
@@ -160,7 +220,17 @@ pub fn World.obey(edit self, command: Command) {
 fn World.follow(edit self, cell: Cell) { @tracker = Tracker(@delivery.grain_in(cell), cell) }
 
 fn World.rebuild(edit self, change: fn(edit Walls)) {
-  claim @walls == old @walls or @tour_layout is none
+  spec span = (old @delivery).span()
+  claim if @walls == old @walls {
+    identical(self, old self)
+  } else {
+    @tour_layout is none
+      and not @is_rewinding
+      and @delivery.span() == Span { ..span, present: span.shown }
+  }
+
+  claim @delivery.shown().grains == (old @delivery).shown().grains
+  claim @delivery.shown().destinations == (old @delivery).shown().destinations
 
   var walls = @walls
   change(edit walls)
@@ -171,13 +241,17 @@ fn World.rebuild(edit self, change: fn(edit Walls)) {
 
 // Once the viewer has chosen the walls, the tour leaves them alone.
 fn World.take_charge(edit self, take walls: Walls) {
-  claim @walls == walls
+  proved require not @is_looking_back()
+  claim @walls == walls and @tour_layout is none
+  claim @delivery.tray.destinations == old @delivery.tray.destinations
 
   @tour_layout = none
   @set_walls(walls)
 }
 
 fn World.set_walls(edit self, take walls: Walls) {
+  proved require not @is_looking_back()
+
   if walls == @walls { return }
   @delivery.set_walls(walls)
   @layout = @catalog.layout_with(walls)
@@ -187,6 +261,7 @@ fn World.set_walls(edit self, take walls: Walls) {
 
 // This swaps the tray for a new one, and is the only way that the colors ever change.
 fn World.refill_from(edit self, exhibit: Size) {
+  proved require not @is_looking_back()
   claim if old @tour_layout is none { @walls == old @walls }
 
   next = if @second == exhibit { @exhibit_after(exhibit) } else { @second }
@@ -199,6 +274,8 @@ fn World.refill_from(edit self, exhibit: Size) {
 }
 
 fn World.send_to(edit self, exhibit: Size) {
+  proved require not @is_looking_back()
+  claim (@first, @second) == (old @first, exhibit)
   claim if old @tour_layout is none { @walls == old @walls }
 
   @delivery.send_to(@exhibits[exhibit].picture)
@@ -217,7 +294,39 @@ pub fn World.is_looking_back(self) -> Bool {
   span.shown < span.present
 }
 
+// Only Step forward at the present makes a step. Any other move just changes what's shown.
+spec fn World.has_traveled(self, travel: Travel, from: World) -> Bool {
+  span = from.delivery.span()
+  wanted = match travel {
+    :to(step) => step
+    :back => span.shown - 1
+    :forward => span.shown + 1
+    :rewind | :stop_rewinding => span.shown
+  }
+
+  if travel == :forward and span.shown == span.present {
+    @has_stepped(from)
+  } else {
+    @delivery.span().shown == max(span.oldest, min(wanted, span.present)) and @has_present_of(from)
+  }
+}
+
+// Whether there has been just one step that counts, or else none and the delivery has finished.
+spec fn World.has_stepped(self, from: World) -> Bool {
+  (before, after) = (from.delivery.tray, @delivery.tray)
+  (@walls, @second, after.destinations) == (from.walls, from.second, before.destinations)
+    and not @is_looking_back()
+    and if @delivery.span() == from.delivery.span() {
+      after.grains == before.grains and @delivery.is_finished()
+    } else {
+      @delivery.span().present == from.delivery.span().present + 1
+        and is_one_step(before.grains, after.grains, before.walls)
+    }
+}
+
 fn World.travel(edit self, travel: Travel) {
+  claim @has_traveled(travel, old self) and @is_rewinding == (travel == :rewind)
+
   (@is_rewinding, @replay_seconds_owed) = (travel == :rewind, 0)
   shown = @delivery.span().shown
   match travel {
@@ -232,12 +341,18 @@ fn World.travel(edit self, travel: Travel) {
 
 // A step that isn't kept stands for the nearest one that is.
 fn World.go_to(edit self, step: Int) {
+  claim @has_traveled(:to(step), old self) and @is_rewinding == old @is_rewinding
+
   span = @delivery.span()
   nearest = step.clamp(span.oldest, span.present)
   if nearest != span.shown { @show(nearest) }
 }
 
 fn World.show(edit self, step: Size) {
+  claim @has_present_of(old self)
+    and @delivery.span().shown == step
+    and @is_rewinding == old @is_rewinding
+
   is_next = step == @delivery.span().shown + 1
   has_other_walls = @delivery.show(step)
   @reports = @delivery.reports()
@@ -256,9 +371,16 @@ fn World.show(edit self, step: Size) {
 // Shows the kept steps again, either way, each at the pace that it first had. Returns how many
 // steps the time was worth.
 fn World.replay(edit self, seconds: F32) -> F32 {
+  claim @has_present_of(old self)
+
   @replay_seconds_owed += seconds
   var pace: F32 = 0
   loop {
+    invariant @has_present_of(old self)
+    invariant @walls_edition > old @walls_edition
+      or ((@walls_edition, @walls) == old (@walls_edition, @walls)
+        and shut_cells(@delivery.shown()) == shut_cells((old @delivery).shown()))
+
     span = @delivery.span()
     next = span.shown + (if @is_rewinding { -1 } else { 1 })
     if not (span.oldest <= next <= span.present) { break }
@@ -273,6 +395,12 @@ fn World.replay(edit self, seconds: F32) -> F32 {
 
 // Goes on until a grain has moved, since no other step counts.
 fn World.step_by_hand(edit self) {
+  proved require not @is_looking_back()
+  claim @has_stepped(old self)
+  claim before Delivery.step(_, note) {
+    (note.second, note.tour_layout) == old (@second, @tour_layout)
+  }
+
   start = @delivery.span()
   while @delivery.span() == start and not @delivery.is_finished() {
     @clock = max(@clock, 0) + 1 / steps_per_second(@clock)
@@ -289,6 +417,18 @@ fn World.step_by_hand(edit self) {
 
 // Makes the moment that's shown the present.
 fn World.take_over(edit self) {
+  spec span = (old @delivery).span()
+  claim @delivery.tray == (old @delivery).shown() and not @is_rewinding
+  claim @delivery.span() == Span { ..span, present: span.shown } and @delivery.history.past is none
+  claim identical((@exhibits, @first, @filling), old (@exhibits, @first, @filling))
+
+  claim @second == (old self).shown_second()
+
+  // The tour goes on from where it had got to then, unless the viewer has chosen the walls since.
+  claim if span.shown < span.present and old @tour_layout is not none {
+    @tour_layout == (old @delivery).history.moment(span.shown).note.tour_layout
+  }
+
   @is_rewinding = false
   if not @is_looking_back() { return }
   note = @delivery.note_at(@delivery.span().shown)
@@ -306,15 +446,27 @@ pub fn World.advance(edit self, seconds: F32) -> F32 {
   // The grains only move by steps, which keep to the walls that stood when the frame began.
   claim if succeeds {
     any journey: Journey {
-      journey.leads(before, @delivery.tray.grains, old @walls)
+      journey.leads(before, @delivery.tray.grains, old @delivery.tray.walls)
         and journey.stops.size == 1 + Delivery.step.calls.size
     }
   }
 
-  claim if old @tour_layout is none { @walls == old @walls }
+  claim if old @tour_layout is none { @delivery.tray.walls == old @delivery.tray.walls }
 
   // With the tour off, nothing goes on.
-  claim @is_touring or (@second, @walls) == old (@second, @walls)
+  claim @is_touring or (@second, @delivery.tray.walls) == old (@second, @delivery.tray.walls)
+
+  // A moment is kept with the second picture and the tour's layout that it had.
+  claim before Delivery.step(_, note) {
+    (note.second, note.tour_layout) == old (@second, @tour_layout)
+  }
+
+  // A frame that plays the past changes nothing in the present, and any other stays there.
+  claim if (old self).is_looking_back() or @is_rewinding {
+    @has_present_of(old self)
+  } else {
+    not @is_looking_back()
+  }
 
   if @is_looking_back() or @is_rewinding { return @replay(seconds) }
   @delivery.survey(maps_per_frame)
@@ -326,14 +478,18 @@ pub fn World.advance(edit self, seconds: F32) -> F32 {
     invariant journey.leads(before, @delivery.tray.grains, old @walls)
     invariant journey.stops.size == 1 + Delivery.step.calls.size
     invariant shut_cells(@delivery.tray) == shut_cells(old @delivery.tray)
+    invariant @delivery.history.grows_from(old @delivery.history)
+    invariant @delivery.tray.walls == old @delivery.tray.walls and @delivery.history.past is none
 
     if not @delivery.is_finished() {
+      spec earlier = @delivery.history
       step(
         edit @delivery,
         Note { second: @second, tour_layout: @tour_layout, clock: @clock },
         edit @tracker,
         @walls,
       )
+      proof history.goes_on_growing(old @delivery.history, earlier, @delivery.history)
       spec journey = Journey { stops: journey.stops + [@delivery.tray.grains] }
     }
 
@@ -353,6 +509,8 @@ pub fn World.advance(edit self, seconds: F32) -> F32 {
 }
 
 fn step(edit delivery: Delivery, note: Note, edit tracker: Tracker?, walls: Walls) {
+  claim delivery.history.grows_from(old delivery.history)
+
   delivery.step(note)
   if edit tracker is some(following) { following.update(delivery.cell_of(following.grain), walls) }
 }
@@ -362,7 +520,8 @@ fn steps_per_second(clock: F32) -> F32 { mix(12, 130, smoothstep(0, 20, clock)) 
 
 // The tour takes its walls away to show the finished picture, and then sends the same grains on.
 fn World.linger(edit self, seconds: F32, pause: F32) {
-  claim if old @tour_layout is none { @walls == old @walls }
+  proved require not @is_looking_back()
+  claim if old @tour_layout is none { @delivery.tray.walls == old @delivery.tray.walls }
 
   if @tour_layout is not none { @set_walls(Walls()) }
   @seconds_finished += seconds
@@ -372,6 +531,14 @@ fn World.linger(edit self, seconds: F32, pause: F32) {
 }
 
 // ## What the page shows
+
+spec fn World.shown_second(self) -> Int {
+  if @delivery.history.past is some(past) {
+    @delivery.history.moment(past.step).note.second
+  } else {
+    @second
+  }
+}
 
 // There's no summary until the grains have had time for a step.
 pub data Status {
@@ -385,7 +552,9 @@ pub data Status {
 
 pub fn World.status(self) -> Status {
   claim (result.first, result.layout) == (@first, @layout)
-  claim @is_looking_back() or result.second == @second
+  claim result.span == @delivery.span()
+  claim result.second == @shown_second()
+  claim is_addressed(@delivery.shown(), @exhibits[result.second].picture)
   claim if result.summary is some(summary) {
     summary.is_true_of(@delivery.shown()) and (summary is :looking_back(_)) == @is_looking_back()
   } else {
