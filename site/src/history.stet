@@ -103,11 +103,6 @@ pub spec fn History.grows_from(self, earlier: History) -> Bool {
 pub proof fn goes_on_growing(first: History, second: History, third: History) {
   require second.grows_from(first), third.grows_from(second)
   claim third.grows_from(first)
-
-  prove every step in third.oldest..first.present_step() {
-    identical(third.moment(step), second.moment(step))
-      and identical(second.moment(step), first.moment(step))
-  }
 }
 
 // Whether this is an earlier history with one more moment, and as many of its own as there's room
@@ -270,12 +265,7 @@ pub fn History.cut(edit self) -> Tray? {
   claim result == old @past?.tray
 
   past = try @past.take()
-  while @oldest + @moments.size > past.step {
-    invariant past.step - @oldest <= @moments.size <= old @moments.size
-    invariant every k in 0..@moments.size { identical(@moments[k], old @moments[k]) }
-
-    @moments.pop_back()
-  }
+  while @oldest + @moments.size > past.step { @moments.pop_back() }
 
   past.tray
 }

@@ -376,6 +376,7 @@ fn World.replay(edit self, seconds: F32) -> F32 {
   @replay_seconds_owed += seconds
   var pace: F32 = 0
   loop {
+    // However many moments go by, the present stays as it was, and the scene misses no change.
     invariant @has_present_of(old self)
     invariant @walls_edition > old @walls_edition
       or ((@walls_edition, @walls) == old (@walls_edition, @walls)
@@ -478,6 +479,8 @@ pub fn World.advance(edit self, seconds: F32) -> F32 {
     invariant journey.leads(before, @delivery.tray.grains, old @walls)
     invariant journey.stops.size == 1 + Delivery.step.calls.size
     invariant shut_cells(@delivery.tray) == shut_cells(old @delivery.tray)
+
+    // Steps add to the kept moments, and rewrite none.
     invariant @delivery.history.grows_from(old @delivery.history)
     invariant @delivery.tray.walls == old @delivery.tray.walls and @delivery.history.past is none
 
