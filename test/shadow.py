@@ -1,6 +1,6 @@
 #!/usr/bin/env python3
-# Checks that nothing dims the toolbar's buttons. A page test can only read a canvas's pixels, so this
-# reads screenshots.
+# Checks that nothing dims the buttons of the timeline or the toolbar. A page test can only read a
+# canvas's pixels, so this reads screenshots.
 import re
 import struct
 import subprocess
@@ -42,17 +42,17 @@ def rows_of(path):
 
 
 def button_colors(width, height):
-    """The color at the top of each of the toolbar's controls, where it's nearest to the tray."""
+    """The color at the top of each of those controls, where it's nearest to the tray."""
     name = f"toolbar-{width}-{height}"
     steps = (
         f'tab = open_tab("/"); tab.resize({width}, {height}); tab.screenshot("{name}"); '
-        'tab.bounding_boxes(css(".toolbar > :not(p)"))'
+        'tab.bounding_boxes(css(".timeline > button, .toolbar > :not(p)"))'
         '.map(box => "<{box.x + box.width / 2} {box.y + 2}>").join("")'
     )
     command = ["stet", "eval", "site/src/app.stet", "--for", "2m"]
     printed = subprocess.run(command, input=steps, text=True, stdout=subprocess.PIPE, check=True)
     places = re.findall(r"<([\d.]+) ([\d.]+)>", printed.stdout)
-    assert len(places) == 3, printed.stdout
+    assert len(places) == 7, printed.stdout
     rows = list(rows_of(f"tmp/screenshots/{name}.png"))
     return [rows[int(float(y))][int(float(x))] for x, y in places]
 

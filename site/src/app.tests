@@ -723,6 +723,19 @@ test "the slider and the step buttons pause the page, even where they go nowhere
   }
 }
 
+test "the slider keeps to its right end as the steps are made, and goes back to 0 at a refill" {
+  set_time_limit(240s)
+  tab = open_with_gpu()
+  wait(8s)
+  tab.click("Pause")
+  steps = slider_at(tab)
+  expect steps > 100 and step_count(tab) == "Step {steps} of {steps}"
+  tab.press_in("Time", "left")
+  expect step_count(tab) == "Step {steps - 1} of {steps}"
+  tab.click("Start from Planet")
+  expect step_count(tab) == "Step 0 of 0" and slider_at(tab) == 0
+}
+
 test "Rewind plays backward until Pause or the oldest moment, and Play goes forward" {
   set_time_limit(240s)
   tab = open_at(20)
