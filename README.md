@@ -59,9 +59,13 @@ second picture. The present and the 10,000 moments before it are kept, until a r
   the walls, even in the dropped steps.
 - **A refill doesn't take over.** It keeps the present's walls and second picture, whichever moment is
   shown.
-- **A followed grain's trail** starts afresh at each jump or backward step.
+- **A followed grain's trail** starts afresh at each jump or backward step. A move of one step forward
+  isn't a jump, even by the slider.
 - **Currents** show the way that the grains move on the screen, so Rewind gives the opposite colors.
   After a jump or a single step, they show the way that the grains were going at that moment.
+
+The kept moments take about 65 MB, or 130 MB if the walls change at every step, and 0.2 MB more for
+each second picture among them. On the machine that built this, a jump takes 20 to 40 ms.
 
 ## Limits
 
@@ -73,6 +77,8 @@ second picture. The present and the 10,000 moments before it are kept, until a r
 - A delivery has no bound on its time. Zigzags and spirals such as a hand could draw take under two
   minutes, but one winding corridor, a cell wide and filling the tray, is only a tenth delivered after
   twenty.
+- Step forward has to run any steps that move nothing before it can make one that counts. That can be
+  a few hundred, after a shake in a tray whose grains are nearly all walled in.
 - A bead glides straight after its grain, so it may cut a wall's end: by under a cell at 60 frames a
   second, and by up to five at the fast speed and 30 frames.
 
@@ -80,7 +86,8 @@ second picture. The present and the 10,000 moments before it are kept, until a r
 
 ### Proved
 
-These hold for any pictures, any walls, any commands and any swaps that the planner proposes.
+These hold for any pictures, any walls, any commands and any swaps that the planner proposes. What they
+say of the tray, the scene and the headline holds of a past moment that's shown too.
 
 - **Colors.** The tray always has exactly as many grains of each color as the picture that it was
   filled from. Only a refill changes the colors.
@@ -91,10 +98,24 @@ These hold for any pictures, any walls, any commands and any swaps that the plan
   place's brightness if one picture is much darker than the other, since there are no other grains.
 - **Steps.** In a step, a grain either stays where it is or changes places with one neighbor. No swap
   crosses a wall. The tray makes each legal swap that's proposed, and no others.
-- **Commands and frames.** No command moves a grain, except that a refill lays out the chosen picture.
-  A frame moves grains only by steps, so none gets into or out of a part that's walled off. Once the
-  viewer has chosen the walls, only a wall stroke, a gap or a layout changes them, so the tour's going
-  on doesn't. With the tour off, a frame changes neither the second picture nor the walls.
+- **Commands and frames.** No command moves a grain, except that a refill lays out the chosen picture,
+  and a move in time shows another moment. A frame moves the present's grains only by steps, so none
+  gets into or out of a part that's walled off. Once the viewer has chosen the walls, only a wall
+  stroke, a gap, a layout or a move in time changes them, so the tour's going on doesn't. A refill in
+  the past brings back the present's. With the tour off, a frame changes neither the present's second
+  picture nor its walls.
+- **The past is what happened.** Each step that moves a grain keeps the moment that it leaves, and no
+  other step does. A moment is only dropped by taking over, by a refill or for being more than 10,000
+  steps old, and until then it never changes. When it's shown, it has the grains, destinations, walls
+  and second picture that it had. Each leads to the next, and the last to the present, by one legal
+  step among its own walls.
+- **Moving in time** shows the moment that's asked for, or the nearest that's kept. At the present,
+  Step forward makes exactly one step that counts, or else the delivery has finished.
+- **Looking back changes nothing.** Short of taking over or a refill, no command or frame in the past
+  changes the kept moments or the present: its grains, walls, pictures, smear, pace or tour's wait.
+  Nor does going there, or coming back.
+- **Taking over.** The commands that are listed above take over, and no others. They drop the later
+  steps and keep the earlier ones, and leave each grain where it was shown.
 - **What the scene is given.** Its walls are the ones that stop grains, piece for piece. Its colors
   are the grains' own, and each grain's report says where it is and whether it's delivered. The
   counters that tell it to redraw go up with every change of walls, marks or colors.
@@ -103,9 +124,10 @@ These hold for any pictures, any walls, any commands and any swaps that the plan
   off. No step changes them. Finding them changes nothing in the tray.
 - **The chosen layout.** The one that's reported has just the walls that stand, and none is reported
   only if no layout has them.
-- **The headline's figures.** A delivery is reported as complete exactly when every grain is at its
-  destination. A count of grains that are delivered, or walled off, is exact. A grain is walled off if
-  walls enclose either it or its destination, and not both.
+- **The headline's figures.** At the present, a delivery is reported as complete exactly when every
+  grain is at its destination. In the past, the report is always a count. A count of grains that are
+  delivered, or walled off, is exact. A grain is walled off if walls enclose either it or its
+  destination, and not both.
 - **No stopping short.** When a delivery finishes, every grain that isn't walled off is at its
   destination, and the report is either "complete" or the number walled off.
 
@@ -128,14 +150,19 @@ They don't say that any grain moves, since a planner that proposed no swaps woul
 - That no two layouts have the same walls, and that none walls a grain off.
 - The tour's waits and its going on, the pace, the mean distance in the headline, and the places that
   stranded grains borrow.
+- The pace and the direction of a replay, that taking over forgets a smear, and that a delivery still
+  finishes after it. Random commands and moves in time are checked against whole copies of each moment.
+- The memory that the moments ask for. A jump's time was only measured by hand.
+- That beads are in their cells after a jump, and the trail and the currents in the past.
 - The page: that the controls send the right commands, and that the scene and the text show what the
   world gives them, even after the GPU has been lost. A lost release is tested with a made-up press,
-  and not with a real context menu. test/shadow.py checks that nothing dims the tool buttons.
+  and not with a real context menu. test/shadow.py checks that nothing dims the buttons.
 
 Indexes, sums and ranges that the compiler couldn't prove safe are checked at run time. So a command
 that named a picture that doesn't exist would panic, though the page offers none.
 
-The page's tests use a software GPU. It hasn't been run on a real one, or on a real phone.
+The page's tests use a software GPU. It hasn't been run on a real one, on a real phone, or with
+a real screen reader.
 
 ## The code
 
@@ -145,11 +172,13 @@ It's all in site/src, apart from that one script.
 |-|-|
 | The rules | tray.stet, with grid, walls and plan. Only the tray can move a grain. |
 | Getting there | delivery.stet plans each step, and runs as Wasm. matching gives out the destinations, atlas and floor find ways round walls, traffic picks the swaps, and front and chambers finish the picture. |
+| The past | history.stet keeps the moments and brings them back, and sides packs their walls and swaps. The delivery owns them, so they stay in its Wasm. |
 | The viewer's world | world.stet obeys commands, keeps time and runs the tour, with masonry, layouts, smear and tracker. blame finds the walls to mark. |
 | The longer proofs | proofs/ has the lemmas for matching, the floor's floods and the marks. |
 | What's seen | pictures/ paints the pictures, and scene/ draws the tray. |
-| The page | app.stet, with controls, keys, shelf and photo, and the views headline, toolbar and sidebar. |
+| The page | app.stet, with controls, keys, shelf and photo, and the views headline, timeline, toolbar and sidebar. |
 
 The page uses Stet's look, icons, tooltips, shortcuts, toasts and uploads. It leaves out
 extra/zoomable, because the whole tray is always in view and a drag on it already draws, and that
-part's cropper, so that adding a photo takes one step. A photo is cropped about its middle.
+part's cropper, so that adding a photo takes one step. A photo is cropped about its middle. It also
+leaves out extra/undo, which keeps a whole copy for each step, and range_slider, which has two thumbs.
