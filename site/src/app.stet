@@ -66,7 +66,7 @@ fn animate(edit world: World, canvas: HTMLCanvasElement) {
     steps = world.advance(if controls.is_paused { 0 } else { seconds * controls.speed.factor })
     @status = world.status()
     if @status.is_rewinding and @status.span.shown == @status.span.oldest { controls.pause() }
-    scene.follow(world, steps, seconds)
+    scene.follow(world, steps, seconds, controls.is_paused)
     graphics.resize_to_display(canvas)
     brush = controls.pointer.map(center => marks.brush_of(controls.tool, center)) else []
     scene.draw(canvas, brush, controls.shows_currents)

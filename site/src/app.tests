@@ -850,11 +850,13 @@ test "by the frame after a jump, a step or a rewind, each bead is in its cell" {
   at_1 = sample(tab)
   expect at_1 != sunset
 
-  // A replay that's paused leaves no bead half way either.
+  // Beads glide in a replay, but none is left half way once it's paused.
   tab.press("p")
   wait(1s)
+  gliding = sample(tab)
   tab.press("p")
   paused = sample(tab)
+  expect paused != gliding
   tab.press(",")
   expect sample(tab) != paused
   tab.press(".")

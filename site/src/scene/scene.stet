@@ -31,16 +31,16 @@ pub fn Scene.new(world: World) -> Scene {
 }
 
 // Catches up with a world that has had this many steps, over this many seconds.
-pub fn Scene.follow(edit self, world: World, steps: F32, seconds: F32) {
+pub fn Scene.follow(edit self, world: World, steps: F32, seconds: F32, is_paused: Bool) {
   if @filling != world.filling { self = Scene(world) }
   if @walls_edition != world.walls_edition {
     (@rails, @walls_edition) = (Rails(world.walls, world.delivery.blame()), world.walls_edition)
   }
 
-  // Beads only glide while steps are being played. A past that stands still is shown exactly.
+  // Beads only glide while steps are being played. A past that's paused is shown exactly.
   has_jumped = replace(edit @jumps, world.jumps) != world.jumps
   if has_jumped { @beads.set_wakes(world.delivery.earlier_reports(wake_steps)) }
-  if has_jumped or (steps == 0 and world.is_looking_back()) {
+  if has_jumped or (is_paused and world.is_looking_back()) {
     @beads.land(world.reports)
   } else {
     @beads.follow(world.reports, steps, seconds)
