@@ -64,7 +64,7 @@ second picture. The present and the 10,000 moments before it are kept, until a r
 - **Currents** show the way that the grains move on the screen, so Rewind gives the opposite colors.
   After a jump or a single step, they show the way that the grains were going at that moment.
 
-The kept moments take about 65 MB, or 130 MB if the walls change at every step, and 0.2 MB more for
+The kept moments take about 70 MB, or 130 MB if the walls change at every step, and 0.2 MB more for
 each second picture among them. On the machine that built this, a jump takes 20 to 40 ms.
 
 ## Limits
