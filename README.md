@@ -18,6 +18,7 @@ and then a bright front closes in and sets it. Left alone, the same grains go on
 | Pause | P | The slow speed shows single swaps. |
 | **Rewind** | R | This plays backward, and pauses at the oldest moment that's kept. |
 | **Step** back or forward | , . | These pause the page, as the Time slider does. |
+| **Skip to the end** | E | This finishes the delivery that's under way, in a few seconds. |
 
 With no pointer, Tab to the tray. The arrow keys move the brush, and with Shift they drag it.
 
@@ -66,6 +67,21 @@ second picture. The present and the 10,000 moments before it are kept, until a r
 
 The kept moments take about 70 MB, or 130 MB if the walls change at every step, and 0.2 MB more for
 each second picture among them. On the machine that built this, a jump takes 20 to 40 ms.
+
+## Skipping to the end
+
+A skip makes the delivery's remaining steps as fast as the device can, whichever speed is chosen. They
+are ordinary steps, so they keep to the walls, are counted and kept, and replay at the usual pace. It
+ends when every grain that isn't walled off is at its destination, and any smear or shake has healed.
+
+- It works while paused, and before the grains set off. In the past, it first returns to the present.
+  A paused page stays paused, and any other plays forward afterwards.
+- The tour stands still meanwhile, and then makes its whole wait. On a delivery that has already ended,
+  a press moves no grain, and starts that wait again. Holding a key down counts as one press.
+- The button is shown as pressed meanwhile. Pause or Play, any other move in time, a stroke that
+  changes a wall, a smear, a shake, and choosing a layout or a picture each call it off. The steps that
+  it has made stay made.
+- A followed grain is still followed, and keeps its trail unless the skip began in the past.
 
 ## Limits
 
