@@ -13,7 +13,7 @@ pub table Tool | title: Str | key: Str | radius: F32  | hint: Str {
 }
 
 // A move in time, to a moment that's known by its count of steps.
-pub type Travel = to(step: Int) | back | forward | rewind | stop_rewinding
+pub type Travel = to(step: Int) | back | forward | rewind | stop_rewinding | skip
 
 // A stroke's ends are measured in cells.
 pub type Command =

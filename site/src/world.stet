@@ -25,6 +25,9 @@ const blocked_pause: F32 = 20
 // Redrawing this many of the atlas's maps takes about two milliseconds.
 const maps_per_frame = 6
 
+// A turn of a skip is no more work than a frame at the fast speed can be.
+const steps_per_turn = 8
+
 pub type World {
   pub readonly exhibits: List<Exhibit>,
   // The exhibit that the grains came from, and the one that they're making at the present.
@@ -44,6 +47,9 @@ pub type World {
   pub readonly walls_edition: Size = 0,
   // This goes up whenever the viewer moves to another moment, by the slider or by a step.
   pub readonly jumps: Size = 0,
+  // A skip is under way. It's made in turns, which are counted.
+  pub readonly is_skipping: Bool = false,
+  pub readonly skip_turns: Size = 0,
   is_touring: Bool = true,
   // The tour has a layout for each picture, until the viewer takes charge of the walls.
   tour_layout: Layout? = :gates,
@@ -302,6 +308,7 @@ spec fn World.has_traveled(self, travel: Travel, from: World) -> Bool {
     :back => span.shown - 1
     :forward => span.shown + 1
     :rewind | :stop_rewinding => span.shown
+    :skip => span.present
   }
 
   if travel == :forward and span.shown == span.present {
@@ -327,12 +334,13 @@ spec fn World.has_stepped(self, from: World) -> Bool {
 fn World.travel(edit self, travel: Travel) {
   claim @has_traveled(travel, old self) and @is_rewinding == (travel == :rewind)
 
-  (@is_rewinding, @replay_seconds_owed) = (travel == :rewind, 0)
+  (@is_rewinding, @is_skipping, @replay_seconds_owed) = (travel == :rewind, travel == :skip, 0)
   shown = @delivery.span().shown
   match travel {
     :to(step) => @go_to(step)
     :back => @go_to(shown - 1)
     :forward => if @is_looking_back() { @go_to(shown + 1) } else { @step_by_hand() }
+    :skip => @go_to(@delivery.span().present)
     :rewind | :stop_rewinding => {}
   }
 
@@ -404,7 +412,7 @@ fn World.step_by_hand(edit self) {
 
   start = @delivery.span()
   while @delivery.span() == start and not @delivery.is_finished() {
-    @clock = max(@clock, 0) + 1 / steps_per_second(@clock)
+    @clock = one_step_later(@clock)
     step(
       edit @delivery,
       Note { second: @second, tour_layout: @tour_layout, clock: @clock },
@@ -414,6 +422,29 @@ fn World.step_by_hand(edit self) {
   }
 
   @reports = @delivery.reports()
+}
+
+// Takes one turn of the skip that's under way, and returns how many steps that was. The caller
+// answers the viewer between turns.
+pub fn World.skip_on(edit self) -> Size {
+  if not @is_skipping { return 0 }
+  @delivery.survey(maps_per_frame)
+  var steps: Size = 0
+  while steps < steps_per_turn and not @delivery.is_finished() {
+    @clock = one_step_later(@clock)
+    step(
+      edit @delivery,
+      Note { second: @second, tour_layout: @tour_layout, clock: @clock },
+      edit @tracker,
+      @walls,
+    )
+    steps += 1
+  }
+
+  @reports = @delivery.reports()
+  (@is_skipping, @seconds_finished) = (not @delivery.is_finished(), 0)
+  @skip_turns += 1
+  steps
 }
 
 // Makes the moment that's shown the present.
@@ -430,7 +461,7 @@ fn World.take_over(edit self) {
     @tour_layout == (old @delivery).history.moment(span.shown).note.tour_layout
   }
 
-  @is_rewinding = false
+  (@is_rewinding, @is_skipping) = (false, false)
   if not @is_looking_back() { return }
   note = @delivery.note_at(@delivery.span().shown)
   @delivery.take_over()
@@ -469,6 +500,7 @@ pub fn World.advance(edit self, seconds: F32) -> F32 {
     not @is_looking_back()
   }
 
+  if @is_skipping { return 0 }
   if @is_looking_back() or @is_rewinding { return @replay(seconds) }
   @delivery.survey(maps_per_frame)
   @clock += seconds
@@ -521,6 +553,9 @@ fn step(edit delivery: Delivery, note: Note, edit tracker: Tracker?, walls: Wall
 // The steps start slowly, while everything's on the move, and quicken as the traffic thins.
 fn steps_per_second(clock: F32) -> F32 { mix(12, 130, smoothstep(0, 20, clock)) }
 
+// The clock keeps up with a step that doesn't wait for it, so that a replay has the usual pace.
+fn one_step_later(clock: F32) -> F32 { max(clock, 0) + 1 / steps_per_second(clock) }
+
 // The tour takes its walls away to show the finished picture, and then sends the same grains on.
 fn World.linger(edit self, seconds: F32, pause: F32) {
   proved require not @is_looking_back()
@@ -551,6 +586,7 @@ pub data Status {
   summary: Summary? = none,
   span: Span = Span {},
   is_rewinding: Bool = false,
+  is_skipping: Bool = false,
 }
 
 pub fn World.status(self) -> Status {
@@ -571,6 +607,7 @@ pub fn World.status(self) -> Status {
     layout: @layout,
     span,
     is_rewinding: @is_rewinding,
+    is_skipping: @is_skipping,
   }
 
   if @is_looking_back() {

@@ -1,0 +1,217 @@
+// Skipping to the end. The numbered cases are those of the ticket that asked for it.
+import random
+import shading { vec2 }
+import ./commands { Command }
+import ./grid { cell_count }
+import ./helpers { any_action, doubled_wall, line, rooms_of, world_after }
+import ./history { Span }
+import ./layouts { Layout }
+import ./pictures/gallery
+import ./reports
+import ./walls { Walls }
+import ./world { World }
+
+const skip: Command = :travel(:skip)
+
+fn new_world() -> World { World(gallery.paint_all()) }
+
+// Frames come between the turns, and these are long enough for the tour's wait to end in one.
+fn finish_skip(edit world: World) {
+  for _ in 0..5000 {
+    _ = world.skip_on()
+    if not world.status().is_skipping { return }
+    _ = world.advance(30)
+  }
+
+  panic("the skip didn't end")
+}
+
+fn skip_to_end(edit world: World) {
+  world.obey(skip)
+  finish_skip(edit world)
+}
+
+fn seconds_until(edit world: World, is_done: fn(World) -> Bool) -> F32 {
+  for frame in 0..6000 {
+    if is_done(world) { return F32(frame) / 50 }
+    _ = world.advance(0.02)
+  }
+
+  panic("it never happened")
+}
+
+fn is_about(seconds: F32, wanted: F32) -> Bool { (seconds - wanted).abs() < 0.05 }
+
+fn is_complete(world: World) -> Bool {
+  world.status().summary == :delivered and world.reports.all(reports.is_delivered)
+}
+
+// The usual pace is twelve steps in the first second.
+fn sets_off_as_usual(edit world: World) -> Bool {
+  start = world.status().span.present
+  for _ in 0..50 { _ = world.advance(0.02) }
+  12 <= world.status().span.present - start <= 13
+}
+
+test "case 1: a skip ends as a world that's left alone does, and the tour waits and goes on" {
+  set_time_limit(240s)
+  var world = new_world(), untouched = new_world()
+  _ = seconds_until(edit untouched, is_complete)
+  skip_to_end(edit world)
+  expect is_complete(world) and world.status().second == 1
+  expect world.delivery.tray.picture() == untouched.delivery.tray.picture()
+  expect is_about(seconds_until(edit world, now => now.second == 2), 6)
+  expect world.status().layout == :rings and sets_off_as_usual(edit world)
+}
+
+test "case 2: a skip keeps the chosen walls, and a second one moves no grain" {
+  set_time_limit(240s)
+  var world = world_after([:set_touring(false), :lay_out(:maze)])
+  skip_to_end(edit world)
+  expect is_complete(world) and world.status().layout == :maze
+  (status, before) = (world.status(), copy world.reports)
+  world.obey(skip)
+  expect world.skip_on() == 0 and world.status() == status and world.reports == before
+}
+
+test "case 4: a skip from the past ends the present's delivery, and drops no step" {
+  set_time_limit(240s)
+  var world = new_world()
+  _ = seconds_until(
+    edit world,
+    now => now.second == 2 and now.status().summary is some(:streaming(_)),
+  )
+  (present, left) = (world.status().span.present, copy world.reports)
+  world.obey(:travel(:to(100)))
+  expect world.status().second == 1
+  skip_to_end(edit world)
+  expect is_complete(world) and (world.status().first, world.status().second) == (0, 2)
+  world.obey(:travel(:to(present)))
+  expect world.reports == left
+}
+
+test "case 5: a skip straight after a shake or a smear ends on the healed picture" {
+  set_time_limit(240s)
+  var world = world_after([:set_touring(false), :lay_out(:gates)])
+  skip_to_end(edit world)
+  whole = copy world.reports
+  for command in [Command.shake, :stroke(:smear, vec2(60, 40), vec2(120, 40))] {
+    start = world.status().span.present
+    world.obey(command)
+    skip_to_end(edit world)
+    expect world.reports == whole and world.status().span.present > start + 200
+
+    // Nothing of it is left to come.
+    _ = world.advance(2)
+    expect world.reports == whole
+  }
+}
+
+test "case 6: a followed grain is followed all the way to its destination" {
+  set_time_limit(240s)
+  var world = new_world()
+  world.obey(:stroke(:follow, vec2(60, 80), vec2(60, 80)))
+  skip_to_end(edit world)
+  tracker = world.tracker else panic("no grain is followed")
+  expect tracker.grain == grid.cell_at(60, 80) and tracker.trail[0] == tracker.grain
+  expect tracker.cell() == world.delivery.destination_of(tracker.grain)
+}
+
+test "case 7: a refill calls a skip off, and its grains lie still and then set off as usual" {
+  var world = new_world()
+  world.obey(skip)
+  expect world.skip_on() > 0
+  world.obey(:refill_from(3))
+  expect world.skip_on() == 0 and not world.status().is_skipping
+  for _ in 0..100 { _ = world.advance(0.02) }
+  expect world.delivery.tray.picture() == world.exhibits[3].picture
+  expect world.status().span == Span {} and sets_off_as_usual(edit world)
+}
+
+test "the listed commands call a skip off, and no others" {
+  set_time_limit(120s)
+  callers_off: List<Command> = [
+    :travel(:stop_rewinding),
+    :travel(:rewind),
+    :travel(:back),
+    :travel(:forward),
+    :travel(:to(3)),
+    line((9, 9), (30, 9)),
+    :stroke(:gap, vec2(10, 60), vec2(10, 60)),
+    :stroke(:smear, vec2(9, 9), vec2(30, 9)),
+    :shake,
+    :lay_out(:gates),
+    :send_to(1),
+    :refill_from(0),
+  ]
+
+  // These strokes change no wall.
+  others: List<Command> = [
+    line((5, 60), (20, 60)), :stroke(:gap, vec2(9, 9), vec2(9, 9)),
+    :stroke(:follow, vec2(9, 9), vec2(9, 9)), :stop_following, :set_touring(false), skip,
+  ]
+
+  for command in callers_off + others {
+    var world = new_world()
+    world.obey(skip)
+    _ = world.skip_on()
+    world.obey(command)
+    expect world.status().is_skipping == others.has(command)
+    expect (world.skip_on() > 0) == others.has(command)
+  }
+}
+
+test "a skip stops a rewind, and starts the tour's wait again if the delivery had ended" {
+  set_time_limit(120s)
+  var world = world_after([:send_to(0), :stroke(:smear, vec2(90, 60), vec2(94, 60))])
+  _ = seconds_until(edit world, now => now.delivery.is_finished())
+  world.obey(:stop_following)
+  _ = world.advance(5.9)
+  span = world.status().span
+  world.obey(:travel(:rewind))
+  _ = world.advance(each(F32(0), 0.5))
+  skip_to_end(edit world)
+  expect world.status().span == span and not world.status().is_rewinding
+  expect is_about(seconds_until(edit world, now => now.second == 1), 6)
+}
+
+test "with grains walled off, a skip ends on their count, and the tour makes its longer wait" {
+  set_time_limit(240s)
+  var world = world_after(doubled_wall())
+  skip_to_end(edit world)
+  expect world.status().summary == :blocked(106)
+  expect world.reports.count(reports.is_delivered) == cell_count - 106
+  expect is_about(seconds_until(edit world, now => now.second == 2), 20)
+}
+
+test "the steps that were skipped can be watched, at the usual pace" {
+  set_time_limit(240s)
+  var world = world_after([:set_touring(false)])
+  skip_to_end(edit world)
+  world.obey(:travel(:to(0)))
+  expect world.delivery.shown().picture() == world.exhibits[0].picture
+
+  // Left alone, this delivery takes 22 seconds from its first step.
+  expect 21 < seconds_until(edit world, is_complete) < 23
+}
+
+test "whatever the viewer has done, a skip delivers all that it can, and no grain leaves its room" {
+  set_time_limit(480s)
+  var world = new_world(), rng = random.new(each(0..4))
+  for _ in 0..8 {
+    if rng.chance(0.5) { world.obey(skip) }
+    for _ in 0..rng.below(10) { _ = (world.skip_on(), world.advance(0.1)) }
+    for command in any_action(edit rng) { world.obey(command) }
+  }
+
+  (before, walls, second) = (copy world.reports, copy world.walls, world.second)
+  world.obey(:travel(:to(rng.below(400))))
+  skip_to_end(edit world)
+  expect world.walls == walls and world.status().second == second
+  rooms = rooms_of(walls)
+  for grain, report in world.reports {
+    (cell, destination) = (reports.cell_in(report), world.delivery.destination_of(grain))
+    expect rooms[cell] == rooms[reports.cell_in(before[grain])]
+    expect cell == destination or rooms[cell] != rooms[destination]
+  }
+}
