@@ -52,7 +52,7 @@ def button_colors(width, height):
     command = ["stet", "eval", "site/src/app.stet", "--for", "2m"]
     printed = subprocess.run(command, input=steps, text=True, stdout=subprocess.PIPE, check=True)
     places = re.findall(r"<([\d.]+) ([\d.]+)>", printed.stdout)
-    assert len(places) == 7, printed.stdout
+    assert len(places) == 8, printed.stdout
     rows = list(rows_of(f"tmp/screenshots/{name}.png"))
     return [rows[int(float(y))][int(float(x))] for x, y in places]
 

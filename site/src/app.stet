@@ -22,6 +22,9 @@ const config = site.Config { wasm: ["site/src/delivery"] }
 // On a slow device the world slows down, since catching up would make the next frame later still.
 const longest_frame_ms = 34.0
 
+// A skip leaves time for frames even on a clock that work doesn't move, such as a test's.
+const shortest_turn = 1ms
+
 var screen: HTMLCanvasElement? = none
 var has_gpu: Bool? = none
 var gpu_losses = 0
@@ -56,21 +59,42 @@ fn animate(edit world: World, canvas: HTMLCanvasElement) {
   earlier_losses = @gpu_losses
   var scene = Scene(world)
   var last_frame = await Window.next_frame()
+  var last_turn = Clock.monotonic(), skipped_steps = 0
   loop {
-    now = await Window.next_frame()
+    // A skip has turns between the frames too, so that a slow GPU doesn't hold it up.
+    frame: F64? = if world.is_skipping {
+      await frame_within(max(shortest_turn - (Clock.monotonic() - last_turn), 0s))
+    } else {
+      await Window.next_frame()
+    }
+
+    last_turn = Clock.monotonic()
     if @gpu_losses != earlier_losses { return }
+    for command in controls.take_commands() { world.obey(command) }
+    skipped_steps += world.skip_on()
+
+    now = frame else continue
     seconds = F32(min(now - last_frame, longest_frame_ms) / 1000)
     last_frame = now
-
-    for command in controls.take_commands() { world.obey(command) }
     steps = world.advance(if controls.is_paused { 0 } else { seconds * controls.speed.factor })
     @status = world.status()
     if @status.is_rewinding and @status.span.shown == @status.span.oldest { controls.pause() }
-    scene.follow(world, steps, seconds, controls.is_paused)
+    scene.follow(world, steps + F32(replace(edit skipped_steps, 0)), seconds, controls.is_paused)
     graphics.resize_to_display(canvas)
     brush = controls.pointer.map(center => marks.brush_of(controls.tool, center)) else []
     scene.draw(canvas, brush, controls.shows_currents)
   }
+}
+
+// The next frame's time, if it comes that soon. Even a wait of 0s lets the viewer's events in.
+fn frame_within(time: Duration) -> F64? {
+  await race(
+    () => some(await Window.next_frame()),
+    () => {
+      await sleep(time)
+      none
+    },
+  )
 }
 
 view Page() {
@@ -99,7 +123,11 @@ view Page() {
         <p role="alert">"This page needs a browser that has WebGPU."</p>
       }
     </DropZone>
-    <Timeline span={@status.span} is_rewinding={@status.is_rewinding}/>
+    <Timeline
+      span={@status.span}
+      is_rewinding={@status.is_rewinding}
+      is_skipping={@status.is_skipping}
+    />
     <Toolbar/>
     <Sidebar status={@status}/>
     <Tooltips/>

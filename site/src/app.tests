@@ -787,7 +787,8 @@ test "the timeline, Pause and the tools are in view with the whole tray" {
   (across, down) = each((1200, 700), (390, 800), (800, 390))
   tab.resize(across, down)
   boxes = tab.bounding_boxes(css("#tray, .timeline > *, .toolbar button"))
-  expect boxes.size == 13 and boxes.has(tab.bounding_box("Pause"))
+  expect boxes.size == 14
+  for label in ["Pause", "Skip to the end"] { expect boxes.has(tab.bounding_box(label)) }
   for k, box in boxes {
     expect box.x >= 0 and box.x + box.width <= F64(across)
     expect box.y >= 0 and box.y + box.height <= F64(down)
@@ -942,4 +943,169 @@ test "the currents show in the past, after a jump and in either direction" {
     draw_frame(tab)
     expect summary(tab).starts_with("Looking back") and colored_count(tab) >= 10
   }
+}
+
+// ## Skipping to the end
+
+fn title(tab: BrowserTab) -> Text { tab.texts(css(".headline h2")).join("") }
+
+fn is_skipping(tab: BrowserTab) -> Bool {
+  tab.attribute("Skip to the end", "aria-pressed") == "true"
+}
+
+fn wait_for_end(tab: BrowserTab) {
+  wait(34ms)
+  expect becomes_true(10s, () => not is_skipping(tab))
+  expect summary(tab) == "Every pixel delivered"
+}
+
+// The tour waits for six seconds, and then its first second has about twelve steps.
+fn expect_usual_tour(tab: BrowserTab) {
+  steps = slider_at(tab)
+  wait(5800ms)
+  expect title(tab) == "Sunset into Owl" and slider_at(tab) == steps
+  wait(1100ms)
+  expect title(tab) == "Sunset into Butterfly" and chosen_layouts(tab) == ["Rings"]
+  expect 10 <= slider_at(tab) - steps <= 16
+}
+
+test "a skip before the grains set off shows the owl, and the tour then waits and goes on as usual" {
+  set_time_limit(480s)
+  tab = open_with_gpu()
+  tab.press("e")
+  wait_for_end(tab)
+  expect_usual_tour(tab)
+}
+
+test "a paused skip leaves each bead in its cell and the controls alone, and a second does nothing" {
+  set_time_limit(480s)
+  tab = open_with_gpu()
+  for label in ["Go on to the next picture", "Slow", "Maze", "Gap", "Pause"] { tab.click(label) }
+  wait(100ms)
+  chosen = tab.texts(css(`[aria-pressed="true"]`))
+  tab.press("e")
+  wait(100ms)
+  expect is_skipping(tab) and tab.attribute(css("#count"), "aria-live") == "off"
+  wait_for_end(tab)
+  expect tab.is_visible("Play") and tab.texts(css(`[aria-pressed="true"]`)) == chosen
+  expect not tab.is_checked("Go on to the next picture")
+  expect tab.attribute(css("#count"), "aria-live") == "polite"
+
+  (count, landed, owl) = (step_count(tab), sample(tab), finished(0, 1))
+  for cell in probes { expect shows(tab, cell, owl[cell]) }
+  tab.press("e")
+  expect sample(tab) == landed and step_count(tab) == count and not is_skipping(tab)
+
+  // A jump is known to land the beads.
+  for key in [",", "."] { tab.press(key) }
+  expect sample(tab) == landed
+}
+
+test "holding E or Enter down skips one delivery, and doesn't hold up the tour" {
+  set_time_limit(480s)
+  tab = open_with_gpu()
+  key = each("e", "enter")
+  tab.focus("Skip to the end")
+  tab.key_down(key)
+  wait_for_end(tab)
+  steps = slider_at(tab)
+  for tenth in 1..=70 {
+    tab.key_repeat(key)
+    wait(100ms)
+    expect not is_skipping(tab)
+    if tenth <= 58 { expect title(tab) == "Sunset into Owl" }
+  }
+
+  expect title(tab) == "Sunset into Butterfly" and 10 <= slider_at(tab) - steps <= 16
+}
+
+test "a skip from the past ends the present's delivery, and the page stays paused" {
+  set_time_limit(480s)
+  tab = open_with_gpu()
+  tab.press("e")
+  expect becomes_true(10s, () => title(tab) == "Sunset into Butterfly")
+  wait(500ms)
+  tab.type("Time", "100")
+  expect slider_at(tab) == 100 and title(tab) == "Sunset into Owl"
+  tab.press("e")
+  wait_for_end(tab)
+  wait(7s)
+  expect title(tab) == "Sunset into Butterfly" and tab.is_visible("Play")
+}
+
+test "a skip keeps a followed grain's ring, and heals a shake that has only just been made" {
+  set_time_limit(480s)
+  tab = open_with_gpu()
+  exhibits = gallery.paint_all()
+  target =
+    grid.center(matching.destinations(exhibits[0].picture, exhibits[1].picture)[cell_at(60, 80)])
+  for label in ["Go on to the next picture", "Follow"] { tab.click(label) }
+  drag(tab, (60.5, 80.5), (60.5, 80.5))
+  tab.click("Skip to the end")
+  wait_for_end(tab)
+  draw_frame(tab)
+  expect white_count(tab, F64(target.x), F64(target.y), 2.2) >= 12
+
+  tab.click("Wall")
+  (steps, whole) = (slider_at(tab), sample(tab))
+  for key in ["x", "e"] { tab.press(key) }
+  wait_for_end(tab)
+  expect sample(tab) == whole and slider_at(tab) > steps + 200
+}
+
+test "choosing a picture to start from calls a skip off, and its grains set off as usual" {
+  set_time_limit(240s)
+  tab = open_with_gpu()
+  tab.press("e")
+  wait(34ms)
+  expect is_skipping(tab)
+  tab.click("Start from Planet")
+  expect step_count(tab) == "Step 0 of 0" and not is_skipping(tab)
+  draw_frame(tab)
+  planet = gallery.paint_all()[3].picture
+  for cell in probes { expect shows(tab, cell, planet[cell]) }
+  wait(1850ms)
+  expect step_count(tab) == "Step 0 of 0"
+  wait(1s)
+  expect 10 <= slider_at(tab) <= 13
+}
+
+test "the page answers during a skip, and Pause calls it off with each bead in its cell" {
+  set_time_limit(480s)
+  tab = open_with_gpu()
+  tab.resize(390, 800)
+  tab.tap("Skip to the end")
+  wait(67ms)
+  for label in ["Currents", "Fast", "Smear"] { tab.tap(label) }
+  steps = slider_at(tab)
+  expect is_skipping(tab) and slider_at(tab) > steps > 0
+  tab.tap("Currents")
+  tab.tap("Pause")
+  (count, stopped) = (step_count(tab), sample(tab))
+  wait(1s)
+  expect not is_skipping(tab)
+    and step_count(tab) == count
+    and summary(tab) != "Every pixel delivered"
+  for key in [",", "."] { tab.press(key) }
+  expect sample(tab) == stopped
+}
+
+test "a skip doesn't wait for frames, and outlasts the GPU" {
+  set_time_limit(480s)
+  tab = open_with_gpu()
+  tab.press("e")
+  wait(67ms)
+  tab.set_frame_rate(1)
+  tab.lose_gpu(missing_for: 1s)
+  expect becomes_true(6s, () => summary(tab) == "Every pixel delivered")
+}
+
+test "Tab goes from Step forward to the skip button, whose tooltip has its name and its key" {
+  tab = open_tab("/")
+  (across, down) = each((1200, 700), (390, 800))
+  tab.resize(across, down)
+  tab.press_in("Step forward", "tab")
+  expect tab.is_focused(role(:button, "Skip to the end"))
+  wait(500ms)
+  expect tab.texts(role(:tooltip)) == ["Skip to the end E"]
 }

@@ -51,6 +51,9 @@ pub fn rewind() {
   send(:travel(:rewind))
 }
 
+// Unlike the other moves in time, this leaves the page paused or playing.
+pub fn skip() { send(:travel(:skip)) }
+
 pub fn set_touring(is_on: Bool) {
   @is_touring = is_on
   send(:set_touring(is_on))

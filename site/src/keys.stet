@@ -3,7 +3,7 @@ import widgets/shortcuts { Command, Listener }
 import ./commands { Tool }
 import ./controls
 
-type Shortcut = choose(Tool) | shake | currents | pause | rewind | step_back | step_forward
+type Shortcut = choose(Tool) | shake | currents | pause | rewind | step_back | step_forward | skip
 
 live bindings = Tool.all.map(tool => Command {
   id: Shortcut.choose(tool),
@@ -17,6 +17,7 @@ live bindings = Tool.all.map(tool => Command {
     Command { id: Shortcut.rewind, label: "Rewind", keys: "r" },
     Command { id: Shortcut.step_back, label: "Step back", keys: "," },
     Command { id: Shortcut.step_forward, label: "Step forward", keys: "." },
+    Command { id: Shortcut.skip, label: "Skip to the end", keys: "e" },
   ]
 
 var listener = Listener()
@@ -24,7 +25,7 @@ var listener = Listener()
 pub fn press(event: KeyEvent) {
   shortcut = @listener.press(event, @bindings) else return
 
-  // A key that's held goes on shaking or stepping, but doesn't flip a switch back and forth.
+  // A key that's held goes on shaking or stepping, but does anything else just once.
   if event.repeat and shortcut is not :shake | :step_back | :step_forward { return }
   match shortcut {
     :choose(tool) => controls.choose_tool(tool)
@@ -34,5 +35,6 @@ pub fn press(event: KeyEvent) {
     :rewind => controls.rewind()
     :step_back => controls.move_in_time(:back)
     :step_forward => controls.move_in_time(:forward)
+    :skip => controls.skip()
   }
 }

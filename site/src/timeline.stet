@@ -8,7 +8,7 @@ const slider_keys: List<Text> = [
   "ArrowLeft", "ArrowRight", "ArrowUp", "ArrowDown", "Home", "End", "PageUp", "PageDown",
 ]
 
-pub view Timeline(span: Span, is_rewinding: Bool) {
+pub view Timeline(span: Span, is_rewinding: Bool, is_skipping: Bool) {
   live count = "Step {span.shown.with_commas()} of {span.present.with_commas()}"
   live pause_label = if controls.is_paused { "Play" } else { "Pause" }
 
@@ -25,6 +25,17 @@ pub view Timeline(span: Span, is_rewinding: Bool) {
     <TimeButton label="Step forward" keys="." on.click={controls.move_in_time(:forward)}>
       <Icon name={icons.step_forward}/>
     </TimeButton>
+
+    // A browser clicks a button again and again while Enter is held.
+    <TimeButton
+      label="Skip to the end"
+      keys="E"
+      aria-pressed={is_skipping}
+      on.click={controls.skip()}
+      on.keydown.enter={if event.repeat { event.prevent_default() }}
+    >
+      <Icon name={icons.chevrons_right}/>
+    </TimeButton>
     <input
       type="range"
       aria-label="Time"
@@ -38,7 +49,7 @@ pub view Timeline(span: Span, is_rewinding: Bool) {
     />
 
     // A screen reader can't keep up with the count while it runs.
-    <p id="count" aria-live={if controls.is_paused { "polite" } else { "off" }}>
+    <p id="count" aria-live={if controls.is_paused and not is_skipping { "polite" } else { "off" }}>
       {@count}
     </p>
   </div>

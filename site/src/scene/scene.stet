@@ -15,6 +15,7 @@ pub type Scene {
   beads: Beads,
   filling: Size,
   jumps: Size,
+  skip_turns: Size,
   rails: Rails,
   walls_edition: Size,
   tracking: List<Mark> = [],
@@ -25,6 +26,7 @@ pub fn Scene.new(world: World) -> Scene {
     beads: Beads(world.exhibits[world.first].picture, world.reports),
     filling: world.filling,
     jumps: world.jumps,
+    skip_turns: world.skip_turns,
     rails: Rails(world.walls, world.delivery.blame()),
     walls_edition: world.walls_edition,
   }
@@ -45,6 +47,9 @@ pub fn Scene.follow(edit self, world: World, steps: F32, seconds: F32, is_paused
   } else {
     @beads.follow(world.reports, steps, seconds)
   }
+
+  // A skip is too quick to glide after, and may end on a page that's paused.
+  if replace(edit @skip_turns, world.skip_turns) != world.skip_turns { @beads.land(world.reports) }
 
   @tracking = if world.tracker is some(tracker) {
     marks_of(tracker, grid.center(world.delivery.destination_of(tracker.grain)))
