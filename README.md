@@ -71,8 +71,10 @@ each second picture among them. On the machine that built this, a jump takes 20 
 ## Skipping to the end
 
 A skip makes the delivery's remaining steps as fast as the device can, whichever speed is chosen. They
-are ordinary steps, so they keep to the walls, are counted and kept, and replay at the usual pace. It
-ends when every grain that isn't walled off is at its destination, and any smear or shake has healed.
+are real steps, so they keep to the walls, are counted and kept, and replay at the usual pace. Among
+a ready-made layout's walls the grains also hurry: they step aside to fill a gap's whole width, and the
+front sets off sooner. That takes fewer steps than watching would, to the same picture. A skip ends
+when every grain that isn't walled off is at its destination, and any smear or shake has healed.
 
 - It works while paused, and before the grains set off. In the past, it first returns to the present.
   A paused page stays paused, and any other plays forward afterwards.

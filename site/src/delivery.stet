@@ -238,8 +238,9 @@ export fn Delivery.is_finished(self) -> Bool {
   @phase is :setting(front) and front.open_cells().is_empty()
 }
 
-// If a grain moves, the moment that's left behind is kept, with the note.
-export fn Delivery.step(edit self, note: Note = Note {}) {
+// If a grain moves, the moment that's left behind is kept, with the note. Hurried steps reach
+// the same end in fewer, with less of the lanes and eddies that a viewer would want to watch.
+export fn Delivery.step(edit self, note: Note = Note {}, is_hurried: Bool = false) {
   require @history.past is none
   claim (@tray.colors, @tray.walls) == old (@tray.colors, @tray.walls)
   claim @tray.destinations == old @tray.destinations
@@ -253,7 +254,12 @@ export fn Delivery.step(edit self, note: Note = Note {}) {
   }
 
   var plan = Plan()
-  if @phase is :streaming(_) { @plan_streaming(edit plan) } else { @plan_setting(edit plan) }
+  if @phase is :streaming(_) {
+    @plan_streaming(edit plan, is_hurried)
+  } else {
+    @plan_setting(edit plan, is_hurried)
+  }
+
   spec before = @tray
   grains = copy @tray.grains
   @tray.step(plan)
@@ -263,7 +269,7 @@ export fn Delivery.step(edit self, note: Note = Note {}) {
   @smear.tick()
 }
 
-fn Delivery.plan_streaming(edit self, edit plan: Plan) {
+fn Delivery.plan_streaming(edit self, edit plan: Plan, is_hurried: Bool) {
   proved require @phase is :streaming(_)
 
   var total_distance: F32 = 0
@@ -273,10 +279,10 @@ fn Delivery.plan_streaming(edit self, edit plan: Plan) {
     total_distance += way.length()
   }
 
-  @traffic.plan_by_distance(@floor, edit plan)
+  @traffic.plan_by_distance(@floor, edit plan, is_hurried)
   @mean_distance = total_distance / cell_count
   if @smear.is_active() { return }
-  if edit @phase is :streaming(progress) and progress.has_stalled(@mean_distance) {
+  if edit @phase is :streaming(progress) and progress.has_stalled(@mean_distance, is_hurried) {
     @end_streaming()
   }
 }
@@ -293,7 +299,7 @@ fn Delivery.end_streaming(edit self) {
   @goals = goals
 }
 
-fn Delivery.plan_setting(edit self, edit plan: Plan) {
+fn Delivery.plan_setting(edit self, edit plan: Plan, is_hurried: Bool) {
   proved require plan.keeps_to(@floor)
   claim plan.keeps_to(@floor)
 
@@ -307,19 +313,27 @@ fn Delivery.plan_setting(edit self, edit plan: Plan) {
       @traffic.set_wish(cell, @atlas.way(@floor, cell, @goals[@tray.grains[cell]]))
     }
 
-    @traffic.plan_by_seniority(@floor, edit plan, cell => front.depth(@goals[@tray.grains[cell]]))
+    @traffic.plan_by_seniority(
+      @floor,
+      edit plan,
+      is_hurried,
+      cell => front.depth(@goals[@tray.grains[cell]]),
+    )
   }
 }
 
 // Streaming has stalled once a whole spell of steps has brought the grains hardly any nearer.
 const spell_steps = 50
-const least_gain: F32 = 0.15
+
+fn least_gain(is_hurried: Bool) -> F32 {
+  if is_hurried { 1.5 } else { 0.15 }
+}
 
 data Progress { steps: Size = 0, last_distance: F32 = unreachable }
 
 // Call this once a step, with the mean distance that the grains still have to go.
-fn Progress.has_stalled(edit self, distance: F32) -> Bool {
+fn Progress.has_stalled(edit self, distance: F32, is_hurried: Bool) -> Bool {
   @steps += 1
   @steps % spell_steps == 1
-    and (replace(edit @last_distance, distance) - distance).abs() < least_gain
+    and (replace(edit @last_distance, distance) - distance).abs() < least_gain(is_hurried)
 }

@@ -6,9 +6,8 @@ import ./grid { cell_count }
 import ./helpers { any_action, doubled_wall, line, rooms_of, world_after }
 import ./history { Span }
 import ./layouts { Layout }
-import ./pictures/gallery
+import ./pictures/gallery { Exhibit }
 import ./reports
-import ./walls { Walls }
 import ./world { World }
 
 const skip: Command = :travel(:skip)
@@ -177,11 +176,35 @@ test "a skip stops a rewind, and starts the tour's wait again if the delivery ha
 
 test "with grains walled off, a skip ends on their count, and the tour makes its longer wait" {
   set_time_limit(240s)
-  var world = world_after(doubled_wall())
+  var world = world_after(doubled_wall()), untouched = world_after(doubled_wall())
+  _ = seconds_until(edit untouched, now => now.delivery.is_finished())
   skip_to_end(edit world)
-  expect world.status().summary == :blocked(106)
+  expect world.status().summary == :blocked(106) and world.reports == untouched.reports
   expect world.reports.count(reports.is_delivered) == cell_count - 106
   expect is_about(seconds_until(edit world, now => now.second == 2), 20)
+}
+
+// It's dark at the top and light at the bottom, or the other way up.
+fn fade(is_flipped: Bool) -> Exhibit {
+  picture = List.filled_by(cell_count, cell => {
+    y = grid.row(cell)
+    u32(if is_flipped { grid.height - 1 - y } else { y }) * 0x020202
+  })
+
+  Exhibit { title: "Fade", picture }
+}
+
+// A test's clock can't time the work, so this counts it. A step takes about 2 ms in a browser.
+// Unhurried, the fades take over 11,000 through the funnel, and the second pair 5,000 in the maze.
+test "through each layout, a skip takes under 3,500 steps, even if every grain has to cross over" {
+  set_time_limit(480s)
+  layout = Layout.all[each(0..Layout.all.size)]
+  for (first, second) in [(0, 1), (4, 2), (6, 7)] {
+    var world = world_after([:add(fade(false)), :add(fade(true)), :lay_out(layout)])
+    for command in [Command.refill_from(first), :send_to(second)] { world.obey(command) }
+    skip_to_end(edit world)
+    expect is_complete(world) and world.status().span.present < 3500
+  }
 }
 
 test "the steps that were skipped can be watched, at the usual pace" {

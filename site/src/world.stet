@@ -25,8 +25,8 @@ const blocked_pause: F32 = 20
 // Redrawing this many of the atlas's maps takes about two milliseconds.
 const maps_per_frame = 6
 
-// A turn of a skip is no more work than a frame at the fast speed can be.
-const steps_per_turn = 8
+// A turn of a skip is no more work than a frame at the normal speed can be.
+const steps_per_turn = 4
 
 pub type World {
   pub readonly exhibits: List<Exhibit>,
@@ -429,6 +429,9 @@ fn World.step_by_hand(edit self) {
 pub fn World.skip_on(edit self) -> Size {
   if not @is_skipping { return 0 }
   @delivery.survey(maps_per_frame)
+
+  // Hurrying pays among the layouts' wide gaps, but in a tangle of walls it's several times slower.
+  is_hurried = @layout is not none
   var steps: Size = 0
   while steps < steps_per_turn and not @delivery.is_finished() {
     @clock = one_step_later(@clock)
@@ -437,6 +440,7 @@ pub fn World.skip_on(edit self) -> Size {
       Note { second: @second, tour_layout: @tour_layout, clock: @clock },
       edit @tracker,
       @walls,
+      is_hurried: is_hurried,
     )
     steps += 1
   }
@@ -543,10 +547,16 @@ pub fn World.advance(edit self, seconds: F32) -> F32 {
   steps
 }
 
-fn step(edit delivery: Delivery, note: Note, edit tracker: Tracker?, walls: Walls) {
+fn step(
+  edit delivery: Delivery,
+  note: Note,
+  edit tracker: Tracker?,
+  walls: Walls,
+  is_hurried: Bool = false,
+) {
   claim delivery.history.grows_from(old delivery.history)
 
-  delivery.step(note)
+  delivery.step(note, is_hurried: is_hurried)
   if edit tracker is some(following) { following.update(delivery.cell_of(following.grain), walls) }
 }
 
