@@ -98,6 +98,8 @@ pub type World {
   claim every method {
     @filling > old @filling or @delivery.history.agrees_with(old @delivery.history)
   }
+  // A skip is always at the present, and going forward.
+  claim if @is_skipping { @delivery.history.past is none and not @is_rewinding }
   // The tour never takes the walls back from the viewer.
   claim every method {
     if old @tour_layout is none { @tour_layout is none }
@@ -106,14 +108,22 @@ pub type World {
   claim every method except [obey, refill_from] {
     @delivery.tray.colors == old @delivery.tray.colors
   }
-  claim every method except [obey, refill_from, advance, travel, step_by_hand, take_over, rebuild] {
-    @delivery.tray.grains == old @delivery.tray.grains
-  }
+  claim every method except [
+    obey,
+    refill_from,
+    advance,
+    skip_on,
+    travel,
+    step_by_hand,
+    take_over,
+    rebuild,
+  ] { @delivery.tray.grains == old @delivery.tray.grains }
   // Only these change what's kept of the past, which moment is shown, or which way it's played.
   claim every method except [
     obey,
     refill_from,
     advance,
+    skip_on,
     travel,
     step_by_hand,
     take_over,
@@ -201,6 +211,26 @@ pub fn World.obey(edit self, command: Command) {
   // A move in time goes where it's asked, or as near as it can.
   claim if command is :travel(travel) { @has_traveled(travel, old self) }
 
+  // Only the viewer starts a skip, and just these commands call it off.
+  claim @is_skipping
+    == if command is :travel(travel) {
+      travel == :skip
+    } else {
+      old @is_skipping
+        and command is not :stroke(:smear, _, _)
+          | :shake
+          | :lay_out(_)
+          | :send_to(_)
+          | :refill_from(_)
+        and @walls == old @walls
+    }
+
+  // So a skip never finds itself in another delivery than the one that was under way.
+  claim if @is_skipping {
+    (@first, @second, @tour_layout) == old (@first, @second, @tour_layout)
+      and @delivery.tray == old @delivery.tray
+  }
+
   if command is :stroke(:smear, _, _) | :shake | :lay_out(_) | :send_to(_) { @take_over() }
   if command is not :travel(_) and not @is_looking_back() { @seconds_finished = 0 }
   match command {
@@ -231,7 +261,7 @@ fn World.rebuild(edit self, change: fn(edit Walls)) {
     identical(self, old self)
   } else {
     @tour_layout is none
-      and not @is_rewinding
+      and not (@is_rewinding or @is_skipping)
       and @delivery.span() == Span { ..span, present: span.shown }
   }
 
@@ -333,8 +363,9 @@ spec fn World.has_stepped(self, from: World) -> Bool {
 
 fn World.travel(edit self, travel: Travel) {
   claim @has_traveled(travel, old self) and @is_rewinding == (travel == :rewind)
+  claim @is_skipping == (travel == :skip)
 
-  (@is_rewinding, @is_skipping, @replay_seconds_owed) = (travel == :rewind, travel == :skip, 0)
+  (@is_rewinding, @is_skipping, @replay_seconds_owed) = (travel == :rewind, false, 0)
   shown = @delivery.span().shown
   match travel {
     :to(step) => @go_to(step)
@@ -344,11 +375,13 @@ fn World.travel(edit self, travel: Travel) {
     :rewind | :stop_rewinding => {}
   }
 
+  @is_skipping = travel == :skip
   if @delivery.span().shown != shown { @jumps += 1 }
 }
 
 // A step that isn't kept stands for the nearest one that is.
 fn World.go_to(edit self, step: Int) {
+  proved require not @is_skipping
   claim @has_traveled(:to(step), old self) and @is_rewinding == old @is_rewinding
 
   span = @delivery.span()
@@ -357,6 +390,7 @@ fn World.go_to(edit self, step: Int) {
 }
 
 fn World.show(edit self, step: Size) {
+  proved require not @is_skipping
   claim @has_present_of(old self)
     and @delivery.span().shown == step
     and @is_rewinding == old @is_rewinding
@@ -379,6 +413,7 @@ fn World.show(edit self, step: Size) {
 // Shows the kept steps again, either way, each at the pace that it first had. Returns how many
 // steps the time was worth.
 fn World.replay(edit self, seconds: F32) -> F32 {
+  proved require not @is_skipping
   claim @has_present_of(old self)
 
   @replay_seconds_owed += seconds
@@ -427,13 +462,51 @@ fn World.step_by_hand(edit self) {
 // Takes one turn of the skip that's under way, and returns how many steps that was. The caller
 // answers the viewer between turns.
 pub fn World.skip_on(edit self) -> Size {
+  spec before = old @delivery.tray
+
+  // The grains get there by swaps that keep to the walls, as they would if they were watched.
+  claim any journey: Journey {
+    journey.leads(before.grains, @delivery.tray.grains, before.walls)
+      and journey.stops.size == 1 + result
+  }
+
+  claim before Delivery.step(_, note) {
+    (note.second, note.tour_layout) == old (@second, @tour_layout)
+  }
+
+  // A turn is short, and only stops early at the end.
+  claim Delivery.step.calls.size == result and result <= 4
+  claim if @is_skipping { result == 4 }
+
+  // The skip stops just when the delivery has finished, and leaves the tour its whole wait.
+  claim if old @is_skipping {
+    @is_skipping != @delivery.is_finished() and @seconds_finished == 0
+  } else {
+    identical(self, old self)
+  }
+
+  // It never goes on to another delivery, or disturbs one that has finished.
+  claim (@delivery.tray.destinations, @delivery.tray.walls) == (before.destinations, before.walls)
+  claim (@first, @second, @tour_layout, @is_touring)
+    == old (@first, @second, @tour_layout, @is_touring)
+  claim if (old @delivery).is_finished() { @delivery.tray == before }
+  claim @tracker?.grain == old @tracker?.grain
+
   if not @is_skipping { return 0 }
   @delivery.survey(maps_per_frame)
 
   // Hurrying pays among the layouts' wide gaps, but in a tangle of walls it's several times slower.
   is_hurried = @layout is not none
   var steps: Size = 0
+  spec var journey = Journey { stops: [before.grains] }
   while steps < steps_per_turn and not @delivery.is_finished() {
+    invariant journey.leads(before.grains, @delivery.tray.grains, before.walls)
+    invariant journey.stops.size == 1 + steps and Delivery.step.calls.size == steps
+    invariant shut_cells(@delivery.tray) == shut_cells(before)
+    invariant @delivery.history.grows_from(old @delivery.history)
+    invariant @delivery.tray.walls == before.walls and @delivery.history.past is none
+
+    spec earlier = @delivery.history
     @clock = one_step_later(@clock)
     step(
       edit @delivery,
@@ -442,6 +515,8 @@ pub fn World.skip_on(edit self) -> Size {
       @walls,
       is_hurried: is_hurried,
     )
+    proof history.goes_on_growing(old @delivery.history, earlier, @delivery.history)
+    spec journey = Journey { stops: journey.stops + [@delivery.tray.grains] }
     steps += 1
   }
 
@@ -454,7 +529,7 @@ pub fn World.skip_on(edit self) -> Size {
 // Makes the moment that's shown the present.
 fn World.take_over(edit self) {
   spec span = (old @delivery).span()
-  claim @delivery.tray == (old @delivery).shown() and not @is_rewinding
+  claim @delivery.tray == (old @delivery).shown() and not (@is_rewinding or @is_skipping)
   claim @delivery.span() == Span { ..span, present: span.shown } and @delivery.history.past is none
   claim identical((@exhibits, @first, @filling), old (@exhibits, @first, @filling))
 
@@ -503,6 +578,10 @@ pub fn World.advance(edit self, seconds: F32) -> F32 {
   } else {
     not @is_looking_back()
   }
+
+  // A frame leaves a skip to its turns, so the tour can't go on in the middle of one.
+  claim @is_skipping == old @is_skipping
+  claim if @is_skipping { identical(self, old self) }
 
   if @is_skipping { return 0 }
   if @is_looking_back() or @is_rewinding { return @replay(seconds) }
@@ -601,7 +680,7 @@ pub data Status {
 
 pub fn World.status(self) -> Status {
   claim (result.first, result.layout) == (@first, @layout)
-  claim result.span == @delivery.span()
+  claim result.span == @delivery.span() and result.is_skipping == @is_skipping
   claim result.second == @shown_second()
   claim is_addressed(@delivery.shown(), @exhibits[result.second].picture)
   claim if result.summary is some(summary) {
