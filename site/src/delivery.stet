@@ -304,7 +304,7 @@ fn Delivery.plan_setting(edit self, edit plan: Plan, is_hurried: Bool) {
   claim plan.keeps_to(@floor)
 
   if edit @phase is :setting(front) {
-    front.advance(cell => @goals[@tray.grains[cell]], edit @floor, edit plan)
+    front.advance(cell => @goals[@tray.grains[cell]], edit @floor, edit plan, is_hurried)
 
     // Closed cells are in the way as walls are, so the maps have to keep up with them.
     @atlas.redraw_next(@floor)
@@ -325,8 +325,9 @@ fn Delivery.plan_setting(edit self, edit plan: Plan, is_hurried: Bool) {
 // Streaming has stalled once a whole spell of steps has brought the grains hardly any nearer.
 const spell_steps = 50
 
-fn least_gain(is_hurried: Bool) -> F32 {
-  if is_hurried { 1.5 } else { 0.15 }
+// Even in a hurry, the front would search in vain for grains that are still far off.
+fn least_gain(distance: F32, is_hurried: Bool) -> F32 {
+  if is_hurried and distance < 50 { 1.5 } else { 0.15 }
 }
 
 data Progress { steps: Size = 0, last_distance: F32 = unreachable }
@@ -335,5 +336,5 @@ data Progress { steps: Size = 0, last_distance: F32 = unreachable }
 fn Progress.has_stalled(edit self, distance: F32, is_hurried: Bool) -> Bool {
   @steps += 1
   @steps % spell_steps == 1
-    and (replace(edit @last_distance, distance) - distance).abs() < least_gain(is_hurried)
+    and (replace(edit @last_distance, distance) - distance).abs() < least_gain(distance, is_hurried)
 }

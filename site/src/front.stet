@@ -10,7 +10,9 @@ import ./grid { Cell, PerCell, cell_count }
 import ./plan { Plan }
 
 // Only the deepest cell searches more cells than this for its grain, which bounds a step's work.
-const short_search = 2000
+fn short_search(is_hurried: Bool) -> Size {
+  if is_hurried { 500 } else { 2000 }
+}
 
 pub type Front {
   // The cells that aren't closed yet, deepest first.
@@ -35,7 +37,13 @@ pub fn Front.depth(self, cell: Cell) -> F32 { @depths[cell] }
 
 // Closes the cells that are ready, and plans a swap for each grain that the front is waiting for.
 // `goal_from` gives the goal of the grain that's in a cell.
-pub fn Front.advance(edit self, goal_from: fn(Cell) -> Cell, edit floor: Floor, edit plan: Plan) {
+pub fn Front.advance(
+  edit self,
+  goal_from: fn(Cell) -> Cell,
+  edit floor: Floor,
+  edit plan: Plan,
+  is_hurried: Bool,
+) {
   proved require plan.keeps_to(floor)
   claim plan.keeps_to(floor)
 
@@ -52,7 +60,7 @@ pub fn Front.advance(edit self, goal_from: fn(Cell) -> Cell, edit floor: Floor, 
   for cell in replace(edit @open, []) {
     if @is_on_front(cell, floor) {
       if goal_from(cell) != cell {
-        most_cells = if still_open.is_empty() { cell_count } else { short_search }
+        most_cells = if still_open.is_empty() { cell_count } else { short_search(is_hurried) }
         @send_for(cell, goal_from, floor, most_cells, edit plan)
       } else if plan.is_free(cell) {
         floor.close(cell)
