@@ -174,6 +174,21 @@ test "a skip stops a rewind, and starts the tour's wait again if the delivery ha
   expect is_about(seconds_until(edit world, now => now.second == 1), 6)
 }
 
+test "a skip moves no grain once the picture is complete, though the tour has cleared its walls" {
+  set_time_limit(120s)
+  var world = new_world()
+  for command in [Command.send_to(0), :stroke(:smear, vec2(90, 50), vec2(94, 50))] {
+    world.obey(command)
+  }
+
+  skip_to_end(edit world)
+  _ = world.advance(0)
+  (status, whole) = (world.status(), copy world.reports)
+  expect status.layout == :open and status.span.present > 0 and not world.delivery.is_finished()
+  skip_to_end(edit world)
+  expect world.status() == status and world.reports == whole
+}
+
 test "with grains walled off, a skip ends on their count, and the tour makes its longer wait" {
   set_time_limit(240s)
   var world = world_after(doubled_wall()), untouched = world_after(doubled_wall())
