@@ -85,6 +85,9 @@ when every grain that isn't walled off is at its destination, and any smear or s
   it has made stay made.
 - A followed grain is still followed, and keeps its trail unless the skip began in the past.
 
+On the machine that built this, a skip takes 2 to 7 seconds with a ready-made layout, and the page goes
+on drawing about 30 frames a second. It works between the frames too, so a slow GPU doesn't hold it up.
+
 ## Limits
 
 - A layout replaces the walls that you drew, and only a kept moment can bring them back. So walls that
@@ -95,6 +98,8 @@ when every grain that isn't walled off is at its destination, and any smear or s
 - A delivery has no bound on its time. Zigzags and spirals such as a hand could draw take under two
   minutes, but one winding corridor, a cell wide and filling the tray, is only a tenth delivered after
   twenty.
+- A skip has to work out every step, so it takes longer on a slower device, and among walls that you
+  drew it has no bound either. It can always be called off.
 - Step forward has to run any steps that move nothing before it can make one that counts. That can be
   a few hundred, after a shake in a tray whose grains are nearly all walled in.
 - A bead glides straight after its grain, so it may cut a wall's end: by under a cell at 60 frames a
@@ -134,6 +139,12 @@ say of the tray, the scene and the headline holds of a past moment that's shown 
   Nor does going there, or coming back.
 - **Taking over.** The commands that are listed above take over, and no others. They drop the later
   steps and keep the earlier ones, and leave each grain where it was shown.
+- **Skipping.** A skip moves the present's grains only by steps, at most four in each turn between the
+  viewer's commands. It changes no wall, destination or picture, nor the tour's switch or whether the
+  viewer has chosen the walls, and the same grain is still followed. Unless it's called off, it stops
+  just when the delivery has finished, with the tour's wait at its start, and it moves no grain of one
+  that had finished already. Frames change nothing meanwhile, so it never runs on into the next
+  delivery. The commands that are listed above call it off, and no others.
 - **What the scene is given.** Its walls are the ones that stop grains, piece for piece. Its colors
   are the grains' own, and each grain's report says where it is and whether it's delivered. The
   counters that tell it to redraw go up with every change of walls, marks or colors.
@@ -170,8 +181,12 @@ They don't say that any grain moves, since a planner that proposed no swaps woul
   stranded grains borrow.
 - The pace and the direction of a replay, that taking over forgets a smear, and that a delivery still
   finishes after it. Random commands and moves in time are checked against whole copies of each moment.
+- That a skip does end, in under 3,500 steps for three pairs of pictures through each layout, and that
+  a shake or a smear has healed by then. That it ends on the picture that watching gives, that its steps
+  replay at the usual pace, and that the page stays paused or playing and takes a held key as one press.
+  Its time in seconds, and how soon the page answers, were only measured by hand.
 - The memory that the moments ask for. A jump's time was only measured by hand.
-- That beads are in their cells after a jump, and the trail and the currents in the past.
+- That beads are in their cells after a jump or a skip, and the trail and the currents in the past.
 - The page: that the controls send the right commands, and that the scene and the text show what the
   world gives them, even after the GPU has been lost. A lost release is tested with a made-up press,
   and not with a real context menu. test/shadow.py checks that nothing dims the buttons.
@@ -191,7 +206,7 @@ It's all in site/src, apart from that one script.
 | The rules | tray.stet, with grid, walls and plan. Only the tray can move a grain. |
 | Getting there | delivery.stet plans each step, and runs as Wasm. matching gives out the destinations, atlas and floor find ways round walls, traffic picks the swaps, and front and chambers finish the picture. |
 | The past | history.stet keeps the moments and brings them back, and sides packs their walls and swaps. The delivery owns them, so they stay in its Wasm. |
-| The viewer's world | world.stet obeys commands, keeps time and runs the tour, with masonry, layouts, smear and tracker. blame finds the walls to mark. |
+| The viewer's world | world.stet obeys commands, keeps time, skips and runs the tour, with masonry, layouts, smear and tracker. blame finds the walls to mark. |
 | The longer proofs | proofs/ has the lemmas for matching, the floor's floods and the marks. |
 | What's seen | pictures/ paints the pictures, and scene/ draws the tray. |
 | The page | app.stet, with controls, keys, shelf and photo, and the views headline, timeline, toolbar and sidebar. |
