@@ -136,7 +136,7 @@ say of the tray, the scene and the headline holds of a past moment that's shown 
   Step forward makes exactly one step that counts, or else the delivery has finished.
 - **Looking back changes nothing.** Short of taking over or a refill, no command or frame in the past
   changes the kept moments or the present: its grains, walls, pictures, smear, pace or tour's wait.
-  Nor does going there, or coming back.
+  Nor does going there, or coming back, though a skip then goes on to make its steps.
 - **Taking over.** The commands that are listed above take over, and no others. They drop the later
   steps and keep the earlier ones, and leave each grain where it was shown.
 - **Skipping.** A skip moves the present's grains only by steps, at most four in each turn between the
