@@ -109,24 +109,24 @@ on drawing about 30 frames a second. It works between the frames too, so a slow 
 
 ### Proved
 
-These hold for any pictures, any walls, any commands and any swaps that the planner proposes. What they
-say of the tray, the scene and the headline holds of a past moment that's shown too.
+These hold for any pictures, any walls and anything that you do, however the swaps are chosen. What they
+say of the tray, its drawing and the headline holds of a past moment that's shown too.
 
 - **Colors.** The tray always has exactly as many grains of each color as the picture that it was
   filled from. Only a refill changes the colors.
-- **Destinations.** No two grains share one. Put each picture's 23,040 cells in order from dark to
-  light, taking ties as you like: a grain's rank in the first is less than 480 from its destination's
-  in the second. A darker grain only gets a lighter place than another if both the grains and their
-  places are less than 16 levels of brightness apart, out of 255. A grain can still be far from its
-  place's brightness if one picture is much darker than the other, since there are no other grains.
+- **Destinations.** No two grains share one. Rank each picture's 23,040 cells from dark to light, and
+  let a cell count as having the rank of any that's equally bright. Then a grain's rank is less than 480
+  from its destination's. A darker grain only gets a lighter place than another if both the grains and
+  their places are less than 16 levels of brightness apart, out of 255. A grain can still be far from
+  its place's brightness if one picture is much darker than the other, since there are no other grains.
 - **Steps.** In a step, a grain either stays where it is or changes places with one neighbor. No swap
   crosses a wall. The tray makes each legal swap that's proposed, and no others.
-- **Commands and frames.** No command moves a grain, except that a refill lays out the chosen picture,
-  and a move in time shows another moment. A frame moves the present's grains only by steps, so none
-  gets into or out of a part that's walled off. Once the viewer has chosen the walls, only a wall
-  stroke, a gap, a layout or a move in time changes them, so the tour's going on doesn't. A refill in
-  the past brings back the present's. With the tour off, a frame changes neither the present's second
-  picture nor its walls.
+- **What moves a grain.** The present's grains move only by steps, so none gets into or out of a part
+  that's walled off. The exceptions are a refill, which lays out the chosen picture, and taking over.
+- **Your walls.** Once you have chosen the walls, the tour leaves them alone. They change only with a
+  wall stroke, a gap, a layout or a move in time, or when a refill in the past brings back the
+  present's. That such a refill always does so is only tested.
+- **With the tour off,** the present's second picture and walls never change by themselves.
 - **The past is what happened.** Each step that moves a grain keeps the moment that it leaves, and no
   other step does. A moment is only dropped by taking over, by a refill or for being more than 10,000
   steps old, and until then it never changes. When it's shown, it has the grains, destinations, walls
@@ -134,34 +134,35 @@ say of the tray, the scene and the headline holds of a past moment that's shown 
   step among its own walls.
 - **Moving in time** shows the moment that's asked for, or the nearest that's kept. At the present,
   Step forward makes exactly one step that counts, or else the delivery has finished.
-- **Looking back changes nothing.** Short of taking over or a refill, no command or frame in the past
+- **Looking back changes nothing.** Short of taking over or a refill, nothing that happens in the past
   changes the kept moments or the present: its grains, walls, pictures, smear, pace or tour's wait.
   Nor does going there, or coming back, though a skip then goes on to make its steps.
-- **Taking over.** The commands that are listed above take over, and no others. They drop the later
+- **Taking over.** The commands under "Going back in time" take over, and no others. They drop the later
   steps and keep the earlier ones, and leave each grain where it was shown.
-- **Skipping.** A skip moves the present's grains only by steps, at most four in each turn between the
-  viewer's commands. It changes no wall, destination or picture, nor the tour's switch or whether the
-  viewer has chosen the walls, and the same grain is still followed. Unless it's called off, it stops
-  just when the delivery has finished, with the tour's wait at its start, and it moves no grain of one
-  that had finished already. Frames change nothing meanwhile, so it never runs on into the next
-  delivery. The commands that are listed above call it off, and no others.
-- **What the scene is given.** Its walls are the ones that stop grains, piece for piece. Its colors
-  are the grains' own, and each grain's report says where it is and whether it's delivered. The
-  counters that tell it to redraw go up with every change of walls, marks or colors.
-- **Marks.** The pieces that the scene is given to mark are exactly those between a shut room and
-  another room. So each stands between two rooms, and there's one exactly when some grain is walled
-  off. No step changes them. Finding them changes nothing in the tray.
+- **Skipping.** A skip makes legal steps, at most four between chances to answer you, and changes no
+  wall, destination or picture. The tour stands still meanwhile, so a skip never runs on into the next
+  delivery. The commands under "Skipping to the end" call it off, and no others. Otherwise it stops just
+  when the delivery has finished, with the tour's wait at its start.
+  - Its steps keep the followed grain, and the tour's switch. The press that starts it isn't proved to.
+  - It moves no grain of a delivery that had finished. That's only tested once the walls have changed
+    since, as they do when the tour takes its own away to show the picture.
+- **What's handed over to be drawn** is the walls that stop grains, piece for piece, and each grain's
+  own color, its cell and whether it's delivered. Every change of walls, marks or colors is signaled.
+- **Marks.** The pieces of wall that are to be marked are exactly those between a shut room and another
+  room. So there's a mark exactly when some grain is walled off. No step changes them, and finding them
+  changes nothing in the tray.
 - **The chosen layout.** The one that's reported has just the walls that stand, and none is reported
   only if no layout has them.
-- **The headline's figures.** At the present, a delivery is reported as complete exactly when every
-  grain is at its destination. In the past, the report is always a count. A count of grains that are
-  delivered, or walled off, is exact. A grain is walled off if walls enclose either it or its
+- **The headline's figures.** Once the grains have set off, a delivery is reported as complete exactly
+  when every grain is at its destination. In the past, the report is always a count. A count of grains
+  that are delivered, or walled off, is exact. A grain is walled off if walls enclose either it or its
   destination, and not both.
 - **No stopping short.** When a delivery finishes, every grain that isn't walled off is at its
   destination, and the report is either "complete" or the number walled off.
 
-The proofs stop at `World`, in world.stet, and say nothing about a call that panics or never ends.
-They don't say that any grain moves, since a planner that proposed no swaps would meet them all.
+The proofs stop at `World`, in world.stet, so the buttons, the keys and the drawing itself are only
+tested. They say nothing about a call that panics or never ends. Nor do they say that any grain moves,
+that a delivery or a skip ever finishes, or how soon: proposing no swaps at all would meet them.
 
 ### Only tested
 
