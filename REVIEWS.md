@@ -53,3 +53,67 @@ The last row needs no photo. It's just inside the ticket's limit, but over READM
 4. **Which walls should a refill have during the tour's wait?** Let the owl be completed, so that the
    tour takes its walls away, and start from Planet. Gates comes back. That seems sensible, but
    README.md says that a refill "keeps the present's walls".
+
+## 2027-01-09, a second look, of 5a1fb9a
+
+**Tried,** where the review above didn't look, with `stet build`'s site in Chromium on a software GPU:
+about 40 sizes of window, many as a touch screen; a shortcut from each control, with Caps Lock
+and French keys; dropping a folder, an SVG and files of up to 5 GB; 60 photos; a skip in a hidden tab;
+eleven zigzags, spirals and narrow gaps; the pace of a replay; the slider and taking over at the oldest
+moment; and 25 minutes of the tour at Fast, over 200,000 steps. The headline's distance was checked
+against `World`'s tray in a test. Nothing panicked, and no rule of SPEC.md broke. Not tried: a real GPU,
+phone or screen reader, or another browser. The sizes in bug 1 depend on this machine's fonts.
+
+### Bug 1: on a small phone the tray jumps under the finger, and a wall goes where it wasn't drawn
+
+**Input.** Open a fresh page on a touch screen of 667 by 375, which is a small phone on its side. Wait
+about 20 seconds, until the headline says "… of 23,040 delivered". Drag a finger in a straight, level
+line from (30, 20) to (160, 20).
+
+**The right answer** is a level wall on row 20, as it is at 844 by 390. README.md says that a stroke
+builds a wall "where it was drawn".
+
+**What it did.** As the stroke began, the headline changed to "On their way, …" and took a second line.
+The tray moved down by 23 pixels, and shrank from 228 wide to 192. The wall made a hook from (32, 20) up
+to (20, 1), and then ran along row 1 to (172, 1). The tray also jumps like this with nobody touching it,
+whenever the headline goes from one of those sentences to the other.
+
+- At 740 by 360, with Lighthouse into Sunflower and No walls, the same stroke built no level wall at
+  all. One slow stroke left three slanting spikes at the rim, and "100 grains are walled off".
+- Upright at 320 by 568, with No walls, it began on row 20 and ended on row 5.
+- With Lighthouse into Sunflower, those two sentences also give different trays at 736 by 414, 780 by
+  360 and 800 by 390. They don't at 360 by 740, 844 by 390 or 1024 by 768.
+
+### Bug 2: after a change of walls on a paused page, the headline gives a distance that's far out
+
+**Input.** On a fresh page, turn the tour off. Pause when about 21,500 grains are delivered, which is
+step 2,742, and draw a wall from (5, 5) to (9, 5).
+
+**The right answer** is still "21,505 of 23,040 delivered", since no grain has moved. They're 0.3 cells
+from their destinations on average.
+
+**What it did.** It said "On their way, with 11 cells to go on average", over a nearly finished owl, for
+as long as it was paused. One Step forward brought a count back. Pausing a skip through Maze at the
+same point, and drawing that wall, gave 28 cells.
+
+It errs the other way too. Pause, choose No walls, draw a wall right across row 60, and press E. When
+the skip ends, open a gap at (20, 60), as the headline asks. It says 8 or 9 cells to go, though the
+grains are 49 away in a straight line. One Step forward makes that 89, which counts the way round.
+
+### For the owner to decide
+
+1. **Should the distance be to the grains' real destinations after a shake?** Shake the finished owl.
+   As the picture dissolves, the headline counts down from 23 cells to 4, while the grains go from 1
+   cell away to 22. At the 221st step it jumps back to 23 or 24.
+2. **Should scrolling a phone move it in time?** At 390 by 800, the slider spans the page. A swipe
+   upward that began on it scrolled the page, but also called a skip off, paused, and went back to step
+   159 of 672. By README.md, choosing a layout or a second picture would then drop the later steps.
+3. **Should the tray hide the control that has the focus?** In an upright window, go back from the
+   tour's switch with Shift+Tab. At 768 by 1024 and 960 by 1000, every tool and timeline button gets the
+   focus while it's wholly behind the tray. At 390 by 800, Shake and Currents do.
+4. **How small may the tray get?** On a touch screen of 568 by 320 it's 89 pixels wide. At 480 by 240
+   and 320 by 256, which are desktop screens zoomed to 400%, it has no size at all.
+5. **Should starting from the second picture change it?** On a fresh page, start from Owl, and it says
+   Owl into Butterfly. That seems sensible, but README.md says that a refill keeps the second picture.
+6. **Should a huge file be refused sooner?** A file of 1 GB that isn't a picture, dropped on the tray,
+   froze the page for 2.5 seconds before it was refused, and one of 1.9 GB for 5.
