@@ -199,14 +199,16 @@ test "with grains walled off, a skip ends on their count, and the tour makes its
   expect is_about(seconds_until(edit world, now => now.second == 2), 20)
 }
 
+// A gray photo, whose level at each (x, y) is from 0 to 255.
+fn photo(level: fn(Int, Int) -> Int) -> Exhibit {
+  picture =
+    List.filled_by(cell_count, cell => u32(level(grid.column(cell), grid.row(cell))) * 0x010101)
+  Exhibit { title: "Photo", picture }
+}
+
 // It's dark at the top and light at the bottom, or the other way up.
 fn fade(is_flipped: Bool) -> Exhibit {
-  picture = List.filled_by(cell_count, cell => {
-    y = grid.row(cell)
-    u32(if is_flipped { grid.height - 1 - y } else { y }) * 0x020202
-  })
-
-  Exhibit { title: "Fade", picture }
+  photo((_, y) => if is_flipped { 238 - 2 * y } else { 2 * y })
 }
 
 // A test's clock can't time the work, so this counts it. A step takes about 2 ms in a browser.
@@ -220,6 +222,30 @@ test "through each layout, a skip takes under 3,500 steps, even if every grain h
     skip_to_end(edit world)
     expect is_complete(world) and world.status().span.present < 3500
   }
+}
+
+// That's ten seconds, at 2 ms each.
+const most_steps = 5000
+
+fn world_of(layout: Layout, first: Exhibit, second: Exhibit) -> World {
+  world_after([:add(first), :add(second), :lay_out(layout), :refill_from(6), :send_to(7)])
+}
+
+test "a skip is quick between fades that are a quarter turn apart" {
+  set_time_limit(240s)
+  var world = if each(Layout.pinwheel, Layout.maze) == :pinwheel {
+    world_of(:pinwheel, photo((x, _) => x * 255 / 191), photo((_, y) => 238 - 2 * y))
+  } else {
+    world_of(
+      :maze,
+      photo((x, y) => (x + y) * 255 / 310),
+      photo((x, y) => (191 - x + y) * 255 / 310),
+    )
+  }
+
+  skip_to_end(edit world)
+  expect is_complete(world)
+  expect world.status().span.present < most_steps
 }
 
 test "the steps that were skipped can be watched, at the usual pace" {
