@@ -1,6 +1,7 @@
 // Skipping to the end. The numbered cases are those of the ticket that asked for it.
-import random
-import shading { vec2 }
+import math { tau }
+import random { Rng }
+import shading { Vec2, direction, vec2 }
 import ./commands { Command }
 import ./grid { cell_count }
 import ./helpers { any_action, doubled_wall, line, rooms_of, world_after }
@@ -246,6 +247,38 @@ test "a skip is quick between fades that are a quarter turn apart" {
   skip_to_end(edit world)
   expect is_complete(world)
   expect world.status().span.present < most_steps
+}
+
+// A fade, stripes, rings or a sweep round a point, at any angle and about any place.
+fn any_photo(edit rng: Rng) -> Exhibit {
+  (kind, heading) = (rng.below(6), direction(F32(rng.float()) * tau))
+  middle = vec2(F32(rng.below(grid.width)), F32(rng.below(grid.height)))
+  photo((x, y) => {
+    offset: Vec2 = vec2(F32(x), F32(y)) - middle
+    level = match kind {
+      0 => offset.length()
+      1 => 128 + 127 * offset.normalize_or_zero().dot(heading)
+      2 => 128 + 127 * (offset.dot(heading) / 20).sin()
+      else => 128 + offset.dot(heading) / 2
+    }
+
+    level.to_int_clamped(0, 255)
+  })
+}
+
+test "a skip is quick with any photos, through each layout, however long they've been watched" {
+  set_time_limit(480s)
+  layout = Layout.all[each(0..Layout.all.size)]
+  var rng = random.new(Int(layout))
+  for seconds in [0, 0, rng.below(40)] {
+    var world = world_of(layout, any_photo(edit rng), any_photo(edit rng))
+    world.obey(:set_touring(false))
+    for _ in 0..seconds * 10 { _ = world.advance(0.1) }
+    watched = world.status().span.present
+    skip_to_end(edit world)
+    expect is_complete(world)
+    expect world.status().span.present - watched < most_steps
+  }
 }
 
 test "the steps that were skipped can be watched, at the usual pace" {
