@@ -72,9 +72,10 @@ each second picture among them. On the machine that built this, a jump takes 20 
 
 A skip makes the delivery's remaining steps as fast as the device can, whichever speed is chosen. They
 are real steps, so they keep to the walls, are counted and kept, and replay at the usual pace. Among
-a ready-made layout's walls the grains also hurry: they step aside to fill a gap's whole width, and the
-front sets off sooner. That takes fewer steps than watching would, to the same picture. A skip ends
-when every grain that isn't walled off is at its destination, and any smear or shake has healed.
+a ready-made layout's walls the grains also hurry: each goes to the right half of the tray, then to the
+right half of that, and so on. Those steps are much quicker to work out, and end on the same picture,
+but there may be more of them than watching would take. A skip ends when every grain that isn't walled
+off is at its destination, and any smear or shake has healed.
 
 - It works while paused, and before the grains set off. In the past, it first returns to the present.
   A paused page stays paused, and any other plays forward afterwards.
@@ -182,10 +183,11 @@ that a delivery or a skip ever finishes, or how soon: proposing no swaps at all 
   stranded grains borrow.
 - The pace and the direction of a replay, that taking over forgets a smear, and that a delivery still
   finishes after it. Random commands and moves in time are checked against whole copies of each moment.
-- That a skip does end, in under 3,500 steps for three pairs of pictures through each layout, and that
-  a shake or a smear has healed by then. That it ends on the picture that watching gives, that its steps
-  replay at the usual pace, and that the page stays paused or playing and takes a held key as one press.
-  Its time in seconds, and how soon the page answers, were only measured by hand.
+- That a skip does end, through each layout: in under 3,500 steps for three pairs of pictures, and in
+  under 5,000 for photos that are drawn at random. That a shake or a smear has healed by then, that it
+  ends on the picture that watching gives, that its steps replay at the usual pace, and that the page
+  stays paused or playing and takes a held key as one press. Its time in seconds, and how soon the page
+  answers, were only measured by hand.
 - The memory that the moments ask for. A jump's time was only measured by hand.
 - That beads are in their cells after a jump or a skip, and the trail and the currents in the past.
 - The page: that the controls send the right commands, and that the scene and the text show what the
@@ -205,7 +207,7 @@ It's all in site/src, apart from that one script.
 | | |
 |-|-|
 | The rules | tray.stet, with grid, walls and plan. Only the tray can move a grain. |
-| Getting there | delivery.stet plans each step, and runs as Wasm. matching gives out the destinations, atlas and floor find ways round walls, traffic picks the swaps, and front and chambers finish the picture. |
+| Getting there | delivery.stet plans each step, and runs as Wasm. matching gives out the destinations, atlas and floor find ways round walls, traffic picks the swaps, and front and chambers finish the picture. In a hurry, sorter and exchange pick the swaps. |
 | The past | history.stet keeps the moments and brings them back, and sides packs their walls and swaps. The delivery owns them, so they stay in its Wasm. |
 | The viewer's world | world.stet obeys commands, keeps time, skips and runs the tour, with masonry, layouts, smear and tracker. blame finds the walls to mark. |
 | The longer proofs | proofs/ has the lemmas for matching, the floor's floods and the marks. |

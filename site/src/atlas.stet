@@ -64,29 +64,10 @@ const middle_first: List<Cell> = List
 // Each cell belongs to the hub that's fewest steps away, which keeps it on the same side of a wall.
 // In a pocket that has no hub, the district makes no difference, since no map reaches there.
 fn districts_of(floor: Floor) -> PerCell<District> {
-  var districts = List.filled(cell_count, District(0))
-  var is_claimed = List.filled(cell_count, false)
-  var claimed = List<Cell>()
-  for district in 0..map_count {
-    hub = hub_of(district, floor) else continue
-    (districts[hub], is_claimed[hub]) = (district, true)
-    claimed.push(hub)
-  }
-
-  var done = 0
-  while done < claimed.size {
-    cell = claimed[done]
-    for side in 0..4 {
-      neighbor = floor.next(cell, side)
-      if is_claimed[neighbor] { continue }
-      (districts[neighbor], is_claimed[neighbor]) = (districts[cell], true)
-      claimed.push(neighbor)
-    }
-
-    done += 1
-  }
-
-  districts
+  hubs = List.filled_by(map_count, district => hub_of(district, floor)).filter_map(hub => hub)
+  floor.grow_from(hubs).seeds.map(hub => {
+    District(grid.row(hub) / block_size * blocks_across + grid.column(hub) / block_size)
+  })
 }
 
 // Points the way that a grain should set off, and is as long as its journey. If the map shows no

@@ -12,6 +12,7 @@ import ./matching
 import ./plan { Plan }
 import ./reports { Report, reports_from }
 import ./smear { Smear }
+import ./sorter { Sorter }
 import ./traffic { Traffic }
 import ./tray { Grain, Picture, Tray, is_one_step }
 import ./walls { Walls }
@@ -34,6 +35,8 @@ pub unique type Delivery {
   atlas: Atlas = Atlas(),
   traffic: Traffic = Traffic(),
   smear: Smear = Smear(),
+  // This plans the hurried steps, and is dropped at any other step or change.
+  sorter: Sorter? = none,
   // How many of the atlas's maps were drawn before the floor last changed.
   stale_maps: Size = atlas.map_count,
 }
@@ -107,8 +110,8 @@ pub spec fn Delivery.has_present_of(self, other: Delivery) -> Bool {
       (other.tray, other.goals, other.stranded, other.mean_distance, other.floor),
     )
     and identical(
-      (@phase, @atlas, @traffic, @smear, @stale_maps),
-      (other.phase, other.atlas, other.traffic, other.smear, other.stale_maps),
+      (@phase, @atlas, @traffic, @smear, @sorter, @stale_maps),
+      (other.phase, other.atlas, other.traffic, other.smear, other.sorter, other.stale_maps),
     )
 }
 
@@ -132,7 +135,7 @@ export fn Delivery.take_over(edit self) {
   @tray = @history.cut() else return
 
   // All that was worked out from the later tray is forgotten, and so is any smear.
-  (@phase, @smear) = (:streaming(Progress {}), Smear())
+  (@phase, @smear, @sorter) = (:streaming(Progress {}), Smear(), none)
   (@goals, @stranded, @mean_distance) = (@tray.destinations, 0, 0)
   (@floor, @stale_maps) = (Floor(@tray.walls), atlas.map_count)
 }
@@ -179,7 +182,7 @@ fn Delivery.stop_setting(edit self) {
 // Changes the tray, forgets all that was worked out from it, and opens any cells that were closed.
 fn Delivery.start_streaming(edit self, change: fn(edit Tray)) {
   change(edit @tray)
-  @phase = :streaming(Progress {})
+  (@phase, @sorter) = (:streaming(Progress {}), none)
   (@goals, @stranded) = (@tray.destinations, 0)
   @floor = Floor(@tray.walls)
   @stale_maps = atlas.map_count
@@ -239,7 +242,7 @@ export fn Delivery.is_finished(self) -> Bool {
 }
 
 // If a grain moves, the moment that's left behind is kept, with the note. Hurried steps reach
-// the same end in fewer, with less of the lanes and eddies that a viewer would want to watch.
+// the same end with far less work, so long as no grain is walled off.
 export fn Delivery.step(edit self, note: Note = Note {}, is_hurried: Bool = false) {
   require @history.past is none
   claim (@tray.colors, @tray.walls) == old (@tray.colors, @tray.walls)
@@ -254,10 +257,15 @@ export fn Delivery.step(edit self, note: Note = Note {}, is_hurried: Bool = fals
   }
 
   var plan = Plan()
-  if @phase is :streaming(_) {
+  earlier_sorter = @sorter.take()
+  if is_hurried and not @smear.is_active() and @tray.delivered_count() < cell_count {
+    var sorter = earlier_sorter else Sorter(@floor, @tray)
+    sorter.plan(@floor, @tray, edit plan)
+    @sorter = sorter
+  } else if @phase is :streaming(_) {
     @plan_streaming(edit plan, is_hurried)
   } else {
-    @plan_setting(edit plan, is_hurried)
+    @plan_setting(edit plan)
   }
 
   spec before = @tray
@@ -279,10 +287,10 @@ fn Delivery.plan_streaming(edit self, edit plan: Plan, is_hurried: Bool) {
     total_distance += way.length()
   }
 
-  @traffic.plan_by_distance(@floor, edit plan, is_hurried)
+  @traffic.plan_by_distance(@floor, edit plan)
   @mean_distance = total_distance / cell_count
   if @smear.is_active() { return }
-  if edit @phase is :streaming(progress) and progress.has_stalled(@mean_distance, is_hurried) {
+  if edit @phase is :streaming(progress) and (is_hurried or progress.has_stalled(@mean_distance)) {
     @end_streaming()
   }
 }
@@ -299,12 +307,12 @@ fn Delivery.end_streaming(edit self) {
   @goals = goals
 }
 
-fn Delivery.plan_setting(edit self, edit plan: Plan, is_hurried: Bool) {
+fn Delivery.plan_setting(edit self, edit plan: Plan) {
   proved require plan.keeps_to(@floor)
   claim plan.keeps_to(@floor)
 
   if edit @phase is :setting(front) {
-    front.advance(cell => @goals[@tray.grains[cell]], edit @floor, edit plan, is_hurried)
+    front.advance(cell => @goals[@tray.grains[cell]], edit @floor, edit plan)
 
     // Closed cells are in the way as walls are, so the maps have to keep up with them.
     @atlas.redraw_next(@floor)
@@ -313,28 +321,19 @@ fn Delivery.plan_setting(edit self, edit plan: Plan, is_hurried: Bool) {
       @traffic.set_wish(cell, @atlas.way(@floor, cell, @goals[@tray.grains[cell]]))
     }
 
-    @traffic.plan_by_seniority(
-      @floor,
-      edit plan,
-      is_hurried,
-      cell => front.depth(@goals[@tray.grains[cell]]),
-    )
+    @traffic.plan_by_seniority(@floor, edit plan, cell => front.depth(@goals[@tray.grains[cell]]))
   }
 }
 
 // Streaming has stalled once a whole spell of steps has brought the grains hardly any nearer.
 const spell_steps = 50
-
-// Even in a hurry, the front would search in vain for grains that are still far off.
-fn least_gain(distance: F32, is_hurried: Bool) -> F32 {
-  if is_hurried and distance < 50 { 1.5 } else { 0.15 }
-}
+const least_gain: F32 = 0.15
 
 data Progress { steps: Size = 0, last_distance: F32 = unreachable }
 
 // Call this once a step, with the mean distance that the grains still have to go.
-fn Progress.has_stalled(edit self, distance: F32, is_hurried: Bool) -> Bool {
+fn Progress.has_stalled(edit self, distance: F32) -> Bool {
   @steps += 1
   @steps % spell_steps == 1
-    and (replace(edit @last_distance, distance) - distance).abs() < least_gain(distance, is_hurried)
+    and (replace(edit @last_distance, distance) - distance).abs() < least_gain
 }

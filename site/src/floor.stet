@@ -97,6 +97,42 @@ pub fn Floor.close(edit self, cell: Cell) {
   }
 }
 
+// This floor, without the links that lead from one part to another.
+pub fn Floor.divided(self, parts: PerCell<Cell>) -> Floor {
+  links = List.filled_by(4 * cell_count, link => {
+    cell = Cell(link / 4)
+    if parts[@links[link]] == parts[cell] { @links[link] } else { u16(cell) }
+  })
+
+  Floor { links }
+}
+
+// The cells in the order that they're reached, and for each of them, the seed that's fewest steps
+// away. A cell that no seed reaches has 0.
+pub data Growth { outward: List<Cell>, seeds: PerCell<Cell> }
+
+pub fn Floor.grow_from(self, starts: [Cell]) -> Growth {
+  var outward: List<Cell> = starts
+  var seeds = List.filled(cell_count, Cell(0))
+  var is_reached = List.filled(cell_count, false)
+  for start in starts { (seeds[start], is_reached[start]) = (start, true) }
+
+  var done = 0
+  while done < outward.size {
+    cell = outward[done]
+    for side in 0..4 {
+      neighbor = @next(cell, side)
+      if is_reached[neighbor] { continue }
+      (seeds[neighbor], is_reached[neighbor]) = (seeds[cell], true)
+      outward.push(neighbor)
+    }
+
+    done += 1
+  }
+
+  Growth { outward, seeds }
+}
+
 // A flood fills a whole chamber, so two cells that are joined have both been reached, or neither
 // has.
 pub spec fn Floor.is_between_floods(self, distances: PerCell<F32>) -> Bool {

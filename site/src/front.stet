@@ -10,9 +10,7 @@ import ./grid { Cell, PerCell, cell_count }
 import ./plan { Plan }
 
 // Only the deepest cell searches more cells than this for its grain, which bounds a step's work.
-fn short_search(is_hurried: Bool) -> Size {
-  if is_hurried { 500 } else { 2000 }
-}
+const short_search = 2000
 
 pub type Front {
   // The cells that aren't closed yet, deepest first.
@@ -37,13 +35,7 @@ pub fn Front.depth(self, cell: Cell) -> F32 { @depths[cell] }
 
 // Closes the cells that are ready, and plans a swap for each grain that the front is waiting for.
 // `goal_from` gives the goal of the grain that's in a cell.
-pub fn Front.advance(
-  edit self,
-  goal_from: fn(Cell) -> Cell,
-  edit floor: Floor,
-  edit plan: Plan,
-  is_hurried: Bool,
-) {
+pub fn Front.advance(edit self, goal_from: fn(Cell) -> Cell, edit floor: Floor, edit plan: Plan) {
   proved require plan.keeps_to(floor)
   claim plan.keeps_to(floor)
 
@@ -60,7 +52,7 @@ pub fn Front.advance(
   for cell in replace(edit @open, []) {
     if @is_on_front(cell, floor) {
       if goal_from(cell) != cell {
-        most_cells = if still_open.is_empty() { cell_count } else { short_search(is_hurried) }
+        most_cells = if still_open.is_empty() { cell_count } else { short_search }
         @send_for(cell, goal_from, floor, most_cells, edit plan)
       } else if plan.is_free(cell) {
         floor.close(cell)

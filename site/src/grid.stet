@@ -37,6 +37,15 @@ pub proof fn covers_all(cells: PerCell<Cell>) {
   pigeonhole_in_range(cells, cell => cell, 0, cell_count)
 }
 
+pub fn cells_where(is_wanted: fn(Cell) -> Bool) -> List<Cell> {
+  var cells = List<Cell>()
+  for cell in 0..cell_count {
+    if is_wanted(cell) { cells.push(cell) }
+  }
+
+  cells
+}
+
 // All the cells, from the least key to the greatest.
 pub fn cells_by(key: fn(Cell) -> Int) -> PerCell<Cell> {
   claim are_distinct(result) and is_permutation(result, all_cells())

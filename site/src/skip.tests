@@ -212,7 +212,7 @@ fn fade(is_flipped: Bool) -> Exhibit {
   photo((_, y) => if is_flipped { 238 - 2 * y } else { 2 * y })
 }
 
-// A test's clock can't time the work, so this counts it. A step takes about 2 ms in a browser.
+// A test's clock can't time the work, so this counts it. A step takes under 2 ms in a browser.
 // Unhurried, the fades take over 11,000 through the funnel, and the second pair 5,000 in the maze.
 test "through each layout, a skip takes under 3,500 steps, even if every grain has to cross over" {
   set_time_limit(480s)
@@ -288,8 +288,40 @@ test "the steps that were skipped can be watched, at the usual pace" {
   world.obey(:travel(:to(0)))
   expect world.delivery.shown().picture() == world.exhibits[0].picture
 
-  // Left alone, this delivery takes 22 seconds from its first step.
-  expect 21 < seconds_until(edit world, is_complete) < 23
+  // A delivery through the maze lasts long enough to make as many steps, after lying still for two
+  // seconds.
+  var watched = world_after([:lay_out(:maze)])
+  steps = world.status().span.present
+  usual = seconds_until(edit watched, now => now.status().span.present >= steps) - 2
+  expect (seconds_until(edit world, is_complete) - usual).abs() < 0.1
+}
+
+fn partly_skipped_world() -> World {
+  var world = world_after([:set_touring(false), skip])
+  for _ in 0..50 { _ = world.skip_on() }
+  world
+}
+
+test "a delivery can be watched to its end after a skip has been called off" {
+  set_time_limit(240s)
+  var world = partly_skipped_world()
+  world.obey(:travel(:stop_rewinding))
+  expect 10 < seconds_until(edit world, is_complete) < 40
+}
+
+test "a second skip is as quick, whatever has happened since the first was called off" {
+  set_time_limit(240s)
+  var world = partly_skipped_world()
+  match each(0..5) {
+    0 => world.obey(:travel(:stop_rewinding))
+    1 => for _ in 0..50 { world.obey(:travel(:forward)) }
+    2 => world.obey(:lay_out(:gates))
+    3 => world.obey(:send_to(2))
+    else => for command in [Command.travel(:to(30)), :lay_out(:open)] { world.obey(command) }
+  }
+
+  skip_to_end(edit world)
+  expect is_complete(world) and world.status().span.present < 3500
 }
 
 test "whatever the viewer has done, a skip delivers all that it can, and no grain leaves its room" {

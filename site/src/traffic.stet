@@ -10,11 +10,6 @@ import ./plan { Plan }
 const luck: F32 = 0.3
 const right_of_way: F32 = 0.8
 
-// Every shortest way round a wall passes its very end, where grains then cross in single file. In a
-// hurry, one that's over `near` cells from its goal may step aside, which fills the whole gap.
-const near: F32 = 8
-const leeway: F32 = 0.3
-
 // For each cell, the way that its grain wants to go. The two axes have a list each, since in a
 // browser that's much quicker than a list of vectors.
 pub type Traffic { wish_x: PerCell<F32>, wish_y: PerCell<F32>, turns: PerCell<Cell>, dice: u32 = 1 }
@@ -50,8 +45,8 @@ fn Traffic.move(self, cell: Cell, side: Side) -> Move {
 
 // A grain with far to go counts for more, so it can push past one that's nearly there. That keeps
 // the streams moving, but it leaves the grains a few cells short, in eddies that never unwind.
-pub fn Traffic.plan_by_distance(edit self, floor: Floor, edit plan: Plan, is_hurried: Bool) {
-  @plan_by(floor, edit plan, is_hurried, (mine, theirs) => {
+pub fn Traffic.plan_by_distance(edit self, floor: Floor, edit plan: Plan) {
+  @plan_by(floor, edit plan, (mine, theirs) => {
     mine.progress + theirs.progress * (theirs.distance + 0.5) / (mine.distance + 0.5)
   })
 }
@@ -61,24 +56,17 @@ pub fn Traffic.plan_by_seniority(
   edit self,
   floor: Floor,
   edit plan: Plan,
-  is_hurried: Bool,
   seniority: fn(Cell) -> F32,
 ) {
   claim if (old plan).keeps_to(floor) { plan.keeps_to(floor) }
 
-  @plan_by(floor, edit plan, is_hurried, (mine, theirs) => {
+  @plan_by(floor, edit plan, (mine, theirs) => {
     is_senior = seniority(mine.cell) > seniority(theirs.cell)
     mine.progress + theirs.progress + (if is_senior { right_of_way } else { -right_of_way })
   })
 }
 
-fn Traffic.plan_by(
-  edit self,
-  floor: Floor,
-  edit plan: Plan,
-  is_hurried: Bool,
-  score: fn(Move, Move) -> F32,
-) {
+fn Traffic.plan_by(edit self, floor: Floor, edit plan: Plan, score: fn(Move, Move) -> F32) {
   claim if (old plan).keeps_to(floor) { plan.keeps_to(floor) }
 
   first_turn = Int(@roll() % cell_count)
@@ -86,13 +74,12 @@ fn Traffic.plan_by(
     cell = @turns[turn % cell_count]
     if not plan.is_free(cell) or (@wish_x[cell] == 0 and @wish_y[cell] == 0) { continue }
 
-    least_onward: F32 = if is_hurried { 0.5 - leeway * @beyond_near(cell) } else { 0.5 }
     var best = cell, best_score: F32 = 0
     for side in 0..4 {
       invariant best == cell or (floor.joins(cell, best) and plan.is_free(best))
 
       neighbor = floor.next(cell, side)
-      is_onward = @wish_x[cell] * step_x[side] + @wish_y[cell] * step_y[side] > least_onward
+      is_onward = @wish_x[cell] * step_x[side] + @wish_y[cell] * step_y[side] > 0.5
       if not is_onward or neighbor == cell or not plan.is_free(neighbor) { continue }
       total = score(@move(cell, side), @move(neighbor, (side + 2) % 4)) + @draw_luck()
       if total > best_score { (best, best_score) = (neighbor, total) }
@@ -100,10 +87,6 @@ fn Traffic.plan_by(
 
     plan.pair(cell, best)
   }
-}
-
-fn Traffic.beyond_near(self, cell: Cell) -> F32 {
-  max(vec2(@wish_x[cell], @wish_y[cell]).length() - near, 0)
 }
 
 fn Traffic.draw_luck(edit self) -> F32 { (F32(@roll()) / 32_768 - 1) * luck }

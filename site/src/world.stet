@@ -495,7 +495,7 @@ pub fn World.skip_on(edit self) -> Size {
   if not @is_skipping { return 0 }
   @delivery.survey(maps_per_frame)
 
-  // Hurrying pays among the layouts' wide gaps, but in a tangle of walls it's several times slower.
+  // Hurrying counts on wide gaps and on no grain's being walled off, as in every layout.
   is_hurried = @layout is not none
   var steps: Size = 0
   spec var journey = Journey { stops: [before.grains] }
