@@ -1090,6 +1090,20 @@ test "the page answers during a skip, and Pause calls it off with each bead in i
   expect sample(tab) == stopped
 }
 
+test "a paused headline gives the grains' distance as soon as a gap lets them through" {
+  set_time_limit(480s)
+  tab = open_with_gpu()
+  for label in ["Pause", "No walls"] { tab.click(label) }
+  drag(tab, (0.2, 60.0), (200.0, 60.0))
+  tab.press("e")
+  wait(34ms)
+  expect becomes_true(10s, () => not is_skipping(tab))
+  tab.press("g")
+  drag(tab, (20.0, 60.0), (20.0, 60.0))
+  wait(100ms)
+  expect summary(tab) == "On their way, with 49 cells to go on average"
+}
+
 test "a skip doesn't wait for frames, and outlasts the GPU" {
   set_time_limit(480s)
   tab = open_with_gpu()
