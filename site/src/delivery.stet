@@ -195,14 +195,18 @@ pub type Summary =
   | delivered
   | looking_back(delivered: Int)
 
-// This leaves out the mean distance, which is only an estimate.
 pub spec fn Summary.is_true_of(self, tray: Tray) -> Bool {
   is_complete = every cell: Cell { tray.destination_from(cell) == cell }
   (self is :looking_back(_) or (self == :delivered) == is_complete) and match self {
     :arriving(delivered) | :looking_back(delivered) =>
       delivered == grid.all_cells().count(cell => tray.destination_from(cell) == cell)
     :blocked(stranded) => stranded == tray.walled_off_count() and stranded > 0
-    :streaming(_) | :delivered => true
+    // The distance is the mean of the straight lines, to the nearest cell.
+    :streaming(distance) => {
+      tenths = grid.all_cells().sum(cell => grid.tenths_apart(cell, tray.destination_from(cell)))
+      (10 * distance * cell_count - tenths).abs() <= 5 * cell_count
+    }
+    :delivered => true
   }
 }
 

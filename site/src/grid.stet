@@ -21,6 +21,12 @@ pub spec fn are_neighbors(a: Cell, b: Cell) -> Bool {
   (column(a) - column(b)).abs() + (row(a) - row(b)).abs() == 1
 }
 
+// The straight line between two cells, in whole tenths of a cell.
+pub fn tenths_apart(a: Cell, b: Cell) -> Int {
+  (across, down) = (10 * (column(a) - column(b)), 10 * (row(a) - row(b)))
+  (across * across + down * down).isqrt()
+}
+
 pub spec fn are_distinct(cells: [Cell]) -> Bool {
   every i in 0..cells.size, j in 0..i { cells[i] != cells[j] }
 }
@@ -66,6 +72,7 @@ pub fn cell_near(place: Vec2) -> Cell {
   )
 }
 
+expect tenths_apart(cell_at(7, 1), cell_at(4, 5)) == 50 and tenths_apart(0, cell_at(1, 1)) == 14
 expect center(cell_at(3, 2)) == vec2(3.5, 2.5)
 expect cell_near(vec2(3.9, 2.9)) == cell_at(3, 2)
 expect cell_near(vec2(-5, 500)) == cell_at(0, height - 1)
