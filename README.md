@@ -31,6 +31,10 @@ The button of a layout is shown as chosen exactly while the walls that stand are
 however they came to be. The Follow brush is a cross, and the followed grain has a ring. A mouse with
 no button held never draws.
 
+While the grains have far to go, the headline gives their mean distance from their destinations, in
+straight lines, as they stand. Once that rounds to a cell or less, or the front has set off, it gives
+a count.
+
 ## When grains are walled off
 
 A room is a set of cells that grains can pass between. Take the rooms that hold a walled-off grain,
@@ -157,7 +161,8 @@ say of the tray, its drawing and the headline holds of a past moment that's show
 - **The headline's figures.** Once the grains have set off, a delivery is reported as complete exactly
   when every grain is at its destination. In the past, the report is always a count. A count of grains
   that are delivered, or walled off, is exact. A grain is walled off if walls enclose either it or its
-  destination, and not both.
+  destination, and not both. A distance is less than 0.6 of a cell from the grains' mean distance to
+  their real destinations, in straight lines. Whether it gives a distance or a count is only tested.
 - **No stopping short.** When a delivery finishes, every grain that isn't walled off is at its
   destination, and the report is either "complete" or the number walled off.
 
@@ -179,8 +184,7 @@ that a delivery or a skip ever finishes, or how soon: proposing no swaps at all 
   adding of each cell to the trail is proved to keep to them.
 - How the marks are drawn: their color, a spot's size, and that they show by the next frame.
 - That no two layouts have the same walls, and that none walls a grain off.
-- The tour's waits and its going on, the pace, the mean distance in the headline, and the places that
-  stranded grains borrow.
+- The tour's waits and its going on, the pace, and the places that stranded grains borrow.
 - The pace and the direction of a replay, that taking over forgets a smear, and that a delivery still
   finishes after it. Random commands and moves in time are checked against whole copies of each moment.
 - That a skip does end, through each layout: in under 3,500 steps for three pairs of pictures, and in

@@ -27,9 +27,8 @@ pub unique type Delivery {
   pub readonly history: History = History(),
   // Where each grain is making for, which is its destination unless it's stranded.
   goals: PerCell<Cell>,
-  // How many grains were found to be stranded, and how far the grains had to go at the last step.
+  // How many grains were found to be stranded.
   stranded: Int = 0,
-  mean_distance: F32 = 0,
   floor: Floor,
   phase: Phase = :streaming(Progress {}),
   atlas: Atlas = Atlas(),
@@ -106,8 +105,8 @@ export fn Delivery.note_at(self, step: Int) -> Note { @history.moment(step).note
 pub spec fn Delivery.has_present_of(self, other: Delivery) -> Bool {
   identical((@history.oldest, @history.moments), (other.history.oldest, other.history.moments))
     and identical(
-      (@tray, @goals, @stranded, @mean_distance, @floor),
-      (other.tray, other.goals, other.stranded, other.mean_distance, other.floor),
+      (@tray, @goals, @stranded, @floor),
+      (other.tray, other.goals, other.stranded, other.floor),
     )
     and identical(
       (@phase, @atlas, @traffic, @smear, @sorter, @stale_maps),
@@ -136,7 +135,7 @@ export fn Delivery.take_over(edit self) {
 
   // All that was worked out from the later tray is forgotten, and so is any smear.
   (@phase, @smear, @sorter) = (:streaming(Progress {}), Smear(), none)
-  (@goals, @stranded, @mean_distance) = (@tray.destinations, 0, 0)
+  (@goals, @stranded) = (@tray.destinations, 0)
   (@floor, @stale_maps) = (Floor(@tray.walls), atlas.map_count)
 }
 
@@ -218,8 +217,9 @@ export fn Delivery.summary(self) -> Summary {
   if @stranded > 0 { return :blocked(@stranded) }
 
   // While the grains have far to go, hardly any are delivered, so the distance says more.
-  distance = @mean_distance.round().to_int_clamped()
-  if @phase is :streaming(_) and distance > 1 { :streaming(distance) } else { :arriving(delivered) }
+  if @phase is :setting(_) { return :arriving(delivered) }
+  distance = @tray.mean_distance()
+  if distance > 1 { :streaming(distance) } else { :arriving(delivered) }
 }
 
 // Brings up to this many maps up to date.
@@ -292,9 +292,9 @@ fn Delivery.plan_streaming(edit self, edit plan: Plan, is_hurried: Bool) {
   }
 
   @traffic.plan_by_distance(@floor, edit plan)
-  @mean_distance = total_distance / cell_count
   if @smear.is_active() { return }
-  if edit @phase is :streaming(progress) and (is_hurried or progress.has_stalled(@mean_distance)) {
+  if edit @phase is :streaming(progress)
+      and (is_hurried or progress.has_stalled(total_distance / cell_count)) {
     @end_streaming()
   }
 }

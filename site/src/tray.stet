@@ -76,6 +76,23 @@ pub fn Tray.delivered_count(self) -> Int {
   count
 }
 
+// How far the grains are from their destinations on average, in straight lines and to the nearest
+// cell.
+pub fn Tray.mean_distance(self) -> Int {
+  spec total = grid.all_cells().sum(cell => grid.tenths_apart(cell, @destination_from(cell)))
+  claim (10 * result * cell_count - total).abs() <= 5 * cell_count
+
+  var tenths = 0
+  for cell in 0..cell_count {
+    invariant tenths
+      == grid.all_cells()[..cell].sum(done => grid.tenths_apart(done, @destination_from(done)))
+
+    tenths += grid.tenths_apart(cell, @destination_from(cell))
+  }
+
+  (tenths + 5 * cell_count) / (10 * cell_count)
+}
+
 // Whether the walls cut a grain off from its destination, so that no steps could get it there.
 pub spec fn Tray.is_walled_off(self, grain: Grain) -> Bool {
   opaque
