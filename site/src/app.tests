@@ -2,7 +2,9 @@ import colors
 import math { tau }
 import palette { Palette }
 import random
-import test_tabs { BrowserTab, TestColor, becomes_true, css, open_blank_tab, open_tab, role, wait }
+import test_tabs {
+  BoundingBox, BrowserTab, TestColor, becomes_true, css, open_blank_tab, open_tab, role, wait,
+}
 import ./commands { Tool }
 import ./grid { Cell, cell_at }
 import ./matching
@@ -12,8 +14,9 @@ import ./world { World }
 
 with test_tabs
 
-fn open_with_gpu() -> BrowserTab {
+fn open_with_gpu(has_touch: Bool = false) -> BrowserTab {
   tab = open_blank_tab()
+  if has_touch { tab.add_touch_screen() }
   tab.add_gpu()
   tab.resize(1200, 700)
   tab.set_frame_rate(30)
@@ -1122,4 +1125,35 @@ test "Tab goes from Step forward to the skip button, whose tooltip has its name 
   expect tab.is_focused(role(:button, "Skip to the end"))
   wait(500ms)
   expect tab.texts(role(:tooltip)) == ["Skip to the end E"]
+}
+
+// ## The tray's place
+
+fn open_phone(across: Int, down: Int) -> BrowserTab {
+  tab = open_with_gpu(has_touch: true)
+  tab.resize(across, down, pixel_ratio: 4)
+  tab
+}
+
+fn tray_box(tab: BrowserTab) -> BoundingBox { tab.bounding_box(css("#tray")) }
+
+test "on a small phone, a level stroke builds a level wall, though it changes the headline" {
+  set_time_limit(480s)
+  tab = open_phone(667, 375)
+  opening = tray_box(tab)
+  expect becomes_true(30s, () => summary(tab).ends_with(" of 23,040 delivered"))
+
+  // The finger keeps to a line on the screen, wherever the tray goes.
+  box = tray_box(tab)
+  scale = box.width / F64(grid.width)
+  tab.finger_down(css("main"), box.x + 30 * scale, box.y + 20 * scale)
+  for x in 40..=160 by 10 {
+    tab.finger_move(css("main"), box.x + F64(x) * scale, box.y + 20 * scale)
+    wait(100ms)
+  }
+
+  tab.finger_up()
+  expect summary(tab).starts_with("On their way") and tray_box(tab) == opening
+  draw_frame(tab)
+  for x in 35..=155 by 10 { expect is_wall(tab, F64(x), 20) }
 }
