@@ -1157,3 +1157,81 @@ test "on a small phone, a level stroke builds a level wall, though it changes th
   draw_frame(tab)
   for x in 35..=155 by 10 { expect is_wall(tab, F64(x), 20) }
 }
+
+const windows: List<(Int, Int)> = [
+  (320, 568), (667, 375), (740, 360), (800, 390), (360, 740), (390, 800), (736, 414), (780, 360),
+  (844, 390), (700, 500), (768, 1024), (900, 600), (960, 600), (1200, 700),
+]
+
+// Where the tray and the slider are in each window, with the page at its top. In each, the headline
+// has to be whole and clear of them.
+fn places(tab: BrowserTab) -> List<List<BoundingBox>> {
+  var found = List<List<BoundingBox>>()
+  for (across, down) in windows {
+    tab.resize(across, down)
+    expect tab.bounding_box(css("main")).y == 0
+    expect not tab.overflows_horizontally(css(".headline, .headline h2, #summary"))
+    [name, sentence] = tab.bounding_boxes(css(".headline h2, #summary")) else panic("there are two")
+    expect not name.overlaps(sentence) and sentence.y + sentence.height <= tray_box(tab).y
+    found.push(tab.bounding_boxes(css("#tray, .timeline input")))
+  }
+
+  found
+}
+
+// A real click would scroll the control into view.
+fn choose(tab: BrowserTab, labels: [Str]) {
+  for label in labels { tab.fire_event(label, "click") }
+  wait(100ms)
+}
+
+fn skip_all(tab: BrowserTab) {
+  choose(tab, ["Skip to the end"])
+  expect becomes_true(10s, () => not is_skipping(tab))
+}
+
+fn expect_unmoved(tab: BrowserTab, opening: [List<BoundingBox>], saying: Str) {
+  expect summary(tab).contains(saying)
+  for k, boxes in places(tab) { expect (windows[k], boxes) == (windows[k], opening[k]) }
+}
+
+test "in any window, the tray stays put and the headline is whole, whatever the page says" {
+  set_time_limit(600s)
+  tab = open_with_gpu(has_touch: each(true, false))
+  choose(tab, ["Pause"])
+  opening = places(tab)
+  choose(tab, ["Start from Lighthouse", "Turn into Sunflower", "No walls"])
+  expect_unmoved(tab, opening, "each with an address")
+  choose(tab, ["Step forward", "Step forward"])
+  expect_unmoved(tab, opening, "On their way")
+
+  drag(tab, (0.2, 60.0), (200.0, 60.0))
+  skip_all(tab)
+  expect_unmoved(tab, opening, "walled off")
+  choose(tab, ["No walls"])
+  skip_all(tab)
+  expect_unmoved(tab, opening, "Every pixel delivered")
+  choose(tab, ["Shake", "Step forward"])
+  expect_unmoved(tab, opening, " of 23,040 delivered")
+
+  tab.add_file("square.bmp", "image/bmp", square_photo())
+  tab.drop_files(css("#tray"), ["square.bmp"])
+  expect becomes_true(1s, () => title(tab) == "Lighthouse into Photo 1")
+  choose(tab, ["Pinwheel"])
+  while slider_at(tab) <= 10_000 {
+    for label in ["Turn into Photo 1", "Turn into Lighthouse"] {
+      choose(tab, [label])
+      skip_all(tab)
+    }
+  }
+
+  choose(tab, ["Step back"])
+  for tool in Tool.all {
+    choose(tab, [tool.title, "Currents"])
+    expect_unmoved(tab, opening, "Looking back, with 23,0")
+  }
+
+  tab_to_tray(tab)
+  tab.scroll_by(css("#tray"), 0, -5000)
+  expect_unmoved(tab, opening, "Looking back")
+}
