@@ -35,6 +35,11 @@ While the grains have far to go, the headline gives their mean distance from the
 straight lines, as they stand. Once that rounds to a cell or less, or the front has set off, it gives
 a count.
 
+## The window
+
+The tray's place and size change only when you resize, turn, zoom or scroll the window. The headline
+always has room for its longest sentence.
+
 ## When grains are walled off
 
 A room is a set of cells that grains can pass between. Take the rooms that hold a walled-off grain,
@@ -194,6 +199,7 @@ that a delivery or a skip ever finishes, or how soon: proposing no swaps at all 
   answers, were only measured by hand.
 - The memory that the moments ask for. A jump's time was only measured by hand.
 - That beads are in their cells after a jump or a skip, and the trail and the currents in the past.
+- That the tray stays put and the headline is whole, in a range of windows, with this machine's fonts.
 - The page: that the controls send the right commands, and that the scene and the text show what the
   world gives them, even after the GPU has been lost. A lost release is tested with a made-up press,
   and not with a real context menu. test/shadow.py checks that nothing dims the buttons.

@@ -15,11 +15,20 @@ main {
   background: none;
 }
 
-.headline { grid-area: headline; display: flex; flex-wrap: wrap; justify-content: space-between; align-items: baseline; gap: 0 1rem; }
-.headline h2 { display: flex; align-items: center; gap: 0.5rem; margin: 0; font: 400 1.35rem/1.4 Georgia, "Times New Roman", serif; }
-.headline p { margin: 0; font-variant-numeric: tabular-nums; }
+/* The tray gets the room that's left, so no text that changes may set the size of anything. The
+   sentence lies over a hidden copy of the longest one, which wraps wherever any would have to. */
+.headline { grid-area: headline; container-type: inline-size; display: flex; flex-wrap: wrap; align-items: baseline; gap: 0 1rem; }
+.headline h2 { display: flex; align-items: center; gap: 0.5rem; width: 100%; margin: 0; font: 400 1.35rem/1.4 Georgia, "Times New Roman", serif; white-space: nowrap; }
+.sentence { flex: 1 1 0; position: relative; font-variant-numeric: tabular-nums; }
+.sentence::before { content: attr(data-longest); display: block; padding-right: 0.5em; visibility: hidden; }
+.headline p { position: absolute; inset: 0 0 auto; margin: 0; }
 .headline p:not(.warning) { color: var(--muted-foreground); }
 .headline.done p { color: var(--primary-text); font-weight: 600; }
+
+@container (min-width: 38.5em) {
+  .headline h2 { width: 12em; }
+  .sentence { text-align: right; }
+}
 
 /* The tray is as large as will fit, and always has the grid's proportions. */
 .stage { grid-area: stage; container-type: size; display: grid; place-items: center; }
@@ -38,8 +47,9 @@ main {
 
 .timeline { grid-area: timeline; display: flex; flex-wrap: wrap; align-items: center; gap: 0.25rem 0.35rem; touch-action: manipulation; }
 .timeline input { flex: 1 1 6rem; width: auto; min-width: 0; height: 2rem; margin: 0 0.5rem; }
-/* The count has room for its longest, or the slider would change its length under a drag. */
-#count { min-width: 19ch; margin: 0 0 0 auto; text-align: right; font-variant-numeric: tabular-nums; color: var(--muted-foreground); }
+/* The count has one size, or the slider would change its length under a drag. Past a million steps
+   it takes two lines, which spill into the gaps above and below. */
+#count { display: flex; align-items: center; justify-content: end; width: 21ch; height: 1.2em; margin: 0 0 0 auto; line-height: 1; text-align: right; font-variant-numeric: tabular-nums; color: var(--muted-foreground); }
 
 .toolbar { grid-area: toolbar; display: flex; flex-wrap: wrap; align-items: center; gap: 0.5rem 1rem; }
 :is(.timeline, .toolbar, .layouts) > button[aria-pressed="true"] { background: var(--primary); color: var(--primary-foreground); }
@@ -64,8 +74,9 @@ aside header { display: flex; justify-content: space-between; align-items: cente
 
 /* An upright window has the controls below the tray, which stays in view as they scroll. */
 @media (max-aspect-ratio: 1) {
+  /* Otherwise a photo's thumbnail could bring a scroll bar, and so narrow the tray. */
+  html { scrollbar-gutter: stable; }
   main { display: flex; flex-direction: column; height: auto; padding: 0.6rem; }
-  .headline { flex-direction: column; }
   .stage { position: sticky; top: 0; z-index: 1; aspect-ratio: 1.6; }
   /* The tray is on top here, so a shadow would dim whatever is below it. */
   #tray { box-shadow: 0 0 0 1px #ffffff1a; }
@@ -82,5 +93,8 @@ aside header { display: flex; justify-content: space-between; align-items: cente
 /* A phone on its side has little height to spare. */
 @media (max-height: 450px) {
   main { grid-template-columns: minmax(0, 1fr) 14rem; gap: 0.4rem 0.75rem; padding: 0.5rem; }
+  .headline, #count { font-size: 0.85rem; }
+  .headline h2 { font-size: 1.1rem; line-height: 1.25; }
+  .sentence { line-height: 1.3; }
   .hint, #key-hint { display: none; }
 }

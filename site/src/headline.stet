@@ -13,9 +13,11 @@ pub view Headline(status: Status) {
       <span class="sr-only">" into "</span>
       {shelf.exhibits[status.second].title}
     </h2>
-    <p id="summary" class.warning={status.summary is some(:blocked(_))}>
-      {describe(status.summary)}
-    </p>
+    <div class="sentence" data-longest={describe(:looking_back(cell_count))}>
+      <p id="summary" class.warning={status.summary is some(:blocked(_))}>
+        {describe(status.summary)}
+      </p>
+    </div>
   </header>
 }
 
