@@ -1235,3 +1235,50 @@ test "in any window, the tray stays put and the headline is whole, whatever the 
   tab.scroll_by(css("#tray"), 0, -5000)
   expect_unmoved(tab, opening, "Looking back")
 }
+
+// ## Small windows
+
+// The whole tray has to be in view and large enough, with no control off to the side or on another.
+fn layout_faults(tab: BrowserTab, across: Int, down: Int) -> List<Text> {
+  tab.resize(across, down)
+  var faults = List<Text>()
+  tray = tray_box(tab)
+  if tray.width < 192 or (tray.width / tray.height - 1.6).abs() > 0.01 {
+    faults.push("a wrong size")
+  }
+
+  if tray.y < 0 or tray.y + tray.height > F64(down) { faults.push("a tray that's out of view") }
+  if tab.overflows_horizontally(css("html")) { faults.push("a page that's too wide") }
+  boxes = tab.bounding_boxes(css("#tray, #summary, button, .timeline > *, aside > label"))
+  for k, box in boxes {
+    if box.x < 0 or box.x + box.width > F64(across) { faults.push("part {k} off to the side") }
+    if boxes[..k].any(other => box.overlaps(other)) { faults.push("part {k} on another") }
+  }
+
+  faults.map(fault => "{across} by {down} has {fault}")
+}
+
+test "in a small window, a wall can be drawn on the whole tray, and each control can be pressed" {
+  set_time_limit(480s)
+  (across, down, has_touch) =
+    each((568, 320, true), (640, 360, true), (667, 320, true), (480, 240, false), (320, 256, false))
+  tab = open_with_gpu(has_touch: has_touch)
+  expect layout_faults(tab, across, down) == []
+  drag(tab, (30.0, 110.0), (160.0, 110.0))
+  expect chosen_layouts(tab).is_empty()
+
+  for label in [
+    "Pause", "Step forward", "Step back", "Time", "Rewind", "Skip to the end", "Shake",
+  ] {
+    tab.click(label)
+  }
+
+  for label in ["Follow", "Currents", "Start from Planet", "Turn into Lighthouse", "Maze", "Fast"] {
+    tab.click(label)
+    wait(100ms)
+    expect tab.attribute(label, "aria-pressed") == "true"
+  }
+
+  tab.click("Go on to the next picture")
+  expect not tab.is_checked("Go on to the next picture")
+}
