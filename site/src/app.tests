@@ -1282,3 +1282,27 @@ test "in a small window, a wall can be drawn on the whole tray, and each control
   tab.click("Go on to the next picture")
   expect not tab.is_checked("Go on to the next picture")
 }
+
+test "in any window from 320 by 240 up, the whole tray is in view, and no control is in the way" {
+  set_time_limit(480s)
+  tab = open_blank_tab()
+  if each(true, false) { tab.add_touch_screen() }
+  tab.visit("/")
+  for across in [320, 321, 360, 400, 450, 500, 568, 600, 659, 660, 700, 800, 1000, 2000] {
+    for down in [240, 280, 320, 360, 400, 450, 451, 500, 600, 700, 1000] {
+      expect layout_faults(tab, across, down) == []
+    }
+  }
+}
+
+test "on larger phones, the timeline and the tools are in view with the whole tray" {
+  tab = open_blank_tab()
+  tab.add_touch_screen()
+  tab.visit("/")
+  for (across, down) in [(390, 800), (360, 740), (667, 375), (740, 360), (800, 390), (1200, 700)] {
+    tab.resize(across, down)
+    for box in tab.bounding_boxes(css("#tray, .timeline > *, .toolbar button")) {
+      expect box.y >= 0 and box.y + box.height <= F64(down)
+    }
+  }
+}
