@@ -75,7 +75,7 @@ aside header { display: flex; justify-content: space-between; align-items: cente
 /* An upright window has the controls below the tray, which stays in view as they scroll. */
 @media (max-aspect-ratio: 1) {
   /* Otherwise a photo's thumbnail could bring a scroll bar, and so narrow the tray. */
-  html { scrollbar-gutter: stable; }
+  html { overflow-y: scroll; }
   main { display: flex; flex-direction: column; height: auto; padding: 0.6rem; }
   .stage { position: sticky; top: 0; z-index: 1; aspect-ratio: 1.6; }
   /* The tray is on top here, so a shadow would dim whatever is below it. */
