@@ -2,14 +2,14 @@
 
 @palette { color: #f5b04c; gray: cool }
 
-:root { color-scheme: dark; --font-size: 14px; }
+:root { color-scheme: dark; --font-size: 14px; --least-tray-height: 122px; }
 html, body { margin: 0; background: #0c0c14; }
 
 main {
   display: grid;
-  grid-template: "headline side" auto "stage side" 1fr "timeline side" auto "toolbar side" auto / minmax(0, 1fr) 17rem;
+  grid-template: "headline side" auto "stage side" minmax(var(--least-tray-height), 1fr) "timeline side" auto "toolbar side" auto / minmax(0, 1fr) 17rem;
   gap: 0.75rem 1.25rem;
-  height: 100dvh;
+  min-height: 100dvh;
   padding: 1.25rem;
   box-sizing: border-box;
   background: none;
@@ -51,15 +51,20 @@ main {
    it takes two lines, which spill into the gaps above and below. */
 #count { display: flex; align-items: center; justify-content: end; width: 21ch; height: 1.2em; margin: 0 0 0 auto; line-height: 1; text-align: right; font-variant-numeric: tabular-nums; color: var(--muted-foreground); }
 
-.toolbar { grid-area: toolbar; display: flex; flex-wrap: wrap; align-items: center; gap: 0.5rem 1rem; }
+.toolbar { grid-area: toolbar; container-type: inline-size; display: flex; flex-wrap: wrap; align-items: center; gap: 0.5rem 1rem; }
 :is(.timeline, .toolbar, .layouts) > button[aria-pressed="true"] { background: var(--primary); color: var(--primary-foreground); }
 .hint, #key-hint { flex: 1 1 0; min-width: 0; margin: 0; overflow: hidden; text-overflow: ellipsis; white-space: nowrap; }
+
+@container (max-width: 23em) {
+  .toolbar .segmented { flex-wrap: wrap; }
+  .toolbar .segmented button { gap: 0.25rem; padding-inline: 0.3rem; }
+}
 
 /* While the keyboard is on the tray and the pointer isn't, its hint takes the place of the tool's. */
 main:has(#tray:focus-visible:not(:hover)) .hint,
 main:not(:has(#tray:focus-visible:not(:hover))) #key-hint { display: none; }
 
-aside { grid-area: side; display: flex; flex-direction: column; gap: 1.1rem; min-height: 0; overflow-y: auto; }
+aside { grid-area: side; display: flex; flex-direction: column; gap: 1.1rem; contain: size; overflow-y: auto; }
 aside > .segmented { align-self: start; flex: none; }
 aside section { display: grid; gap: 0.35rem; }
 h1 { margin: 0; font: 600 1.55rem/1.2 Georgia, "Times New Roman", serif; }
@@ -72,22 +77,27 @@ aside header { display: flex; justify-content: space-between; align-items: cente
 .thumbnails canvas { display: block; width: 100%; border-radius: 4px; }
 .layouts { display: flex; flex-wrap: wrap; gap: 0.35rem; }
 
-/* An upright window has the controls below the tray, which stays in view as they scroll. */
-@media (max-aspect-ratio: 1) {
+/* An upright or narrow window has all the controls below the tray, and some of them show. */
+@media (max-aspect-ratio: 1), (width < 660px) {
   /* Otherwise a photo's thumbnail could bring a scroll bar, and so narrow the tray. */
   html { overflow-y: scroll; }
-  main { display: flex; flex-direction: column; height: auto; padding: 0.6rem; }
-  .stage { position: sticky; top: 0; z-index: 1; aspect-ratio: 1.6; }
-  /* The tray is on top here, so a shadow would dim whatever is below it. */
-  #tray { box-shadow: 0 0 0 1px #ffffff1a; }
+  main { display: flex; flex-direction: column; padding: 0.6rem; }
+  .stage { width: 100%; aspect-ratio: 1.6; max-height: max(var(--least-tray-height), 100svh - 7.5rem); }
   .timeline input { flex-basis: 100%; order: 1; margin: 0; }
   .toolbar { gap: 0.5rem; }
   .hint, #key-hint { flex-basis: 100%; order: 1; }
-  aside { overflow: visible; }
+  aside { contain: none; overflow: visible; }
+
+  @media (min-width: 600px) {
+    .thumbnails { grid-template-columns: repeat(6, 1fr); }
+  }
 }
 
-@media (max-aspect-ratio: 1) and (min-width: 600px) {
-  .thumbnails { grid-template-columns: repeat(6, 1fr); }
+/* An upright window has room to keep the tray in view as the controls scroll. */
+@media (max-aspect-ratio: 1) {
+  .stage { position: sticky; top: 0; z-index: 1; }
+  /* The tray is on top here, so a shadow would dim whatever is below it. */
+  #tray { box-shadow: 0 0 0 1px #ffffff1a; }
 }
 
 /* A phone on its side has little height to spare. */

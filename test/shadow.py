@@ -9,8 +9,8 @@ import zlib
 # In this window the tray is far above the toolbar.
 ROOMY = (1400, 1390)
 
-# Phones and a tablet, either way up, and a laptop.
-WINDOWS = [(390, 800), (320, 568), (768, 1024), (800, 390), (1024, 768), (1200, 700)]
+# Phones and a tablet, either way up, a laptop and a narrow window.
+WINDOWS = [(390, 800), (320, 568), (768, 1024), (800, 390), (1024, 768), (1200, 700), (600, 590)]
 
 
 def rows_of(path):

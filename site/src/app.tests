@@ -1159,8 +1159,9 @@ test "on a small phone, a level stroke builds a level wall, though it changes th
 }
 
 const windows: List<(Int, Int)> = [
-  (320, 568), (667, 375), (740, 360), (800, 390), (360, 740), (390, 800), (736, 414), (780, 360),
-  (844, 390), (700, 500), (768, 1024), (900, 600), (960, 600), (1200, 700),
+  (320, 240), (568, 320), (667, 320), (320, 568), (667, 375), (740, 360), (800, 390), (360, 740),
+  (390, 800), (736, 414), (780, 360), (844, 390), (700, 500), (768, 1024), (900, 600), (960, 600),
+  (1200, 700),
 ]
 
 // Where the tray and the slider are in each window, with the page at its top. In each, the headline
