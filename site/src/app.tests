@@ -1307,3 +1307,53 @@ test "on larger phones, the timeline and the tools are in view with the whole tr
     }
   }
 }
+
+// ## Scrolling
+
+fn page_top(tab: BrowserTab) -> F64 { tab.bounding_box(css("main")).y }
+
+// Puts a finger on a control, this far along it, and moves it by each of these in turn.
+fn swipe(tab: BrowserTab, target: Str, share: F64, moves: [(F64, F64)]) {
+  box = tab.bounding_box(target)
+  var x = box.x + box.width * share, y = box.y + box.height / 2
+  tab.finger_down(css("main"), x, y - page_top(tab))
+  for (across, down) in moves {
+    wait(67ms)
+    (x, y) = (x + across, y + down)
+    tab.finger_move(css("main"), x, y - page_top(tab))
+  }
+
+  tab.finger_up()
+  wait(67ms)
+}
+
+fn swipe_up_from_slider(tab: BrowserTab) {
+  tab.scroll_by(css("#count"), 0, -1000)
+  swipe(tab, "Time", 0.25, [(0.0, -160.0)])
+  expect page_top(tab) < -100
+}
+
+test "a swipe that starts on the slider only scrolls, and a tap there goes back in time" {
+  set_time_limit(480s)
+  tab = open_phone(390, 800)
+  wait(8s)
+  steps = slider_at(tab)
+  swipe_up_from_slider(tab)
+  expect tab.is_visible("Pause") and slider_at(tab) > steps
+  expect summary(tab).starts_with("On their way")
+
+  tab.scroll_by(css("#count"), 0, -1000)
+  steps_then = slider_at(tab)
+  swipe(tab, "Time", 0.25, [])
+  shown = slider_at(tab)
+  expect tab.is_visible("Play") and (4 * shown - steps_then).abs() < 20
+
+  tab.type("Time", "100")
+  count = step_count(tab)
+  swipe_up_from_slider(tab)
+  expect step_count(tab) == count and slider_at(tab) == 100 and tab.is_visible("Play")
+
+  tab.press("e")
+  swipe_up_from_slider(tab)
+  expect is_skipping(tab)
+}
