@@ -1357,3 +1357,51 @@ test "a swipe that starts on the slider only scrolls, and a tap there goes back 
   swipe_up_from_slider(tab)
   expect is_skipping(tab)
 }
+
+// All that shows what's happening in the tray, apart from a count that's running.
+fn goings_on(tab: BrowserTab) -> List<Text> {
+  wait(67ms)
+  tab.texts(css(`[aria-pressed="true"], .headline h2, [aria-label="Play"]`))
+    + ["{tab.is_checked("Go on to the next picture")} {tab.is_visible("Play")}"]
+    + (if tab.is_visible("Play") { [step_count(tab), summary(tab), tab.value("Time")] } else { [] })
+}
+
+test "wherever a scroll starts, and however it slants, it changes nothing in the tray" {
+  set_time_limit(480s)
+  tab = open_phone(390, 800)
+  press_times(tab, ".", 12)
+  tab.press(each("p", ","))
+  before = goings_on(tab)
+  swipes: List<List<(F64, F64)>> = [
+    [(0.0, -90.0)],
+    [(-70.0, -90.0)],
+    [(6.0, 0.0), (0.0, -90.0)],
+    [(0.0, -40.0), (150.0, -50.0)],
+  ]
+
+  others = [
+    "Rewind", "Step back", "Step forward", "Skip to the end", "Gap", "Shake", "Start from Owl",
+  ]
+  for (target, share) in others.map(label => (label, 0.5))
+      + [("Time", 0.02), ("Time", 0.5), ("Time", 0.9)] {
+    for moves in if target == "Time" { swipes[..] } else { swipes[..1] } {
+      swipe(tab, target, share, moves)
+      expect page_top(tab) < 0 and goings_on(tab) == before
+      tab.scroll_by(target, 0, -1000)
+      expect page_top(tab) == 0 and goings_on(tab) == before
+    }
+  }
+}
+
+test "scrolling under a mouse that's held on the tray draws nothing" {
+  set_time_limit(240s)
+  tab = open_with_gpu()
+  tab.resize(480, 240)
+  tab.click("Pause")
+  point_at(tab, 33, 20)
+  tab.pointer_down()
+  tab.scroll_by(css("#tray"), 0, 40)
+  point_at(tab, 33, 59)
+  tab.pointer_up()
+  expect page_top(tab) < 0 and chosen_layouts(tab) == ["Gates"]
+}
