@@ -44,6 +44,9 @@ In any window from 320 by 240 up, the page opens with the whole tray in view, at
 In a small one you may have to scroll to the controls. They're all below the tray if the window is
 upright or under 660 pixels wide, and in an upright one the tray stays in view as they scroll.
 
+Scrolling never changes what's happening in the tray. A finger on the Time slider does nothing until
+it's lifted as a tap or dragged sideways, and a stroke draws nothing as the tray scrolls under it.
+
 ## When grains are walled off
 
 A room is a set of cells that grains can pass between. Take the rooms that hold a walled-off grain,
@@ -205,6 +208,7 @@ that a delivery or a skip ever finishes, or how soon: proposing no swaps at all 
 - That beads are in their cells after a jump or a skip, and the trail and the currents in the past.
 - That the tray stays put and in view, that the headline is whole and that no control is on another, in
   a range of windows, with this machine's fonts.
+- That a swipe from the slider or a button only scrolls, and that a scroll draws nothing.
 - The page: that the controls send the right commands, and that the scene and the text show what the
   world gives them, even after the GPU has been lost. A lost release is tested with a made-up press,
   and not with a real context menu. test/shadow.py checks that nothing dims the buttons.

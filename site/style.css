@@ -46,7 +46,7 @@ main {
 }
 
 .timeline { grid-area: timeline; display: flex; flex-wrap: wrap; align-items: center; gap: 0.25rem 0.35rem; touch-action: manipulation; }
-.timeline input { flex: 1 1 6rem; width: auto; min-width: 0; height: 2rem; margin: 0 0.5rem; }
+.timeline input { flex: 1 1 6rem; width: auto; min-width: 0; height: 2rem; margin: 0 0.5rem; touch-action: pan-y pinch-zoom; }
 /* The count has one size, or the slider would change its length under a drag. Past a million steps
    it takes two lines, which spill into the gaps above and below. */
 #count { display: flex; align-items: center; justify-content: end; width: 21ch; height: 1.2em; margin: 0 0 0 auto; line-height: 1; text-align: right; font-variant-numeric: tabular-nums; color: var(--muted-foreground); }

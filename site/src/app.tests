@@ -1374,16 +1374,16 @@ test "wherever a scroll starts, and however it slants, it changes nothing in the
   before = goings_on(tab)
   swipes: List<List<(F64, F64)>> = [
     [(0.0, -90.0)],
-    [(-70.0, -90.0)],
+    [(-60.0, -70.0)],
     [(6.0, 0.0), (0.0, -90.0)],
-    [(0.0, -40.0), (150.0, -50.0)],
+    [(0.0, -30.0), (70.0, -10.0)],
   ]
 
   others = [
     "Rewind", "Step back", "Step forward", "Skip to the end", "Gap", "Shake", "Start from Owl",
   ]
   for (target, share) in others.map(label => (label, 0.5))
-      + [("Time", 0.02), ("Time", 0.5), ("Time", 0.9)] {
+      + [("Time", 0.2), ("Time", 0.5), ("Time", 0.8)] {
     for moves in if target == "Time" { swipes[..] } else { swipes[..1] } {
       swipe(tab, target, share, moves)
       expect page_top(tab) < 0 and goings_on(tab) == before

@@ -22,6 +22,9 @@ pub var pointer: Vec2? = none
 // Only one pointer draws at a time, or a second finger would be joined to the first by a wall.
 var drawing_pointer: Int? = none
 
+// Where the tray's top left corner was in the window, at that pointer's last event.
+var tray_corner = Vec2.zero()
+
 var waiting = List<Command>()
 
 // A grain is followed until another tool is chosen.
@@ -67,6 +70,10 @@ fn place_of(event: PointerEvent) -> Vec2 {
   share * vec2(grid.width, grid.height)
 }
 
+fn corner_at(event: PointerEvent) -> Vec2 {
+  vec2(F32(event.client_x - event.x), F32(event.client_y - event.y))
+}
+
 // A context menu can swallow a release, so the page also finds out from the pointer's next event.
 pub fn notice_release(event: PointerEvent) {
   buttons = browser.event_of(event.handle)?.as<MouseEvent>()?.buttons
@@ -77,7 +84,7 @@ pub fn press(event: PointerEvent) {
   // A pointer that's pressed again has been let go since its last stroke.
   release(event)
   if @drawing_pointer is not none or event.button != 0 { return }
-  (@drawing_pointer, @pointer) = (event.id, place_of(event))
+  (@drawing_pointer, @pointer, @tray_corner) = (event.id, place_of(event), corner_at(event))
   send(:stroke(@tool, place_of(event), place_of(event)))
 }
 
@@ -85,7 +92,11 @@ pub fn move(event: PointerEvent) {
   notice_release(event)
   if @drawing_pointer is some(id) {
     if id != event.id { return }
-    send(:stroke(@tool, @pointer else place_of(event), place_of(event)))
+
+    // If the tray has been scrolled under the pointer, the stroke goes on from its new place.
+    has_scrolled = (replace(edit @tray_corner, corner_at(event)) - corner_at(event)).length() > 0.1
+    from = @pointer else place_of(event)
+    if not has_scrolled and from != place_of(event) { send(:stroke(@tool, from, place_of(event))) }
   }
 
   @pointer = place_of(event)

@@ -36,23 +36,69 @@ pub view Timeline(span: Span, is_rewinding: Bool, is_skipping: Bool) {
     >
       <Icon name={icons.chevrons_right}/>
     </TimeButton>
-    <input
-      type="range"
-      aria-label="Time"
-      aria-valuetext={@count}
-      min={span.oldest}
-      max={span.present}
-      value={span.shown}
-      on.input={controls.move_in_time(:to(value))}
-      on.pointerdown={controls.pause()}
-      on.keydown={if slider_keys.has(event.key) { controls.pause() }}
-    />
+    <Slider span={span} count={@count}/>
 
     // A screen reader can't keep up with the count while it runs.
     <p id="count" aria-live={if controls.is_paused and not is_skipping { "polite" } else { "off" }}>
       {@count}
     </p>
   </div>
+}
+
+// A browser moves a slider as soon as a finger lands on it, before it knows whether that finger is
+// going to scroll. So the step that it landed on waits until it's lifted, or is dragged along.
+type Finger = undecided(x: F64, y: F64, step: Int?) | scrolling
+
+// A finger that has moved no more than this many pixels may still be tapping.
+const tap_reach = 10.0
+
+view Slider(span: Span, count: Str) {
+  var finger: Finger? = none
+
+  fn go_ahead() {
+    some(:undecided(_, _, landed_on)) = @finger else return
+    @finger = none
+    if landed_on is some(step) { controls.move_in_time(:to(step)) } else { controls.pause() }
+  }
+
+  <input
+    type="range"
+    aria-label="Time"
+    aria-valuetext={count}
+    min={span.oldest}
+    max={span.present}
+    value={span.shown}
+    on.input={
+      match @finger {
+        none => controls.move_in_time(:to(value))
+        some(:undecided(x, y, _)) => @finger = :undecided(x, y, value)
+        some(:scrolling) => {}
+      }
+    }
+    on.pointerdown={
+      @finger = :undecided(event.client_x, event.client_y, none)
+      if not (event.touch or event.pen) { go_ahead() }
+    }
+    on.pointermove={
+      some(:undecided(x, y, _)) = @finger else return
+      (across, down) = ((event.client_x - x).abs(), (event.client_y - y).abs())
+      if max(across, down) <= tap_reach { return }
+      if across > down { go_ahead() } else { @finger = :scrolling }
+    }
+    on.pointerup={
+      go_ahead()
+      @finger = none
+    }
+
+    // A finger that the browser has taken over sends no pointerup, but may still move the slider.
+    on.pointercancel={@finger = :scrolling}
+    on.touchend={@finger = none}
+    on.touchcancel={@finger = none}
+    on.keydown={
+      @finger = none
+      if slider_keys.has(event.key) { controls.pause() }
+    }
+  />
 }
 
 view TimeButton(label: Str, keys: Str, children: view(), ...button) {
