@@ -14,14 +14,19 @@ const most_owed: i32 = 32
 // The routes are found a bit at a time, while the first grains are already moving.
 const searches_per_step = 3
 
+// Debts also build up in eddies, which the last few grains would go round and round to pay off. So
+// they're all drawn up afresh once this many times fewer grains are misplaced.
+const fresh_start_ratio = 50
+
 pub type Exchange {
   // No link of this leads from one part to another.
   parts: Floor,
   is_far: PerCell<Bool>,
   // For each cell, whether the grain that's in it belongs in the far half.
   is_far_bound: PerCell<Bool>,
-  // How many far-bound grains are in a near half.
+  // How many far-bound grains are in a near half, and how many were when there were no debts.
   misplaced: Int,
+  misplaced_at_first: Int,
   // What each link owes. The link that leads back has the same amount, negated.
   debts: List<i32> = List.filled(4 * cell_count, 0),
   // How many far-bound grains too many each cell would have, once the debts were paid.
@@ -43,14 +48,8 @@ pub fn Exchange.new(
       and parts.next(parts.next(cell, down), right) == opposite
   })
 
-  Exchange {
-    misplaced: surplus.count(extra => extra > 0),
-    parts,
-    is_far,
-    is_far_bound,
-    surplus,
-    squares,
-  }
+  misplaced = surplus.count(extra => extra > 0)
+  Exchange { parts, is_far, is_far_bound, misplaced, misplaced_at_first: misplaced, surplus, squares }
 }
 
 fn one_if(is_so: Bool) -> i32 {
@@ -62,6 +61,10 @@ pub fn Exchange.is_done(self) -> Bool { @misplaced == 0 }
 // Plans a step, and counts on its being made.
 pub fn Exchange.plan(edit self, floor: Floor, edit plan: Plan) {
   claim if (old plan).keeps_to(floor) { plan.keeps_to(floor) }
+
+  if @misplaced * fresh_start_ratio < @misplaced_at_first {
+    self = Exchange(@parts, @is_far, @is_far_bound)
+  }
 
   for _ in 0..searches_per_step { @route_surplus() }
   @even_out()

@@ -249,6 +249,17 @@ test "a skip is quick between fades that are a quarter turn apart" {
   expect world.status().span.present < most_steps
 }
 
+test "a skip isn't held up by two grains that are going round an eddy" {
+  set_time_limit(240s)
+  var world = world_of(
+    :funnel,
+    photo((_, y) => 255 - y * 255 / 119),
+    photo((x, y) => (x + 2 * y) * 255 / 429),
+  )
+  skip_to_end(edit world)
+  expect is_complete(world) and world.status().span.present < 3500
+}
+
 // A fade, stripes, rings or a sweep round a point, at any angle and about any place.
 fn any_photo(edit rng: Rng) -> Exhibit {
   (kind, heading) = (rng.below(6), direction(F32(rng.float()) * tau))
