@@ -75,7 +75,8 @@ second picture. The present and the 10,000 moments before it are kept, until a r
 - **The tour** goes on from the layout that it had got to at that moment, unless you have ever chosen
   the walls, even in the dropped steps.
 - **A refill doesn't take over.** It keeps the present's walls and second picture, whichever moment is
-  shown.
+  shown, with two exceptions. If the tour has taken its walls away for its wait, that delivery's layout
+  comes back. If you start from the second picture itself, the next one in the list becomes the second.
 - **A followed grain's trail** starts afresh at each jump or backward step. A move of one step forward
   isn't a jump, even by the slider.
 - **Currents** show the way that the grains move on the screen, so Rewind gives the opposite colors.
@@ -102,8 +103,13 @@ off is at its destination, and any smear or shake has healed.
   it has made stay made.
 - A followed grain is still followed, and keeps its trail unless the skip began in the past.
 
-On the machine that built this, a skip takes 2 to 7 seconds with a ready-made layout, and the page goes
-on drawing about 30 frames a second. It works between the frames too, so a slow GPU doesn't hold it up.
+On the machine that built this, the opening delivery's skip takes 3 seconds, and the page goes on drawing
+about 25 frames a second. It works between the frames too, so a slow GPU doesn't hold it up.
+
+The slowest skip that was found with a ready-made layout, of over 1,000 with the six pictures and made-up
+photos, takes **5 seconds** and 3,765 steps. It goes through Pinwheel, from a gray photo of 192 by 120 whose
+level is `(x + y) * 255 / 310` into one of `(191 - x + y) * 255 / 310`. Among walls that you drew, the grains
+don't hurry. Through the winding corridor under "Limits", a minute's skip delivers under a tenth of them.
 
 ## Limits
 
@@ -112,6 +118,10 @@ on drawing about 30 frames a second. It works between the frames too, so a slow 
 - A photo's colors are never adjusted, however dark it is. A sunset at an eighth of its brightness
   makes a dim sunflower. A plain background in the second picture may come out as a gradient, dark at
   the top and light at the bottom.
+- A file is read whole before it's found not to be a picture. One of a gigabyte freezes the page for a
+  few seconds, and is then refused.
+- In an upright window, a control can get the focus while it's hidden behind the tray, as when you go
+  back with Shift+Tab. Scrolling up shows it.
 - A delivery has no bound on its time. Zigzags and spirals such as a hand could draw take under two
   minutes, but one winding corridor, a cell wide and filling the tray, is only a tenth delivered after
   twenty.
