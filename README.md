@@ -106,7 +106,7 @@ off is at its destination, and any smear or shake has healed.
 On the machine that built this, the opening delivery's skip takes 3 seconds, and the page goes on drawing
 about 25 frames a second. It works between the frames too, so a slow GPU doesn't hold it up.
 
-The slowest skip that was found with a ready-made layout, of over 1,000 with the six pictures and made-up
+The slowest skip that was found with a ready-made layout, of nearly 1,000 with the six pictures and made-up
 photos, takes **5 seconds** and 3,765 steps. It goes through Pinwheel, from a gray photo of 192 by 120 whose
 level is `(x + y) * 255 / 310` into one of `(191 - x + y) * 255 / 310`. Among walls that you drew, the grains
 don't hurry. Through the winding corridor under "Limits", a minute's skip delivers under a tenth of them.

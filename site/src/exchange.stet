@@ -49,7 +49,15 @@ pub fn Exchange.new(
   })
 
   misplaced = surplus.count(extra => extra > 0)
-  Exchange { parts, is_far, is_far_bound, misplaced, misplaced_at_first: misplaced, surplus, squares }
+  Exchange {
+    parts,
+    is_far,
+    is_far_bound,
+    misplaced,
+    misplaced_at_first: misplaced,
+    surplus,
+    squares,
+  }
 }
 
 fn one_if(is_so: Bool) -> i32 {

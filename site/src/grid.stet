@@ -23,6 +23,11 @@ pub spec fn are_neighbors(a: Cell, b: Cell) -> Bool {
 
 // The straight line between two cells, in whole tenths of a cell.
 pub fn tenths_apart(a: Cell, b: Cell) -> Int {
+  spec columns = column(a) - column(b)
+  spec rows = row(a) - row(b)
+  spec square = columns * columns + rows * rows
+  claim 0 <= result and result * result <= 100 * square < (result + 1) * (result + 1)
+
   (across, down) = (10 * (column(a) - column(b)), 10 * (row(a) - row(b)))
   (across * across + down * down).isqrt()
 }

@@ -68,13 +68,11 @@ view Slider(span: Span, count: Str) {
     min={span.oldest}
     max={span.present}
     value={span.shown}
-    on.input={
-      match @finger {
-        none => controls.move_in_time(:to(value))
-        some(:undecided(x, y, _)) => @finger = :undecided(x, y, value)
-        some(:scrolling) => {}
-      }
-    }
+    on.input={match @finger {
+      none => controls.move_in_time(:to(value))
+      some(:undecided(x, y, _)) => @finger = :undecided(x, y, value)
+      some(:scrolling) => {}
+    }}
     on.pointerdown={
       @finger = :undecided(event.client_x, event.client_y, none)
       if not (event.touch or event.pen) { go_ahead() }
@@ -89,7 +87,6 @@ view Slider(span: Span, count: Str) {
       go_ahead()
       @finger = none
     }
-
     // A finger that the browser has taken over sends no pointerup, but may still move the slider.
     on.pointercancel={@finger = :scrolling}
     on.touchend={@finger = none}
