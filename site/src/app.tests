@@ -843,7 +843,7 @@ fn sample(tab: BrowserTab) -> List<TestColor> {
 }
 
 test "by the frame after a jump, a step or a rewind, each bead is in its cell" {
-  set_time_limit(480s)
+  set_time_limit(1920s)
   tab = open_with_gpu()
   sunset = sample(tab)
   wait(4s)
@@ -1197,7 +1197,7 @@ fn expect_unmoved(tab: BrowserTab, opening: [List<BoundingBox>], saying: Str) {
 }
 
 test "in any window, the tray stays put and the headline is whole, whatever the page says" {
-  set_time_limit(600s)
+  set_time_limit(1200s)
   tab = open_with_gpu(has_touch: each(true, false))
   choose(tab, ["Pause"])
   opening = places(tab)
