@@ -1405,3 +1405,108 @@ test "scrolling under a mouse that's held on the tray draws nothing" {
   tab.pointer_up()
   expect page_top(tab) < 0 and chosen_layouts(tab) == ["Gates"]
 }
+
+// ## What a fresh page does
+
+test "the tour goes through the pictures and the layouts in order, and round again" {
+  set_time_limit(1200s)
+  tab = open_with_gpu()
+  tour: List<(Text, Text)> = [
+    ("Owl", "Gates"), ("Butterfly", "Rings"), ("Planet", "Funnel"), ("Sunflower", "Arches"),
+    ("Lighthouse", "Pinwheel"), ("Sunset", "Maze"), ("Owl", "No walls"), ("Butterfly", "Gates"),
+  ]
+
+  for (second, layout) in tour {
+    expect becomes_true(7s, () => title(tab) == "Sunset into {second}")
+    expect chosen_layouts(tab) == [layout]
+    tab.press("e")
+    wait_for_end(tab)
+  }
+}
+
+test "a refill during the tour's wait brings back the layout that the tour took away" {
+  set_time_limit(480s)
+  tab = open_with_gpu()
+  tab.press("e")
+  wait_for_end(tab)
+  wait(2s)
+  expect chosen_layouts(tab) == ["No walls"]
+  tab.click("Start from Planet")
+  expect chosen_layouts(tab) == ["Gates"]
+  expect title(tab) == "Planet into Owl" and step_count(tab) == "Step 0 of 0"
+}
+
+test "starting from the second picture makes the next one the second, and the list goes round" {
+  set_time_limit(240s)
+  tab = open_with_gpu()
+  for label in ["Turn into Lighthouse", "Start from Lighthouse"] { tab.click(label) }
+  wait(100ms)
+  expect title(tab) == "Lighthouse into Sunset"
+}
+
+// A PNG of 192 by 120, whose left half is transparent, and whose right half is #2040a0.
+const half_clear_photo: [u8] = embed "half_clear.png"
+
+test "whatever is transparent in a photo comes out white" {
+  set_time_limit(240s)
+  tab = open_with_gpu()
+  tab.click("Pause")
+  tab.add_file("half_clear.png", "image/png", half_clear_photo)
+  tab.type(css("aside section:first-of-type input"), "half_clear.png")
+  expect becomes_true(1s, () => title(tab) == "Photo 1 into Owl")
+  draw_frame(tab)
+  expect shows(tab, cell_at(40, 30), 0xffffff) and shows(tab, cell_at(150, 30), 0x2040a0)
+}
+
+test "at the slow speed, a new picture lies still for ten seconds, and then takes twelve steps in five" {
+  set_time_limit(240s)
+  tab = open_with_gpu()
+  for label in ["Pause", "Slow", "Start from Sunset", "Play"] { tab.click(label) }
+  wait(9900ms)
+  expect tab.texts(css("#count")) == ["Step 0 of 0"]
+  wait(5100ms)
+  expect tab.texts(css("#count")) == ["Step 12 of 12"]
+}
+
+test "a grain is followed until another tool is chosen, and choosing Follow doesn't bring it back" {
+  set_time_limit(240s)
+  tab = open_with_gpu()
+  tab.click("Pause")
+  tab.press("f")
+  drag(tab, (62.5, 85.5), (62.5, 85.5))
+  point_at(tab, 5, 5)
+  for (key, has_ring) in [("f", true), ("c", true), ("f", true), ("g", false), ("f", false)] {
+    tab.press(key)
+    draw_frame(tab)
+    expect if has_ring {
+      white_count(tab, 62.5, 85.5, 2.2) >= 12
+    } else {
+      white_count(tab, 62.5, 85.5, 2.2) == 0
+    }
+  }
+}
+
+test "an arrow key draws with Shift, but not if Ctrl or Alt is held too" {
+  set_time_limit(240s)
+  tab = open_with_gpu()
+  tab.click("Pause")
+  tab_to_tray(tab)
+  for key in ["ctrl+shift+up", "alt+shift+up"] {
+    tab.press(key)
+    expect chosen_layouts(tab) == ["Gates"]
+  }
+
+  tab.press("shift+up")
+  expect chosen_layouts(tab).is_empty()
+}
+
+test "a skip from the very start always makes the same number of steps" {
+  set_time_limit(480s)
+  (layout, count) = each(("Gates", "Step 1,952 of 1,952"), ("Maze", "Step 2,091 of 2,091"))
+  tab = open_with_gpu()
+  tab.click("Pause")
+  if layout != "Gates" { tab.click(layout) }
+  tab.press("e")
+  wait_for_end(tab)
+  expect step_count(tab) == count
+}

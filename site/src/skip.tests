@@ -355,3 +355,14 @@ test "whatever the viewer has done, a skip delivers all that it can, and no grai
     expect cell == destination or rooms[cell] != rooms[destination]
   }
 }
+
+test "once the tour has gone through all six pictures, every grain is in the cell that it began in" {
+  set_time_limit(480s)
+  var world = new_world()
+  for second in [1, 2, 3, 4, 5, 0] {
+    _ = seconds_until(edit world, now => now.second == second)
+    skip_to_end(edit world)
+  }
+
+  expect world.reports.map(reports.cell_in) == List.filled_by(cell_count, cell => u32(cell))
+}
