@@ -1,0 +1,95 @@
+// What happens as time passes, a frame at a time.
+part of world
+
+// The tour stays on a complete picture for this many seconds, and for longer on one whose last
+// grains are walled off, so that the viewer has time to open a gap.
+const tour_pause: F32 = 6
+const blocked_pause: F32 = 20
+
+// Moves the world on by one frame. Returns how many steps that was worth, which may be a fraction.
+pub fn World.advance(edit self, seconds: F32) -> F32 {
+  spec before = old @delivery.tray.grains
+
+  // The grains only move by steps, which keep to the walls that stood when the frame began.
+  claim if succeeds {
+    any journey: Journey {
+      journey.leads(before, @delivery.tray.grains, old @delivery.tray.walls)
+        and journey.stops.size == 1 + Delivery.step.calls.size
+    }
+  }
+
+  claim if old @tour_layout is none { @delivery.tray.walls == old @delivery.tray.walls }
+
+  // With the tour off, nothing goes on.
+  claim @is_touring or (@second, @delivery.tray.walls) == old (@second, @delivery.tray.walls)
+
+  // A moment is kept with the second picture and the tour's layout that it had.
+  claim before Delivery.step(_, note) {
+    (note.second, note.tour_layout) == old (@second, @tour_layout)
+  }
+
+  // A frame that plays the past changes nothing in the present, and any other stays there.
+  claim if (old self).is_looking_back() or @is_rewinding {
+    @has_present_of(old self)
+  } else {
+    not @is_looking_back()
+  }
+
+  // A frame leaves a skip to its turns, so the tour can't go on in the middle of one.
+  claim @is_skipping == old @is_skipping
+  claim if @is_skipping { identical(self, old self) }
+
+  if @is_skipping { return 0 }
+  if @is_looking_back() or @is_rewinding { return @replay(seconds) }
+  @delivery.survey(maps_per_frame)
+  @clock += seconds
+  steps = if @clock < 0 { 0 } else { seconds * steps_per_second(@clock) }
+  @steps_owed += steps
+  spec var journey = Journey { stops: [before] }
+  while @steps_owed >= 1 {
+    invariant journey.leads(before, @delivery.tray.grains, old @walls)
+    invariant journey.stops.size == 1 + Delivery.step.calls.size
+    invariant shut_cells(@delivery.tray) == shut_cells(old @delivery.tray)
+
+    // Steps add to the kept moments, and rewrite none.
+    invariant @delivery.history.grows_from(old @delivery.history)
+    invariant @delivery.tray.walls == old @delivery.tray.walls and @delivery.history.past is none
+
+    if not @delivery.is_finished() {
+      spec earlier = @delivery.history
+      step(
+        edit @delivery,
+        Note { second: @second, tour_layout: @tour_layout, clock: @clock },
+        edit @tracker,
+        @walls,
+      )
+      proof history.goes_on_growing(old @delivery.history, earlier, @delivery.history)
+      spec journey = Journey { stops: journey.stops + [@delivery.tray.grains] }
+    }
+
+    @steps_owed -= 1
+  }
+
+  @reports = @delivery.reports()
+  if @is_touring and @clock >= 0 {
+    if @delivery.summary() == :delivered {
+      @linger(seconds, tour_pause)
+    } else if @delivery.is_finished() {
+      @linger(seconds, blocked_pause)
+    }
+  }
+
+  steps
+}
+
+// The tour takes its walls away to show the finished picture, and then sends the same grains on.
+fn World.linger(edit self, seconds: F32, pause: F32) {
+  proved require not @is_looking_back()
+  claim if old @tour_layout is none { @delivery.tray.walls == old @delivery.tray.walls }
+
+  if @tour_layout is not none { @set_walls(Walls()) }
+  @seconds_finished += seconds
+  if @seconds_finished < pause { return }
+  @tour_layout = @tour_layout.map(layout => Layout.all[(Int(layout) + 1) % Layout.all.size])
+  @send_to(@exhibit_after(@second))
+}

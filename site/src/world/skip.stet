@@ -1,0 +1,72 @@
+// Skipping to the end of a delivery, in turns that are short enough to answer the viewer between.
+part of world
+
+// A turn of a skip is no more work than a frame at the normal speed can be.
+const steps_per_turn = 4
+
+// Takes one turn of the skip that's under way, and returns how many steps that was. The caller
+// answers the viewer between turns.
+pub fn World.skip_on(edit self) -> Size {
+  spec before = old @delivery.tray
+
+  // The grains get there by swaps that keep to the walls, as they would if they were watched.
+  claim any journey: Journey {
+    journey.leads(before.grains, @delivery.tray.grains, before.walls)
+      and journey.stops.size == 1 + result
+  }
+
+  claim before Delivery.step(_, note) {
+    (note.second, note.tour_layout) == old (@second, @tour_layout)
+  }
+
+  // A turn is short, and only stops early at the end.
+  claim Delivery.step.calls.size == result and result <= 4
+  claim if @is_skipping { result == 4 }
+
+  // The skip stops just when the delivery has finished, and leaves the tour its whole wait.
+  claim if old @is_skipping {
+    @is_skipping != @delivery.is_finished() and @seconds_finished == 0
+  } else {
+    identical(self, old self)
+  }
+
+  // It never goes on to another delivery, or disturbs one that has finished.
+  claim (@delivery.tray.destinations, @delivery.tray.walls) == (before.destinations, before.walls)
+  claim (@first, @second, @tour_layout, @is_touring)
+    == old (@first, @second, @tour_layout, @is_touring)
+  claim if (old @delivery).is_finished() { @delivery.tray == before }
+  claim @tracker?.grain == old @tracker?.grain
+
+  if not @is_skipping { return 0 }
+  @delivery.survey(maps_per_frame)
+
+  // Hurrying counts on wide gaps and on no grain's being walled off, as in every layout.
+  is_hurried = @layout is not none
+  var steps: Size = 0
+  spec var journey = Journey { stops: [before.grains] }
+  while steps < steps_per_turn and not @delivery.is_finished() {
+    invariant journey.leads(before.grains, @delivery.tray.grains, before.walls)
+    invariant journey.stops.size == 1 + steps and Delivery.step.calls.size == steps
+    invariant shut_cells(@delivery.tray) == shut_cells(before)
+    invariant @delivery.history.grows_from(old @delivery.history)
+    invariant @delivery.tray.walls == before.walls and @delivery.history.past is none
+
+    spec earlier = @delivery.history
+    @clock = one_step_later(@clock)
+    step(
+      edit @delivery,
+      Note { second: @second, tour_layout: @tour_layout, clock: @clock },
+      edit @tracker,
+      @walls,
+      is_hurried: is_hurried,
+    )
+    proof history.goes_on_growing(old @delivery.history, earlier, @delivery.history)
+    spec journey = Journey { stops: journey.stops + [@delivery.tray.grains] }
+    steps += 1
+  }
+
+  @reports = @delivery.reports()
+  (@is_skipping, @seconds_finished) = (not @delivery.is_finished(), 0)
+  @skip_turns += 1
+  steps
+}
