@@ -4,8 +4,8 @@
 // steps from the present, or from one of the few moments that do keep them.
 import ./blame { shut_cells }
 import ./grid { Cell, PerCell }
-import ./layouts { Layout }
 import ./sides { Sides }
+import ./tour { WallChooser }
 import ./tray { Grain, Tray, is_one_step }
 
 pub const most_moments = 10_000
@@ -14,7 +14,7 @@ pub const most_moments = 10_000
 const landmark_spacing = 100
 
 // What the world was doing at a moment, beyond what's in the tray.
-pub data Note { second: Size = 0, tour_layout: Layout? = none, clock: F32 = 0 }
+pub data Note { second: Size = 0, wall_chooser: WallChooser = :viewer, clock: F32 = 0 }
 
 // How many steps have been made at the oldest moment that's kept, at the one that's shown, and at
 // the present.

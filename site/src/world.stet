@@ -11,6 +11,7 @@ import ./masonry
 import ./matching { are_in_rank, keep_contrast }
 import ./pictures/gallery { Exhibit }
 import ./reports { Report }
+import ./tour { Tour, complete_wait, walled_off_wait }
 import ./tracker { Tracker }
 import ./tray { Journey, Picture, Tray, is_one_step }
 import ./walls { Walls }
@@ -42,12 +43,9 @@ pub type World {
   // A skip is under way. It's made in turns, which are counted.
   pub readonly is_skipping: Bool = false,
   pub readonly skip_turns: Size = 0,
-  is_touring: Bool = true,
-  // The tour has a layout for each picture, until the viewer takes charge of the walls.
-  tour_layout: Layout? = :gates,
+  tour: Tour = Tour(),
   // The seconds since the grains set off, which is negative until they do.
   clock: F32 = -opening_pause,
-  seconds_finished: F32 = 0,
   steps_owed: F32 = 0,
   // Replays keep their own time, so that they leave the present's alone.
   replay_seconds_owed: F32 = 0,
@@ -94,7 +92,7 @@ pub type World {
   claim if @is_skipping { @delivery.history.past is none and not @is_rewinding }
   // The tour never takes the walls back from the viewer.
   claim every method {
-    if old @tour_layout is none { @tour_layout is none }
+    if old @tour.wall_chooser == :viewer { @tour.wall_chooser == :viewer }
   }
   // Only a refill changes the colors, and apart from that, grains only move as time passes.
   claim every method except [obey, refill_from] {
@@ -144,10 +142,11 @@ spec fn is_addressed(tray: Tray, picture: Picture) -> Bool {
 // Whether the two have the same present, down to the tour's wait, and keep the same moments.
 spec fn World.has_present_of(self, other: World) -> Bool {
   @delivery.has_present_of(other.delivery)
-    and (@first, @second, @tour_layout) == (other.first, other.second, other.tour_layout)
+    and (@first, @second, @tour.wall_chooser)
+      == (other.first, other.second, other.tour.wall_chooser)
     and identical(
-      (@clock, @seconds_finished, @steps_owed),
-      (other.clock, other.seconds_finished, other.steps_owed),
+      (@clock, @tour.seconds_waited, @steps_owed),
+      (other.clock, other.tour.seconds_waited, other.steps_owed),
     )
 }
 

@@ -1,11 +1,6 @@
 // What happens as time passes, a frame at a time.
 part of world
 
-// The tour stays on a complete picture for this many seconds, and for longer on one whose last
-// grains are walled off, so that the viewer has time to open a gap.
-const tour_pause: F32 = 6
-const blocked_pause: F32 = 20
-
 // Moves the world on by one frame. Returns how many steps that was worth, which may be a fraction.
 pub fn World.advance(edit self, seconds: F32) -> F32 {
   spec before = old @delivery.tray.grains
@@ -18,14 +13,14 @@ pub fn World.advance(edit self, seconds: F32) -> F32 {
     }
   }
 
-  claim if old @tour_layout is none { @delivery.tray.walls == old @delivery.tray.walls }
+  claim if old @tour.wall_chooser == :viewer { @delivery.tray.walls == old @delivery.tray.walls }
 
   // With the tour off, nothing goes on.
-  claim @is_touring or (@second, @delivery.tray.walls) == old (@second, @delivery.tray.walls)
+  claim @tour.is_on or (@second, @delivery.tray.walls) == old (@second, @delivery.tray.walls)
 
   // A moment is kept with the second picture and the tour's layout that it had.
   claim before Delivery.step(_, note) {
-    (note.second, note.tour_layout) == old (@second, @tour_layout)
+    (note.second, note.wall_chooser) == old (@second, @tour.wall_chooser)
   }
 
   // A frame that plays the past changes nothing in the present, and any other stays there.
@@ -59,7 +54,7 @@ pub fn World.advance(edit self, seconds: F32) -> F32 {
       spec earlier = @delivery.history
       step(
         edit @delivery,
-        Note { second: @second, tour_layout: @tour_layout, clock: @clock },
+        Note { second: @second, wall_chooser: @tour.wall_chooser, clock: @clock },
         edit @tracker,
         @walls,
       )
@@ -71,11 +66,11 @@ pub fn World.advance(edit self, seconds: F32) -> F32 {
   }
 
   @reports = @delivery.reports()
-  if @is_touring and @clock >= 0 {
+  if @tour.is_on and @clock >= 0 {
     if @delivery.summary() == :delivered {
-      @linger(seconds, tour_pause)
+      @linger(seconds, complete_wait)
     } else if @delivery.is_finished() {
-      @linger(seconds, blocked_pause)
+      @linger(seconds, walled_off_wait)
     }
   }
 
@@ -83,13 +78,12 @@ pub fn World.advance(edit self, seconds: F32) -> F32 {
 }
 
 // The tour takes its walls away to show the finished picture, and then sends the same grains on.
-fn World.linger(edit self, seconds: F32, pause: F32) {
+fn World.linger(edit self, seconds: F32, whole_wait: F32) {
   proved require not @is_looking_back()
-  claim if old @tour_layout is none { @delivery.tray.walls == old @delivery.tray.walls }
+  claim if old @tour.wall_chooser == :viewer { @delivery.tray.walls == old @delivery.tray.walls }
 
-  if @tour_layout is not none { @set_walls(Walls()) }
-  @seconds_finished += seconds
-  if @seconds_finished < pause { return }
-  @tour_layout = @tour_layout.map(layout => Layout.all[(Int(layout) + 1) % Layout.all.size])
+  if @tour.wall_chooser is :tour(_) { @set_walls(Walls()) }
+  if not @tour.wait(seconds, whole_wait) { return }
+  @tour.go_to_next_layout()
   @send_to(@exhibit_after(@second))
 }

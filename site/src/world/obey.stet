@@ -20,9 +20,12 @@ pub fn World.obey(edit self, command: Command) {
     or @delivery.shown().destinations == before.destinations
 
   // Once the viewer has chosen the walls, they stay until the viewer changes them.
-  claim if command is :lay_out(layout) { @walls == layout.walls() and @tour_layout is none }
-  claim if command is :stroke(_, _, _) and @walls != old @walls { @tour_layout is none }
-  claim if old @tour_layout is none and @walls != old @walls {
+  claim if command is :lay_out(layout) {
+    @walls == layout.walls() and @tour.wall_chooser == :viewer
+  }
+
+  claim if command is :stroke(_, _, _) and @walls != old @walls { @tour.wall_chooser == :viewer }
+  claim if old @tour.wall_chooser == :viewer and @walls != old @walls {
     command is :lay_out(_) | :stroke(:wall | :gap, _, _) | :travel(_)
       or (command is :refill_from(_) and @walls == old @delivery.tray.walls)
   }
@@ -58,12 +61,12 @@ pub fn World.obey(edit self, command: Command) {
 
   // So a skip never finds itself in another delivery than the one that was under way.
   claim if @is_skipping {
-    (@first, @second, @tour_layout) == old (@first, @second, @tour_layout)
+    (@first, @second, @tour.wall_chooser) == old (@first, @second, @tour.wall_chooser)
       and @delivery.tray == old @delivery.tray
   }
 
   if command is :stroke(:smear, _, _) | :shake | :lay_out(_) | :send_to(_) { @take_over() }
-  if command is not :travel(_) and not @is_looking_back() { @seconds_finished = 0 }
+  if command is not :travel(_) and not @is_looking_back() { @tour.restart_wait() }
   match command {
     :stroke(:wall, from, to) => @rebuild((edit walls) => masonry.build(edit walls, from, to))
     :stroke(:gap, from, to) =>
@@ -79,7 +82,7 @@ pub fn World.obey(edit self, command: Command) {
     }
     :send_to(exhibit) => @send_to(exhibit)
     :stop_following => @tracker = none
-    :set_touring(is_on) => @is_touring = is_on
+    :set_touring(is_on) => @tour.is_on = is_on
     :travel(travel) => @travel(travel)
   }
 }
@@ -91,7 +94,7 @@ fn World.rebuild(edit self, change: fn(edit Walls)) {
   claim if @walls == old @walls {
     identical(self, old self)
   } else {
-    @tour_layout is none
+    @tour.wall_chooser == :viewer
       and not (@is_rewinding or @is_skipping)
       and @delivery.span() == Span { ..span, present: span.shown }
   }
@@ -109,10 +112,10 @@ fn World.rebuild(edit self, change: fn(edit Walls)) {
 // Once the viewer has chosen the walls, the tour leaves them alone.
 fn World.take_charge(edit self, take walls: Walls) {
   proved require not @is_looking_back()
-  claim @walls == walls and @tour_layout is none
+  claim @walls == walls and @tour.wall_chooser == :viewer
   claim @delivery.tray.destinations == old @delivery.tray.destinations
 
-  @tour_layout = none
+  @tour.leave_walls_to_viewer()
   @set_walls(walls)
 }
 
@@ -129,7 +132,7 @@ fn World.set_walls(edit self, take walls: Walls) {
 // This swaps the tray for a new one, and is the only way that the colors ever change.
 fn World.refill_from(edit self, exhibit: Size) {
   proved require not @is_looking_back()
-  claim if old @tour_layout is none { @walls == old @walls }
+  claim if old @tour.wall_chooser == :viewer { @walls == old @walls }
 
   next = if @second == exhibit { @exhibit_after(exhibit) } else { @second }
   @delivery = Delivery(@exhibits[exhibit].picture)
@@ -143,13 +146,14 @@ fn World.refill_from(edit self, exhibit: Size) {
 fn World.send_to(edit self, exhibit: Size) {
   proved require not @is_looking_back()
   claim (@first, @second) == (old @first, exhibit)
-  claim if old @tour_layout is none { @walls == old @walls }
+  claim if old @tour.wall_chooser == :viewer { @walls == old @walls }
 
   @delivery.send_to(@exhibits[exhibit].picture)
   @reports = @delivery.reports()
-  (@second, @clock, @seconds_finished) = (exhibit, min(@clock, 0), 0)
+  (@second, @clock) = (exhibit, min(@clock, 0))
+  @tour.restart_wait()
   @walls_edition += 1
-  if @tour_layout is some(layout) { @set_walls(layout.walls()) }
+  if @tour.wall_chooser is :tour(layout) { @set_walls(layout.walls()) }
 }
 
 fn World.exhibit_after(self, exhibit: Size) -> Size { (exhibit + 1) % @exhibits.size }

@@ -16,7 +16,7 @@ pub fn World.skip_on(edit self) -> Size {
   }
 
   claim before Delivery.step(_, note) {
-    (note.second, note.tour_layout) == old (@second, @tour_layout)
+    (note.second, note.wall_chooser) == old (@second, @tour.wall_chooser)
   }
 
   // A turn is short, and only stops early at the end.
@@ -25,15 +25,15 @@ pub fn World.skip_on(edit self) -> Size {
 
   // The skip stops just when the delivery has finished, and leaves the tour its whole wait.
   claim if old @is_skipping {
-    @is_skipping != @delivery.is_finished() and @seconds_finished == 0
+    @is_skipping != @delivery.is_finished() and @tour.seconds_waited == 0
   } else {
     identical(self, old self)
   }
 
   // It never goes on to another delivery, or disturbs one that has finished.
   claim (@delivery.tray.destinations, @delivery.tray.walls) == (before.destinations, before.walls)
-  claim (@first, @second, @tour_layout, @is_touring)
-    == old (@first, @second, @tour_layout, @is_touring)
+  claim (@first, @second, @tour.wall_chooser, @tour.is_on)
+    == old (@first, @second, @tour.wall_chooser, @tour.is_on)
   claim if (old @delivery).is_finished() { @delivery.tray == before }
   claim @tracker?.grain == old @tracker?.grain
 
@@ -55,7 +55,7 @@ pub fn World.skip_on(edit self) -> Size {
     @clock = one_step_later(@clock)
     step(
       edit @delivery,
-      Note { second: @second, tour_layout: @tour_layout, clock: @clock },
+      Note { second: @second, wall_chooser: @tour.wall_chooser, clock: @clock },
       edit @tracker,
       @walls,
       is_hurried: is_hurried,
@@ -66,7 +66,8 @@ pub fn World.skip_on(edit self) -> Size {
   }
 
   @reports = @delivery.reports()
-  (@is_skipping, @seconds_finished) = (not @delivery.is_finished(), 0)
+  @is_skipping = not @delivery.is_finished()
+  @tour.restart_wait()
   @skip_turns += 1
   steps
 }

@@ -118,7 +118,7 @@ fn World.step_by_hand(edit self) {
   proved require not @is_looking_back()
   claim @has_stepped(old self)
   claim before Delivery.step(_, note) {
-    (note.second, note.tour_layout) == old (@second, @tour_layout)
+    (note.second, note.wall_chooser) == old (@second, @tour.wall_chooser)
   }
 
   start = @delivery.span()
@@ -126,7 +126,7 @@ fn World.step_by_hand(edit self) {
     @clock = one_step_later(@clock)
     step(
       edit @delivery,
-      Note { second: @second, tour_layout: @tour_layout, clock: @clock },
+      Note { second: @second, wall_chooser: @tour.wall_chooser, clock: @clock },
       edit @tracker,
       @walls,
     )
@@ -145,14 +145,14 @@ fn World.take_over(edit self) {
   claim @second == (old self).shown_second()
 
   // The tour goes on from where it had got to then, unless the viewer has chosen the walls since.
-  claim if span.shown < span.present and old @tour_layout is not none {
-    @tour_layout == (old @delivery).history.moment(span.shown).note.tour_layout
+  claim if span.shown < span.present and old @tour.wall_chooser != :viewer {
+    @tour.wall_chooser == (old @delivery).history.moment(span.shown).note.wall_chooser
   }
 
   (@is_rewinding, @is_skipping) = (false, false)
   if not @is_looking_back() { return }
   note = @delivery.note_at(@delivery.span().shown)
   @delivery.take_over()
-  (@second, @clock, @seconds_finished) = (note.second, note.clock, 0)
-  if @tour_layout is not none { @tour_layout = note.tour_layout }
+  (@second, @clock) = (note.second, note.clock)
+  @tour.go_back_to(note.wall_chooser)
 }
