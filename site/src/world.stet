@@ -104,7 +104,7 @@ pub type World {
     advance,
     skip_on,
     travel,
-    step_by_hand,
+    make_steps,
     take_over,
     rebuild,
   ] { @delivery.tray.grains == old @delivery.tray.grains }
@@ -115,7 +115,7 @@ pub type World {
     advance,
     skip_on,
     travel,
-    step_by_hand,
+    make_steps,
     take_over,
     rebuild,
     go_to,

@@ -34,38 +34,22 @@ pub fn World.advance(edit self, seconds: F32) -> F32 {
   claim @is_skipping == old @is_skipping
   claim if @is_skipping { identical(self, old self) }
 
+  // A frame that makes no step is a journey too.
+  prove Journey { stops: [before] }.leads(before, before, @delivery.tray.walls)
+
   if @is_skipping { return 0 }
   if @is_looking_back() or @is_rewinding { return @replay(seconds) }
   @delivery.survey(maps_per_frame)
   @clock += seconds
   steps = if @clock < 0 { 0 } else { seconds * steps_per_second(@clock) }
   @steps_owed += steps
-  spec var journey = Journey { stops: [before] }
+  var steps_due: Size = 0
   while @steps_owed >= 1 {
-    invariant journey.leads(before, @delivery.tray.grains, old @walls)
-    invariant journey.stops.size == 1 + Delivery.step.calls.size
-    invariant shut_cells(@delivery.tray) == shut_cells(old @delivery.tray)
-
-    // Steps add to the kept moments, and rewrite none.
-    invariant @delivery.history.grows_from(old @delivery.history)
-    invariant @delivery.tray.walls == old @delivery.tray.walls and @delivery.history.past is none
-
-    if not @delivery.is_finished() {
-      spec earlier = @delivery.history
-      step(
-        edit @delivery,
-        Note { second: @second, wall_chooser: @tour.wall_chooser, clock: @clock },
-        edit @tracker,
-        @walls,
-      )
-      proof history.goes_on_growing(old @delivery.history, earlier, @delivery.history)
-      spec journey = Journey { stops: journey.stops + [@delivery.tray.grains] }
-    }
-
     @steps_owed -= 1
+    steps_due += 1
   }
 
-  @reports = @delivery.reports()
+  _ = @make_steps(:frame(steps_due))
   if @tour.is_on and @clock >= 0 {
     if @delivery.summary() == :delivered {
       @linger(seconds, complete_wait)

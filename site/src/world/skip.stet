@@ -1,9 +1,6 @@
 // Skipping to the end of a delivery, in turns that are short enough to answer the viewer between.
 part of world
 
-// A turn of a skip is no more work than a frame at the normal speed can be.
-const steps_per_turn = 4
-
 // Takes one turn of the skip that's under way, and returns how many steps that was. The caller
 // answers the viewer between turns.
 pub fn World.skip_on(edit self) -> Size {
@@ -37,35 +34,12 @@ pub fn World.skip_on(edit self) -> Size {
   claim if (old @delivery).is_finished() { @delivery.tray == before }
   claim @tracker?.grain == old @tracker?.grain
 
+  // A turn that makes no step is a journey too.
+  prove Journey { stops: [before.grains] }.leads(before.grains, before.grains, before.walls)
+
   if not @is_skipping { return 0 }
   @delivery.survey(maps_per_frame)
-
-  // Hurrying counts on wide gaps and on no grain's being walled off, as in every layout.
-  is_hurried = @layout is not none
-  var steps: Size = 0
-  spec var journey = Journey { stops: [before.grains] }
-  while steps < steps_per_turn and not @delivery.is_finished() {
-    invariant journey.leads(before.grains, @delivery.tray.grains, before.walls)
-    invariant journey.stops.size == 1 + steps and Delivery.step.calls.size == steps
-    invariant shut_cells(@delivery.tray) == shut_cells(before)
-    invariant @delivery.history.grows_from(old @delivery.history)
-    invariant @delivery.tray.walls == before.walls and @delivery.history.past is none
-
-    spec earlier = @delivery.history
-    @clock = one_step_later(@clock)
-    step(
-      edit @delivery,
-      Note { second: @second, wall_chooser: @tour.wall_chooser, clock: @clock },
-      edit @tracker,
-      @walls,
-      is_hurried: is_hurried,
-    )
-    proof history.goes_on_growing(old @delivery.history, earlier, @delivery.history)
-    spec journey = Journey { stops: journey.stops + [@delivery.tray.grains] }
-    steps += 1
-  }
-
-  @reports = @delivery.reports()
+  steps = @make_steps(:skip_turn)
   @is_skipping = not @delivery.is_finished()
   @tour.restart_wait()
   @skip_turns += 1

@@ -46,7 +46,7 @@ fn World.travel(edit self, travel: Travel) {
   match travel {
     :to(step) => @go_to(step)
     :back => @go_to(shown - 1)
-    :forward => if @is_looking_back() { @go_to(shown + 1) } else { @step_by_hand() }
+    :forward => if @is_looking_back() { @go_to(shown + 1) } else { _ = @make_steps(:by_hand) }
     :skip => @go_to(@delivery.span().present)
     :rewind | :stop_rewinding => {}
   }
@@ -111,28 +111,6 @@ fn World.replay(edit self, seconds: F32) -> F32 {
   }
 
   seconds * pace
-}
-
-// Goes on until a grain has moved, since no other step counts.
-fn World.step_by_hand(edit self) {
-  proved require not @is_looking_back()
-  claim @has_stepped(old self)
-  claim before Delivery.step(_, note) {
-    (note.second, note.wall_chooser) == old (@second, @tour.wall_chooser)
-  }
-
-  start = @delivery.span()
-  while @delivery.span() == start and not @delivery.is_finished() {
-    @clock = one_step_later(@clock)
-    step(
-      edit @delivery,
-      Note { second: @second, wall_chooser: @tour.wall_chooser, clock: @clock },
-      edit @tracker,
-      @walls,
-    )
-  }
-
-  @reports = @delivery.reports()
 }
 
 // Makes the moment that's shown the present.
