@@ -12,8 +12,9 @@ pub table Tool | title: Str | key: Str | radius: F32  | hint: Str {
   follow       | "Follow"   | "f"      | 2.2          | "Click a grain to follow it home."
 }
 
-// A move in time, to a moment that's known by its count of steps.
-pub type Travel = to(step: Int) | back | forward | rewind | stop_rewinding | skip
+// A move in time. A moment is known by its count of steps. Each move ends any rewind or skip that
+// was under way, and `stay` does only that, which is why Pause and Play send it.
+pub type Travel = to(step: Int) | back | forward | rewind | stay | skip
 
 // A stroke's ends are measured in cells.
 pub type Command =

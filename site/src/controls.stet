@@ -36,13 +36,13 @@ pub fn choose_tool(chosen: Tool) {
 pub fn choose_speed(chosen: Speed) { @speed = chosen }
 pub fn toggle_currents() { @shows_currents = not @shows_currents }
 
-// Pause stops a rewind, and Play always goes forward.
+// Either one ends a rewind or a skip, so Play always goes forward.
 pub fn toggle_pause() {
   @is_paused = not @is_paused
-  send(:travel(:stop_rewinding))
+  send(:travel(:stay))
 }
 
-pub fn pause() { move_in_time(:stop_rewinding) }
+pub fn pause() { move_in_time(:stay) }
 
 pub fn move_in_time(travel: Travel) {
   @is_paused = true

@@ -131,7 +131,7 @@ test "case 7: a refill calls a skip off, and its grains lie still and then set o
 test "the listed commands call a skip off, and no others" {
   set_time_limit(120s)
   callers_off: List<Command> = [
-    :travel(:stop_rewinding),
+    :travel(:stay),
     :travel(:rewind),
     :travel(:back),
     :travel(:forward),
@@ -316,7 +316,7 @@ fn partly_skipped_world() -> World {
 test "a delivery can be watched to its end after a skip has been called off" {
   set_time_limit(240s)
   var world = partly_skipped_world()
-  world.obey(:travel(:stop_rewinding))
+  world.obey(:travel(:stay))
   expect 10 < seconds_until(edit world, is_complete) < 40
 }
 
@@ -324,7 +324,7 @@ test "a second skip is as quick, whatever has happened since the first was calle
   set_time_limit(240s)
   var world = partly_skipped_world()
   match each(0..5) {
-    0 => world.obey(:travel(:stop_rewinding))
+    0 => world.obey(:travel(:stay))
     1 => for _ in 0..50 { world.obey(:travel(:forward)) }
     2 => world.obey(:lay_out(:gates))
     3 => world.obey(:send_to(2))

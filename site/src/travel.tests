@@ -205,7 +205,7 @@ test "case 2: a whole delivery is rewound and played again, in the time that it 
   rewound_in = play_until(edit world, now => count(now).0 == 0)
   _ = world.advance(1)
   expect count(world) == (0, total) and shows_exactly(world, 0)
-  world.obey(:travel(:stop_rewinding))
+  world.obey(:travel(:stay))
   replayed_in = play_until(edit world, is_delivered)
   expect count(world) == (total, total)
   expect (rewound_in - first_took).abs() < 0.1 and (replayed_in - first_took).abs() < 0.1
@@ -361,7 +361,7 @@ test "whatever the viewer does, each moment is shown as it last stood, and all a
     } else if rng.chance(0.6) {
       [:travel(any_travel(edit rng, moments.size - 1))]
     } else {
-      [:travel(:stop_rewinding), :travel(:forward), :travel(:forward)]
+      [:travel(:stay), :travel(:forward), :travel(:forward)]
     }
 
     for command in commands {

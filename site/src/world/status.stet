@@ -9,6 +9,9 @@ spec fn World.shown_second(self) -> Int {
   }
 }
 
+// The first step comes a twelfth of a second after the grains set off, so this is time enough.
+const seconds_to_first_step: F32 = 0.1
+
 // There's no summary until the grains have had time for a step.
 pub data Status {
   first: Size = 0,
@@ -25,6 +28,8 @@ pub fn World.status(self) -> Status {
   claim result.span == @delivery.span() and result.is_skipping == @is_skipping
   claim result.second == @shown_second()
   claim is_addressed(@delivery.shown(), @exhibits[result.second].picture)
+
+  // A summary is true, and is only missing until a tenth of a second after the grains set off.
   claim if result.summary is some(summary) {
     summary.is_true_of(@delivery.shown()) and (summary is :looking_back(_)) == @is_looking_back()
   } else {
@@ -44,7 +49,7 @@ pub fn World.status(self) -> Status {
   if @is_looking_back() {
     status.second = @delivery.note_at(span.shown).second
     status.summary = :looking_back(@delivery.delivered_count())
-  } else if not (@clock < 0.1) {
+  } else if not (@clock < seconds_to_first_step) {
     status.summary = @delivery.summary()
   }
 

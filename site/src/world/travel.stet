@@ -13,7 +13,7 @@ spec fn World.has_traveled(self, travel: Travel, from: World) -> Bool {
     :to(step) => step
     :back => span.shown - 1
     :forward => span.shown + 1
-    :rewind | :stop_rewinding => span.shown
+    :rewind | :stay => span.shown
     :skip => span.present
   }
 
@@ -41,23 +41,24 @@ fn World.travel(edit self, travel: Travel) {
   claim @has_traveled(travel, old self) and @is_rewinding == (travel == :rewind)
   claim @is_skipping == (travel == :skip)
 
-  (@is_rewinding, @is_skipping, @replay_seconds_owed) = (travel == :rewind, false, 0)
   shown = @delivery.span().shown
+
+  // A skip is always at the present, so the world has to be there before one starts.
+  if travel == :skip { @go_to(@delivery.span().present) }
+  (@is_rewinding, @is_skipping, @replay_seconds_owed) = (travel == :rewind, travel == :skip, 0)
   match travel {
     :to(step) => @go_to(step)
     :back => @go_to(shown - 1)
     :forward => if @is_looking_back() { @go_to(shown + 1) } else { _ = @make_steps(:by_hand) }
-    :skip => @go_to(@delivery.span().present)
-    :rewind | :stop_rewinding => {}
+    :rewind | :stay | :skip => {}
   }
 
-  @is_skipping = travel == :skip
   if @delivery.span().shown != shown { @jumps += 1 }
 }
 
 // A step that isn't kept stands for the nearest one that is.
 fn World.go_to(edit self, step: Int) {
-  proved require not @is_skipping
+  proved require not @is_skipping or step == @delivery.span().present
   claim @has_traveled(:to(step), old self) and @is_rewinding == old @is_rewinding
 
   span = @delivery.span()
