@@ -94,35 +94,28 @@ pub type World {
   claim every method {
     if old @tour.wall_chooser == :viewer { @tour.wall_chooser == :viewer }
   }
-  // Only a refill changes the colors, and apart from that, grains only move as time passes.
+  // Only a refill changes the colors.
   claim every method except [obey, refill_from] {
     @delivery.tray.colors == old @delivery.tray.colors
   }
-  claim every method except [
-    obey,
-    refill_from,
-    advance,
-    skip_on,
-    travel,
-    make_steps,
-    take_over,
-    rebuild,
-  ] { @delivery.tray.grains == old @delivery.tray.grains }
-  // Only these change what's kept of the past, which moment is shown, or which way it's played.
-  claim every method except [
-    obey,
-    refill_from,
-    advance,
-    skip_on,
-    travel,
-    make_steps,
-    take_over,
-    rebuild,
-    go_to,
-    show,
-    replay,
-  ] {
-    identical(@delivery.history, old @delivery.history) and @is_rewinding == old @is_rewinding
+  // Short of a refill, the present's grains are only moved by a step or by taking over.
+  claim every method {
+    @filling > old @filling
+      or @delivery.tray.grains == old @delivery.tray.grains
+      or Delivery.step called
+      or Delivery.take_over called
+  }
+  // Only those, or showing another moment, change what's kept of the past or which moment is shown.
+  claim every method {
+    @filling > old @filling
+      or identical(@delivery.history, old @delivery.history)
+      or Delivery.step called
+      or Delivery.take_over called
+      or Delivery.show called
+  }
+  // Only a move in time or taking over changes which way the steps are played.
+  claim every method except [travel, take_over] {
+    @is_rewinding == old @is_rewinding or World.travel called or World.take_over called
   }
 
 // Whether each kept moment's grains are addressed to the picture that its note names.
@@ -148,6 +141,14 @@ spec fn World.has_present_of(self, other: World) -> Bool {
       (@clock, @tour.seconds_waited, @steps_owed),
       (other.clock, other.tour.seconds_waited, other.steps_owed),
     )
+}
+
+// Whether no time has gone by, in either direction. No grain has moved, the same moments are kept,
+// the same one is shown, and it's being played the same way.
+spec fn World.stands_still_since(self, earlier: World) -> Bool {
+  @delivery.tray.grains == earlier.delivery.tray.grains
+    and identical(@delivery.history, earlier.delivery.history)
+    and @is_rewinding == earlier.is_rewinding
 }
 
 pub fn World.new(take exhibits: List<Exhibit>) -> World {

@@ -64,6 +64,7 @@ pub fn World.advance(edit self, seconds: F32) -> F32 {
 // The tour takes its walls away to show the finished picture, and then sends the same grains on.
 fn World.linger(edit self, seconds: F32, whole_wait: F32) {
   proved require not @is_looking_back()
+  claim @stands_still_since(old self)
   claim if old @tour.wall_chooser == :viewer { @delivery.tray.walls == old @delivery.tray.walls }
 
   if @tour.wall_chooser is :tour(_) { @set_walls(Walls()) }

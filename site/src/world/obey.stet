@@ -87,7 +87,11 @@ pub fn World.obey(edit self, command: Command) {
   }
 }
 
-fn World.follow(edit self, cell: Cell) { @tracker = Tracker(@delivery.grain_in(cell), cell) }
+fn World.follow(edit self, cell: Cell) {
+  claim @stands_still_since(old self)
+
+  @tracker = Tracker(@delivery.grain_in(cell), cell)
+}
 
 fn World.rebuild(edit self, change: fn(edit Walls)) {
   spec span = (old @delivery).span()
@@ -112,6 +116,7 @@ fn World.rebuild(edit self, change: fn(edit Walls)) {
 // Once the viewer has chosen the walls, the tour leaves them alone.
 fn World.take_charge(edit self, take walls: Walls) {
   proved require not @is_looking_back()
+  claim @stands_still_since(old self)
   claim @walls == walls and @tour.wall_chooser == :viewer
   claim @delivery.tray.destinations == old @delivery.tray.destinations
 
@@ -121,6 +126,7 @@ fn World.take_charge(edit self, take walls: Walls) {
 
 fn World.set_walls(edit self, take walls: Walls) {
   proved require not @is_looking_back()
+  claim @stands_still_since(old self)
 
   if walls == @walls { return }
   @delivery.set_walls(walls)
@@ -145,6 +151,7 @@ fn World.refill_from(edit self, exhibit: Size) {
 
 fn World.send_to(edit self, exhibit: Size) {
   proved require not @is_looking_back()
+  claim @stands_still_since(old self)
   claim (@first, @second) == (old @first, exhibit)
   claim if old @tour.wall_chooser == :viewer { @walls == old @walls }
 
