@@ -17,40 +17,52 @@ import ./traffic { Traffic }
 import ./tray { Grain, Picture, Tray, is_one_step }
 import ./walls { Walls }
 
-// While they're streaming, all the grains move at once, and a blurred picture appears. Then a front
-// sets it, cell by cell.
+// How far the picture has got. While they're streaming, all the grains move at once, and a blurred
+// picture appears. Then a front sets it, cell by cell.
 type Phase = streaming(Progress) | setting(Front)
 
-pub unique type Delivery {
-  // The page only has a handle on a delivery, so it reads this in its claims and tests alone.
-  pub readonly tray: Tray,
-  pub readonly history: History = History(),
+// All that has been worked out from a tray, which is thrown away whenever that's disturbed.
+data Workings {
   // Where each grain is making for, which is its destination unless it's stranded.
   goals: PerCell<Cell>,
   // How many grains were found to be stranded.
   stranded: Int = 0,
   floor: Floor,
   phase: Phase = :streaming(Progress {}),
-  atlas: Atlas = Atlas(),
-  traffic: Traffic = Traffic(),
-  smear: Smear = Smear(),
-  // This plans the hurried steps, and is dropped at any other step or change.
+  // This plans the hurried steps, and is dropped at any other step.
   sorter: Sorter? = none,
   // How many of the atlas's maps were drawn before the floor last changed.
   stale_maps: Size = atlas.map_count,
 }
+
+// The grains start streaming to their own destinations, and no cell is closed.
+fn Workings.new(tray: Tray) -> Workings {
+  Workings { goals: tray.destinations, floor: Floor(tray.walls) }
+}
+
+pub unique type Delivery {
+  // The page only has a handle on a delivery, so it reads this in its claims and tests alone.
+  pub readonly tray: Tray,
+  pub readonly history: History = History(),
+  workings: Workings,
+  atlas: Atlas = Atlas(),
+  traffic: Traffic = Traffic(),
+  smear: Smear = Smear(),
+}
   // Until the front closes some cells, only the walls are in the way.
-  claim if @phase is :streaming(_) { @floor.matches(@tray.walls) }
+  claim if @workings.phase is :streaming(_) { @workings.floor.matches(@tray.walls) }
   // The stranded grains have been counted by the time that the front sets off.
-  claim @stranded == @tray.walled_off_count() or (@stranded == 0 and @phase is :streaming(_))
+  claim @workings.stranded == @tray.walled_off_count()
+    or (@workings.stranded == 0 and @workings.phase is :streaming(_))
   // Only a grain that's walled off makes for a borrowed place.
   claim every grain: Grain {
-    @tray.is_walled_off(grain) or @goals[grain] == @tray.destinations[grain]
+    @tray.is_walled_off(grain) or @workings.goals[grain] == @tray.destinations[grain]
   }
   // A cell that the front has passed holds the grain that was making for it, and is closed.
-  claim if @phase is :setting(front) {
+  claim if @workings.phase is :setting(front) {
     every cell, grain in @tray.grains {
-      front.open_cells().has(cell) or (@floor.isolates(cell) and @goals[grain] == cell)
+      front.open_cells().has(cell)
+        or (@workings.floor.isolates(cell) and @workings.goals[grain] == cell)
     }
   }
   // The moments that are kept are the ones that led to this tray.
@@ -68,7 +80,7 @@ export fn Delivery.new(first: Picture) -> Delivery {
 
   tray = Tray(first)
   proof matching.is_in_rank_with_itself(first, tray.destinations)
-  Delivery { goals: tray.destinations, floor: Floor(tray.walls), tray }
+  Delivery { workings: Workings(tray), tray }
 }
 
 // ## What's shown
@@ -104,14 +116,8 @@ export fn Delivery.note_at(self, step: Int) -> Note { @history.moment(step).note
 // Whether the two differ in nothing but the moment that they show.
 pub spec fn Delivery.has_present_of(self, other: Delivery) -> Bool {
   identical((@history.oldest, @history.moments), (other.history.oldest, other.history.moments))
-    and identical(
-      (@tray, @goals, @stranded, @floor),
-      (other.tray, other.goals, other.stranded, other.floor),
-    )
-    and identical(
-      (@phase, @atlas, @traffic, @smear, @sorter, @stale_maps),
-      (other.phase, other.atlas, other.traffic, other.smear, other.sorter, other.stale_maps),
-    )
+    and identical((@tray, @workings), (other.tray, other.workings))
+    and identical((@atlas, @traffic, @smear), (other.atlas, other.traffic, other.smear))
 }
 
 // Returns false if the walls and their marks are sure to be the same as before.
@@ -124,7 +130,7 @@ export fn Delivery.show(edit self, step: Size) -> Bool {
   @history.show(step, @tray)
 }
 
-// Makes the moment that's shown the present.
+// Makes the moment that's shown the present, and forgets any smear.
 export fn Delivery.take_over(edit self) {
   claim @tray == (old self).shown() and @history.past is none
   claim @history.oldest == old @history.oldest
@@ -132,11 +138,7 @@ export fn Delivery.take_over(edit self) {
   claim @history.agrees_with(old @history)
 
   @tray = @history.cut() else return
-
-  // All that was worked out from the later tray is forgotten, and so is any smear.
-  (@phase, @smear, @sorter) = (:streaming(Progress {}), Smear(), none)
-  (@goals, @stranded) = (@tray.destinations, 0)
-  (@floor, @stale_maps) = (Floor(@tray.walls), atlas.map_count)
+  (@workings, @smear) = (Workings(@tray), Smear())
 }
 
 // ## The present
@@ -148,14 +150,16 @@ export fn Delivery.send_to(edit self, second: Picture) {
   claim matching.keep_contrast(@tray.destinations, @tray.colors, second)
 
   destinations = matching.destinations(@tray.colors, second)
-  @start_streaming((edit changed) => changed.address(destinations))
+  @tray.address(destinations)
+  @workings = Workings(@tray)
 }
 
 export fn Delivery.set_walls(edit self, take walls: Walls) {
   claim (@tray.grains, @tray.colors) == old (@tray.grains, @tray.colors)
   claim @tray.destinations == old @tray.destinations and @tray.walls == walls
 
-  @start_streaming((edit changed) => changed.walls = walls)
+  @tray.walls = walls
+  @workings = Workings(@tray)
 }
 
 export fn Delivery.smear_along(edit self, from: Vec2, to: Vec2) {
@@ -172,19 +176,9 @@ export fn Delivery.shake(edit self) {
   @stop_setting()
 }
 
+// A smear has to be able to move the grains in cells that the front has closed.
 fn Delivery.stop_setting(edit self) {
-  if @phase is :setting(_) {
-    @start_streaming((edit _) => {})
-  }
-}
-
-// Changes the tray, forgets all that was worked out from it, and opens any cells that were closed.
-fn Delivery.start_streaming(edit self, change: fn(edit Tray)) {
-  change(edit @tray)
-  (@phase, @sorter) = (:streaming(Progress {}), none)
-  (@goals, @stranded) = (@tray.destinations, 0)
-  @floor = Floor(@tray.walls)
-  @stale_maps = atlas.map_count
+  if @workings.phase is :setting(_) { @workings = Workings(@tray) }
 }
 
 pub type Summary =
@@ -214,10 +208,10 @@ export fn Delivery.summary(self) -> Summary {
 
   delivered = @tray.delivered_count()
   if delivered == cell_count { return :delivered }
-  if @stranded > 0 { return :blocked(@stranded) }
+  if @workings.stranded > 0 { return :blocked(@workings.stranded) }
 
   // While the grains have far to go, hardly any are delivered, so the distance says more.
-  if @phase is :setting(_) { return :arriving(delivered) }
+  if @workings.phase is :setting(_) { return :arriving(delivered) }
   distance = @tray.mean_distance()
   if distance > 1 { :streaming(distance) } else { :arriving(delivered) }
 }
@@ -226,9 +220,9 @@ export fn Delivery.summary(self) -> Summary {
 export fn Delivery.survey(edit self, most_maps: Size) {
   claim identical(@tray, old @tray)
 
-  for _ in 0..min(most_maps, @stale_maps) {
-    @atlas.redraw_next(@floor)
-    @stale_maps -= 1
+  for _ in 0..min(most_maps, @workings.stale_maps) {
+    @atlas.redraw_next(@workings.floor)
+    @workings.stale_maps -= 1
   }
 }
 
@@ -242,7 +236,7 @@ export fn Delivery.is_finished(self) -> Bool {
 
   claim if result { @summary() is :delivered | :blocked(_) }
 
-  @phase is :setting(front) and front.open_cells().is_empty()
+  @workings.phase is :setting(front) and front.open_cells().is_empty()
 }
 
 // If a grain moves, the moment that's left behind is kept, with the note. Hurried steps reach
@@ -261,12 +255,12 @@ export fn Delivery.step(edit self, note: Note = Note {}, is_hurried: Bool = fals
   }
 
   var plan = Plan()
-  earlier_sorter = @sorter.take()
+  earlier_sorter = @workings.sorter.take()
   if is_hurried and not @smear.is_active() and @tray.delivered_count() < cell_count {
-    var sorter = earlier_sorter else Sorter(@floor, @tray)
-    sorter.plan(@floor, @tray, edit plan)
-    @sorter = sorter
-  } else if @phase is :streaming(_) {
+    var sorter = earlier_sorter else Sorter(@workings.floor, @tray)
+    sorter.plan(@workings.floor, @tray, edit plan)
+    @workings.sorter = sorter
+  } else if @workings.phase is :streaming(_) {
     @plan_streaming(edit plan, is_hurried)
   } else {
     @plan_setting(edit plan)
@@ -282,18 +276,18 @@ export fn Delivery.step(edit self, note: Note = Note {}, is_hurried: Bool = fals
 }
 
 fn Delivery.plan_streaming(edit self, edit plan: Plan, is_hurried: Bool) {
-  proved require @phase is :streaming(_)
+  proved require @workings.phase is :streaming(_)
 
   var total_distance: F32 = 0
   for cell, grain in @tray.grains {
-    way = @atlas.way(@floor, cell, @smear.aim_of(grain) else @goals[grain])
+    way = @atlas.way(@workings.floor, cell, @smear.aim_of(grain) else @workings.goals[grain])
     @traffic.set_wish(cell, way)
     total_distance += way.length()
   }
 
-  @traffic.plan_by_distance(@floor, edit plan)
+  @traffic.plan_by_distance(@workings.floor, edit plan)
   if @smear.is_active() { return }
-  if edit @phase is :streaming(progress)
+  if edit @workings.phase is :streaming(progress)
       and (is_hurried or progress.has_stalled(total_distance / cell_count)) {
     @end_streaming()
   }
@@ -302,30 +296,42 @@ fn Delivery.plan_streaming(edit self, edit plan: Plan, is_hurried: Bool) {
 // Grains that are shut out have piled up against a wall by now. They stream on to borrowed places
 // before the picture is set.
 fn Delivery.end_streaming(edit self) {
-  proved require @phase is :streaming(_)
+  proved require @workings.phase is :streaming(_)
 
-  chambers = Chambers.of(@floor)
+  chambers = Chambers.of(@workings.floor)
   goals = chambers.goals(@tray)
-  @phase = if goals == @goals { :setting(Front(chambers)) } else { :streaming(Progress {}) }
-  @stranded = chambers.stranded(@tray).size
-  @goals = goals
+  @workings.phase = if goals == @workings.goals {
+    :setting(Front(chambers))
+  } else {
+    :streaming(Progress {})
+  }
+
+  @workings.stranded = chambers.stranded(@tray).size
+  @workings.goals = goals
 }
 
 fn Delivery.plan_setting(edit self, edit plan: Plan) {
-  proved require plan.keeps_to(@floor)
-  claim plan.keeps_to(@floor)
+  proved require plan.keeps_to(@workings.floor)
+  claim plan.keeps_to(@workings.floor)
 
-  if edit @phase is :setting(front) {
-    front.advance(cell => @goals[@tray.grains[cell]], edit @floor, edit plan)
+  if edit @workings.phase is :setting(front) {
+    front.advance(cell => @workings.goals[@tray.grains[cell]], edit @workings.floor, edit plan)
 
     // Closed cells are in the way as walls are, so the maps have to keep up with them.
-    @atlas.redraw_next(@floor)
+    @atlas.redraw_next(@workings.floor)
     @traffic.clear_wishes()
     for cell in front.open_cells() {
-      @traffic.set_wish(cell, @atlas.way(@floor, cell, @goals[@tray.grains[cell]]))
+      @traffic.set_wish(
+        cell,
+        @atlas.way(@workings.floor, cell, @workings.goals[@tray.grains[cell]]),
+      )
     }
 
-    @traffic.plan_by_seniority(@floor, edit plan, cell => front.depth(@goals[@tray.grains[cell]]))
+    @traffic.plan_by_seniority(
+      @workings.floor,
+      edit plan,
+      cell => front.depth(@workings.goals[@tray.grains[cell]]),
+    )
   }
 }
 

@@ -147,7 +147,7 @@ test "a delivery still finishes if it's interfered with while the front is closi
   var delivery = Delivery(fade(false))
   delivery.shake()
   for interference in 0..3 {
-    while delivery.phase is not :setting(_) { delivery.step() }
+    while delivery.workings.phase is not :setting(_) { delivery.step() }
     for _ in 0..60 { delivery.step() }
     expect not delivery.is_finished()
     match interference {
