@@ -21,6 +21,11 @@ import ./walls { Walls }
 // picture appears. Then a front sets it, cell by cell.
 type Phase = streaming(Progress) | setting(Front)
 
+// The ways to plan a step. A step that's watched goes by the phase. A hurried one is planned by the
+// sorter in either phase, and leaves the phase as it was, so a skip can be called off at any step.
+// Once sorting has delivered every grain, the streaming winds up without waiting to stall.
+type Tactic = stream | set | sort | wind_up
+
 // All that has been worked out from a tray, which is thrown away whenever that's disturbed.
 data Workings {
   // Where each grain is making for, which is its destination unless it's stranded.
@@ -29,7 +34,7 @@ data Workings {
   stranded: Int = 0,
   floor: Floor,
   phase: Phase = :streaming(Progress {}),
-  // This plans the hurried steps, and is dropped at any other step.
+  // There's a sorter from one sorting step to the next, since any other step would spoil it.
   sorter: Sorter? = none,
   // How many of the atlas's maps were drawn before the floor last changed.
   stale_maps: Size = atlas.map_count,
@@ -254,18 +259,7 @@ export fn Delivery.step(edit self, note: Note = Note {}, is_hurried: Bool = fals
     @history.extends(old @history, old @tray, note)
   }
 
-  var plan = Plan()
-  earlier_sorter = @workings.sorter.take()
-  if is_hurried and not @smear.is_active() and @tray.delivered_count() < cell_count {
-    var sorter = earlier_sorter else Sorter(@workings.floor, @tray)
-    sorter.plan(@workings.floor, @tray, edit plan)
-    @workings.sorter = sorter
-  } else if @workings.phase is :streaming(_) {
-    @plan_streaming(edit plan, is_hurried)
-  } else {
-    @plan_setting(edit plan)
-  }
-
+  plan = @plan_step(@tactic(is_hurried))
   spec before = @tray
   grains = copy @tray.grains
   @tray.step(plan)
@@ -275,7 +269,39 @@ export fn Delivery.step(edit self, note: Note = Note {}, is_hurried: Bool = fals
   @smear.tick()
 }
 
-fn Delivery.plan_streaming(edit self, edit plan: Plan, is_hurried: Bool) {
+// ## Planning a step
+
+fn Delivery.tactic(self, is_hurried: Bool) -> Tactic {
+  // The sorter only knows the grains' real destinations, so a smear has to wear off first.
+  can_hurry = is_hurried and not @smear.is_active()
+  if can_hurry and @tray.delivered_count() < cell_count { return :sort }
+  if @workings.phase is :setting(_) { return :set }
+  if can_hurry { :wind_up } else { :stream }
+}
+
+fn Delivery.plan_step(edit self, tactic: Tactic) -> Plan {
+  proved require if tactic is :stream | :wind_up { @workings.phase is :streaming(_) }
+
+  var plan = Plan()
+  if tactic != :sort { @workings.sorter = none }
+  match tactic {
+    :stream => {
+      distance = @plan_streaming(edit plan)
+      if @has_stalled(distance) { @end_streaming() }
+    }
+    :set => @plan_setting(edit plan)
+    :sort => @plan_sorting(edit plan)
+    :wind_up => {
+      _ = @plan_streaming(edit plan)
+      @end_streaming()
+    }
+  }
+
+  plan
+}
+
+// Returns the mean distance that the grains still have to go.
+fn Delivery.plan_streaming(edit self, edit plan: Plan) -> F32 {
   proved require @workings.phase is :streaming(_)
 
   var total_distance: F32 = 0
@@ -286,11 +312,13 @@ fn Delivery.plan_streaming(edit self, edit plan: Plan, is_hurried: Bool) {
   }
 
   @traffic.plan_by_distance(@workings.floor, edit plan)
-  if @smear.is_active() { return }
-  if edit @workings.phase is :streaming(progress)
-      and (is_hurried or progress.has_stalled(total_distance / cell_count)) {
-    @end_streaming()
-  }
+  total_distance / cell_count
+}
+
+// The steps of a smear don't count, since its grains aren't making for their goals.
+fn Delivery.has_stalled(edit self, distance: F32) -> Bool {
+  if @smear.is_active() { return false }
+  if edit @workings.phase is :streaming(progress) { progress.has_stalled(distance) } else { false }
 }
 
 // Grains that are shut out have piled up against a wall by now. They stream on to borrowed places
@@ -333,6 +361,11 @@ fn Delivery.plan_setting(edit self, edit plan: Plan) {
       cell => front.depth(@workings.goals[@tray.grains[cell]]),
     )
   }
+}
+
+fn Delivery.plan_sorting(edit self, edit plan: Plan) {
+  if @workings.sorter is none { @workings.sorter = Sorter(@workings.floor, @tray) }
+  if edit @workings.sorter is some(sorter) { sorter.plan(@workings.floor, @tray, edit plan) }
 }
 
 // Streaming has stalled once a whole spell of steps has brought the grains hardly any nearer.
