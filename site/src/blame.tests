@@ -87,7 +87,7 @@ test "of two rooms as large, the one that starts first in reading order is left 
   expect Blame.of(tray).walls == dividers([40, 70])
 }
 
-// The ticket's rule, in its own words, over the plain model of the rooms.
+// README.md's rule, in its own words, over the plain model of the rooms.
 fn plain_blame(tray: Tray) -> Blame {
   rooms = rooms_of(tray.walls)
   var sizes = Map<Cell, Int>(), holding = Map<Cell, Bool>()

@@ -4,7 +4,7 @@ import ./grid { cell_at, center }
 import ./helpers { divider, rooms_of }
 
 // It's dark on the left and light on the right, or the other way round.
-fn fade(is_flipped: Bool) -> Picture {
+fn sideways_fade(is_flipped: Bool) -> Picture {
   List.filled_by(cell_count, cell => {
     x = grid.column(cell)
     u32(if is_flipped { grid.width - 1 - x } else { x }) * 0x010101
@@ -13,10 +13,10 @@ fn fade(is_flipped: Bool) -> Picture {
 
 // Nearly every grain has to cross the middle of the tray.
 fn crossing(take walls: Walls) -> Delivery {
-  var delivery = Delivery(fade(false))
+  var delivery = Delivery(sideways_fade(false))
   delivery.set_walls(walls)
   delivery.survey(atlas.map_count)
-  delivery.send_to(fade(true))
+  delivery.send_to(sideways_fade(true))
   delivery
 }
 
@@ -75,7 +75,7 @@ test "every grain is delivered, and then none moves" {
   expect delivery.tray.delivered_count() == cell_count
 
   // Four columns make a band, within which grains count as equally bright.
-  wanted = fade(true)
+  wanted = sideways_fade(true)
   for cell, color in delivery.tray.picture() {
     expect (color & 255) / 4 == (wanted[cell] & 255) / 4
   }
@@ -116,7 +116,7 @@ test "among scattered walls, each grain is delivered unless it's in another cham
 
 test "a smear drags grains along the stroke, leaves far ones alone, and heals" {
   set_time_limit(120s)
-  var delivery = Delivery(fade(false))
+  var delivery = Delivery(sideways_fade(false))
   finish(edit delivery, 100)
   delivery.smear_along(vec2(30, 30), vec2(90, 30))
   for _ in 0..150 { delivery.step() }
@@ -126,14 +126,14 @@ test "a smear drags grains along the stroke, leaves far ones alone, and heals" {
   // Other grains go back to make room, but hardly any of those go as far.
   (forward, back) = (shifts.count(shift => shift > 25), shifts.count(shift => shift < -25))
   expect forward > 50 and forward > 10 * back
-  expect delivery.tray.picture()[cell_at(0, 80)..] == fade(false)[cell_at(0, 80)..]
+  expect delivery.tray.picture()[cell_at(0, 80)..] == sideways_fade(false)[cell_at(0, 80)..]
 
   finish(edit delivery, 2000)
   expect delivery.tray.delivered_count() == cell_count
 }
 
 test "neither a smear nor a shake carries a grain through a wall" {
-  var delivery = Delivery(fade(false))
+  var delivery = Delivery(sideways_fade(false))
   delivery.set_walls(divider(96, []))
   delivery.shake()
   delivery.smear_along(vec2(60, 30), vec2(130, 30))
@@ -144,7 +144,7 @@ test "neither a smear nor a shake carries a grain through a wall" {
 
 test "a delivery still finishes if it's interfered with while the front is closing" {
   set_time_limit(240s)
-  var delivery = Delivery(fade(false))
+  var delivery = Delivery(sideways_fade(false))
   delivery.shake()
   for interference in 0..3 {
     while delivery.workings.phase is not :setting(_) { delivery.step() }
@@ -160,5 +160,5 @@ test "a delivery still finishes if it's interfered with while the front is closi
   }
 
   finish(edit delivery, 4000)
-  expect delivery.tray.picture() == fade(false)
+  expect delivery.tray.picture() == sideways_fade(false)
 }

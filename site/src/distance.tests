@@ -1,9 +1,7 @@
 // The distance that the headline gives while the grains are on their way.
 import shading { vec2 }
-import ./commands { Command }
 import ./grid { cell_count, center }
-import ./helpers { line, world_after }
-import ./pictures/gallery
+import ./helpers { line, new_world, skip_to_end, world_after }
 import ./reports
 import ./world { World }
 
@@ -24,15 +22,9 @@ fn checked_distance(world: World) -> Int? {
   distance
 }
 
-fn skipped_world(commands: [Command]) -> World {
-  var world = world_after([Command.set_touring(false)] + commands + [Command.travel(:skip)])
-  while world.is_skipping { _ = world.skip_on() }
-  world
-}
-
 test "a wall that's drawn on a nearly finished picture leaves the count as it was" {
   set_time_limit(240s)
-  var world = World(gallery.paint_all())
+  var world = new_world()
   world.obey(:set_touring(false))
   while world.delivery.delivered_count() <= 21_000 { _ = world.advance(0.1) }
   count = world.delivery.delivered_count()
@@ -44,7 +36,8 @@ test "a wall that's drawn on a nearly finished picture leaves the count as it wa
 
 test "a gap that's opened on a paused page gives the distance that the grains really have to go" {
   set_time_limit(240s)
-  var world = skipped_world([line((-1, 60), (200, 60))])
+  var world = world_after([:set_touring(false), line((-1, 60), (200, 60))])
+  skip_to_end(edit world)
   expect world.status().summary is some(:blocked(_))
   world.obey(:stroke(:gap, vec2(20, 60), vec2(20, 60)))
   _ = world.advance(0)
@@ -53,7 +46,8 @@ test "a gap that's opened on a paused page gives the distance that the grains re
 
 test "after a shake, the distance rises as the picture scatters, and falls as it heals" {
   set_time_limit(240s)
-  var world = skipped_world([]), distances = List<Int>()
+  var world = world_after([:set_touring(false)]), distances = List<Int>()
+  skip_to_end(edit world)
   world.obey(:shake)
   while not world.delivery.is_finished() {
     world.obey(:travel(:forward))

@@ -1,50 +1,20 @@
-// Skipping to the end. The numbered cases are those of the ticket that asked for it.
+// Skipping to the end.
 import math { tau }
 import random { Rng }
 import shading { Vec2, direction, vec2 }
 import ./commands { Command }
 import ./grid { cell_count }
-import ./helpers { any_action, doubled_wall, line, rooms_of, world_after }
+import ./helpers {
+  any_action, doubled_wall, is_complete, line, new_world, play_until, rooms_of, skip_to_end,
+  world_after,
+}
 import ./history { Span }
 import ./layouts { Layout }
 import ./pictures/gallery { Exhibit }
 import ./reports
 import ./world { World }
 
-const skip: Command = :travel(:skip)
-
-fn new_world() -> World { World(gallery.paint_all()) }
-
-// Frames come between the turns, and these are long enough for the tour's wait to end in one.
-fn finish_skip(edit world: World) {
-  for _ in 0..5000 {
-    _ = world.skip_on()
-    if not world.status().is_skipping { return }
-    _ = world.advance(30)
-  }
-
-  panic("the skip didn't end")
-}
-
-fn skip_to_end(edit world: World) {
-  world.obey(skip)
-  finish_skip(edit world)
-}
-
-fn seconds_until(edit world: World, is_done: fn(World) -> Bool) -> F32 {
-  for frame in 0..6000 {
-    if is_done(world) { return F32(frame) / 50 }
-    _ = world.advance(0.02)
-  }
-
-  panic("it never happened")
-}
-
 fn is_about(seconds: F32, wanted: F32) -> Bool { (seconds - wanted).abs() < 0.05 }
-
-fn is_complete(world: World) -> Bool {
-  world.status().summary == :delivered and world.reports.all(reports.is_delivered)
-}
 
 // The usual pace is twelve steps in the first second.
 fn sets_off_as_usual(edit world: World) -> Bool {
@@ -53,34 +23,75 @@ fn sets_off_as_usual(edit world: World) -> Bool {
   12 <= world.status().span.present - start <= 13
 }
 
-test "case 1: a skip ends as a world that's left alone does, and the tour waits and goes on" {
+fn partly_skipped_world() -> World {
+  var world = world_after([:set_touring(false), :travel(:skip)])
+  for _ in 0..50 { _ = world.skip_on() }
+  world
+}
+
+// That's ten seconds, at 2 ms each.
+const most_steps = 5000
+
+// A gray photo, whose level at each (x, y) is from 0 to 255.
+fn photo(level: fn(Int, Int) -> Int) -> Exhibit {
+  picture =
+    List.filled_by(cell_count, cell => u32(level(grid.column(cell), grid.row(cell))) * 0x010101)
+  Exhibit { title: "Photo", picture }
+}
+
+// It's dark at the top and light at the bottom, or the other way up.
+fn upright_fade(is_flipped: Bool) -> Exhibit {
+  photo((_, y) => if is_flipped { 238 - 2 * y } else { 2 * y })
+}
+
+// A fade, stripes, rings or a sweep round a point, at any angle and about any place.
+fn any_photo(edit rng: Rng) -> Exhibit {
+  (kind, heading) = (rng.below(6), direction(F32(rng.float()) * tau))
+  middle = vec2(F32(rng.below(grid.width)), F32(rng.below(grid.height)))
+  photo((x, y) => {
+    offset: Vec2 = vec2(F32(x), F32(y)) - middle
+    level = match kind {
+      0 => offset.length()
+      1 => 128 + 127 * offset.normalize_or_zero().dot(heading)
+      2 => 128 + 127 * (offset.dot(heading) / 20).sin()
+      else => 128 + offset.dot(heading) / 2
+    }
+
+    level.to_int_clamped(0, 255)
+  })
+}
+
+fn world_of(layout: Layout, first: Exhibit, second: Exhibit) -> World {
+  world_after([:add(first), :add(second), :lay_out(layout), :refill_from(6), :send_to(7)])
+}
+
+// ## Where a skip ends
+
+test "a skip ends as a world that's left alone does, and the tour waits and goes on" {
   set_time_limit(240s)
   var world = new_world(), untouched = new_world()
-  _ = seconds_until(edit untouched, is_complete)
+  _ = play_until(edit untouched, is_complete)
   skip_to_end(edit world)
   expect is_complete(world) and world.status().second == 1
   expect world.delivery.tray.picture() == untouched.delivery.tray.picture()
-  expect is_about(seconds_until(edit world, now => now.second == 2), 6)
+  expect is_about(play_until(edit world, now => now.second == 2), 6)
   expect world.status().layout == :rings and sets_off_as_usual(edit world)
 }
 
-test "case 2: a skip keeps the chosen walls, and a second one moves no grain" {
+test "a skip keeps the chosen walls, and a second one moves no grain" {
   set_time_limit(240s)
   var world = world_after([:set_touring(false), :lay_out(:maze)])
   skip_to_end(edit world)
   expect is_complete(world) and world.status().layout == :maze
   (status, before) = (world.status(), copy world.reports)
-  world.obey(skip)
+  world.obey(:travel(:skip))
   expect world.skip_on() == 0 and world.status() == status and world.reports == before
 }
 
-test "case 4: a skip from the past ends the present's delivery, and drops no step" {
+test "a skip from the past ends the present's delivery, and drops no step" {
   set_time_limit(240s)
   var world = new_world()
-  _ = seconds_until(
-    edit world,
-    now => now.second == 2 and now.status().summary is some(:streaming(_)),
-  )
+  _ = play_until(edit world, now => now.second == 2 and now.status().summary is some(:streaming(_)))
   (present, left) = (world.status().span.present, copy world.reports)
   world.obey(:travel(:to(100)))
   expect world.status().second == 1
@@ -90,7 +101,7 @@ test "case 4: a skip from the past ends the present's delivery, and drops no ste
   expect world.reports == left
 }
 
-test "case 5: a skip straight after a shake or a smear ends on the healed picture" {
+test "a skip straight after a shake or a smear ends on the healed picture" {
   set_time_limit(240s)
   var world = world_after([:set_touring(false), :lay_out(:gates)])
   skip_to_end(edit world)
@@ -107,7 +118,17 @@ test "case 5: a skip straight after a shake or a smear ends on the healed pictur
   }
 }
 
-test "case 6: a followed grain is followed all the way to its destination" {
+test "with grains walled off, a skip ends on their count, and the tour makes its longer wait" {
+  set_time_limit(240s)
+  var world = world_after(doubled_wall()), untouched = world_after(doubled_wall())
+  _ = play_until(edit untouched, now => now.delivery.is_finished())
+  skip_to_end(edit world)
+  expect world.status().summary == :blocked(106) and world.reports == untouched.reports
+  expect world.reports.count(reports.is_delivered) == cell_count - 106
+  expect is_about(play_until(edit world, now => now.second == 2), 20)
+}
+
+test "a followed grain is followed all the way to its destination" {
   set_time_limit(240s)
   var world = new_world()
   world.obey(:stroke(:follow, vec2(60, 80), vec2(60, 80)))
@@ -117,16 +138,74 @@ test "case 6: a followed grain is followed all the way to its destination" {
   expect tracker.cell() == world.delivery.destination_of(tracker.grain)
 }
 
-test "case 7: a refill calls a skip off, and its grains lie still and then set off as usual" {
-  var world = new_world()
-  world.obey(skip)
-  expect world.skip_on() > 0
-  world.obey(:refill_from(3))
-  expect world.skip_on() == 0 and not world.status().is_skipping
-  for _ in 0..100 { _ = world.advance(0.02) }
-  expect world.delivery.tray.picture() == world.exhibits[3].picture
-  expect world.status().span == Span {} and sets_off_as_usual(edit world)
+test "the steps that were skipped can be watched, at the usual pace" {
+  set_time_limit(240s)
+  var world = world_after([:set_touring(false)])
+  skip_to_end(edit world)
+  world.obey(:travel(:to(0)))
+  expect world.delivery.shown().picture() == world.exhibits[0].picture
+
+  // A delivery through the maze lasts long enough to make as many steps, after lying still for two
+  // seconds.
+  var watched = world_after([:lay_out(:maze)])
+  steps = world.status().span.present
+  usual = play_until(edit watched, now => now.status().span.present >= steps) - 2
+  expect (play_until(edit world, is_complete) - usual).abs() < 0.1
 }
+
+test "whatever the viewer has done, a skip delivers all that it can, and no grain leaves its room" {
+  set_time_limit(480s)
+  var world = new_world(), rng = random.new(each(0..4))
+  for _ in 0..8 {
+    if rng.chance(0.5) { world.obey(:travel(:skip)) }
+    for _ in 0..rng.below(10) { _ = (world.skip_on(), world.advance(0.1)) }
+    for command in any_action(edit rng) { world.obey(command) }
+  }
+
+  (before, walls, second) = (copy world.reports, copy world.walls, world.second)
+  world.obey(:travel(:to(rng.below(400))))
+  skip_to_end(edit world)
+  expect world.walls == walls and world.status().second == second
+  rooms = rooms_of(walls)
+  for grain, report in world.reports {
+    (cell, destination) = (reports.cell_in(report), world.delivery.destination_of(grain))
+    expect rooms[cell] == rooms[reports.cell_in(before[grain])]
+    expect cell == destination or rooms[cell] != rooms[destination]
+  }
+}
+
+// ## A delivery that has already ended
+
+test "a skip stops a rewind, and starts the tour's wait again if the delivery had ended" {
+  set_time_limit(120s)
+  var world = world_after([:send_to(0), :stroke(:smear, vec2(90, 60), vec2(94, 60))])
+  _ = play_until(edit world, now => now.delivery.is_finished())
+  world.obey(:stop_following)
+  _ = world.advance(5.9)
+  span = world.status().span
+  world.obey(:travel(:rewind))
+  _ = world.advance(each(F32(0), 0.5))
+  skip_to_end(edit world)
+  expect world.status().span == span and not world.status().is_rewinding
+  expect is_about(play_until(edit world, now => now.second == 1), 6)
+}
+
+test "a skip moves no grain once the picture is complete, though the tour has cleared its walls" {
+  set_time_limit(120s)
+  var world = new_world()
+  for command in [Command.send_to(0), :stroke(:smear, vec2(90, 50), vec2(94, 50))] {
+    world.obey(command)
+  }
+
+  skip_to_end(edit world)
+  _ = world.advance(0)
+  (status, whole) = (world.status(), copy world.reports)
+  expect status.layout == :open and status.span.present > 0 and not world.delivery.is_finished()
+  skip_to_end(edit world)
+  expect world.status() == status and world.reports == whole
+}
+
+// ## Calling it off
 
 test "the listed commands call a skip off, and no others" {
   set_time_limit(120s)
@@ -148,12 +227,12 @@ test "the listed commands call a skip off, and no others" {
   // These strokes change no wall.
   others: List<Command> = [
     line((5, 60), (20, 60)), :stroke(:gap, vec2(9, 9), vec2(9, 9)),
-    :stroke(:follow, vec2(9, 9), vec2(9, 9)), :stop_following, :set_touring(false), skip,
+    :stroke(:follow, vec2(9, 9), vec2(9, 9)), :stop_following, :set_touring(false), :travel(:skip),
   ]
 
   for command in callers_off + others {
     var world = new_world()
-    world.obey(skip)
+    world.obey(:travel(:skip))
     _ = world.skip_on()
     world.obey(command)
     expect world.status().is_skipping == others.has(command)
@@ -161,56 +240,25 @@ test "the listed commands call a skip off, and no others" {
   }
 }
 
-test "a skip stops a rewind, and starts the tour's wait again if the delivery had ended" {
-  set_time_limit(120s)
-  var world = world_after([:send_to(0), :stroke(:smear, vec2(90, 60), vec2(94, 60))])
-  _ = seconds_until(edit world, now => now.delivery.is_finished())
-  world.obey(:stop_following)
-  _ = world.advance(5.9)
-  span = world.status().span
-  world.obey(:travel(:rewind))
-  _ = world.advance(each(F32(0), 0.5))
-  skip_to_end(edit world)
-  expect world.status().span == span and not world.status().is_rewinding
-  expect is_about(seconds_until(edit world, now => now.second == 1), 6)
-}
-
-test "a skip moves no grain once the picture is complete, though the tour has cleared its walls" {
-  set_time_limit(120s)
+test "a refill calls a skip off, and its grains lie still and then set off as usual" {
   var world = new_world()
-  for command in [Command.send_to(0), :stroke(:smear, vec2(90, 50), vec2(94, 50))] {
-    world.obey(command)
-  }
-
-  skip_to_end(edit world)
-  _ = world.advance(0)
-  (status, whole) = (world.status(), copy world.reports)
-  expect status.layout == :open and status.span.present > 0 and not world.delivery.is_finished()
-  skip_to_end(edit world)
-  expect world.status() == status and world.reports == whole
+  world.obey(:travel(:skip))
+  expect world.skip_on() > 0
+  world.obey(:refill_from(3))
+  expect world.skip_on() == 0 and not world.status().is_skipping
+  for _ in 0..100 { _ = world.advance(0.02) }
+  expect world.delivery.tray.picture() == world.exhibits[3].picture
+  expect world.status().span == Span {} and sets_off_as_usual(edit world)
 }
 
-test "with grains walled off, a skip ends on their count, and the tour makes its longer wait" {
+test "a delivery can be watched to its end after a skip has been called off" {
   set_time_limit(240s)
-  var world = world_after(doubled_wall()), untouched = world_after(doubled_wall())
-  _ = seconds_until(edit untouched, now => now.delivery.is_finished())
-  skip_to_end(edit world)
-  expect world.status().summary == :blocked(106) and world.reports == untouched.reports
-  expect world.reports.count(reports.is_delivered) == cell_count - 106
-  expect is_about(seconds_until(edit world, now => now.second == 2), 20)
+  var world = partly_skipped_world()
+  world.obey(:travel(:stay))
+  expect 10 < play_until(edit world, is_complete) < 40
 }
 
-// A gray photo, whose level at each (x, y) is from 0 to 255.
-fn photo(level: fn(Int, Int) -> Int) -> Exhibit {
-  picture =
-    List.filled_by(cell_count, cell => u32(level(grid.column(cell), grid.row(cell))) * 0x010101)
-  Exhibit { title: "Photo", picture }
-}
-
-// It's dark at the top and light at the bottom, or the other way up.
-fn fade(is_flipped: Bool) -> Exhibit {
-  photo((_, y) => if is_flipped { 238 - 2 * y } else { 2 * y })
-}
+// ## How quick it is
 
 // A test's clock can't time the work, so this counts it. A step takes under 2 ms in a browser.
 // Unhurried, the fades take over 11,000 through the funnel, and the second pair 5,000 in the maze.
@@ -218,18 +266,11 @@ test "through each layout, a skip takes under 3,500 steps, even if every grain h
   set_time_limit(480s)
   layout = Layout.all[each(0..Layout.all.size)]
   for (first, second) in [(0, 1), (4, 2), (6, 7)] {
-    var world = world_after([:add(fade(false)), :add(fade(true)), :lay_out(layout)])
+    var world = world_after([:add(upright_fade(false)), :add(upright_fade(true)), :lay_out(layout)])
     for command in [Command.refill_from(first), :send_to(second)] { world.obey(command) }
     skip_to_end(edit world)
     expect is_complete(world) and world.status().span.present < 3500
   }
-}
-
-// That's ten seconds, at 2 ms each.
-const most_steps = 5000
-
-fn world_of(layout: Layout, first: Exhibit, second: Exhibit) -> World {
-  world_after([:add(first), :add(second), :lay_out(layout), :refill_from(6), :send_to(7)])
 }
 
 test "a skip is quick between fades that are a quarter turn apart" {
@@ -260,23 +301,6 @@ test "a skip isn't held up by two grains that are going round an eddy" {
   expect is_complete(world) and world.status().span.present < 3500
 }
 
-// A fade, stripes, rings or a sweep round a point, at any angle and about any place.
-fn any_photo(edit rng: Rng) -> Exhibit {
-  (kind, heading) = (rng.below(6), direction(F32(rng.float()) * tau))
-  middle = vec2(F32(rng.below(grid.width)), F32(rng.below(grid.height)))
-  photo((x, y) => {
-    offset: Vec2 = vec2(F32(x), F32(y)) - middle
-    level = match kind {
-      0 => offset.length()
-      1 => 128 + 127 * offset.normalize_or_zero().dot(heading)
-      2 => 128 + 127 * (offset.dot(heading) / 20).sin()
-      else => 128 + offset.dot(heading) / 2
-    }
-
-    level.to_int_clamped(0, 255)
-  })
-}
-
 test "a skip is quick with any photos, through each layout, however long they've been watched" {
   set_time_limit(480s)
   layout = Layout.all[each(0..Layout.all.size)]
@@ -292,34 +316,6 @@ test "a skip is quick with any photos, through each layout, however long they've
   }
 }
 
-test "the steps that were skipped can be watched, at the usual pace" {
-  set_time_limit(240s)
-  var world = world_after([:set_touring(false)])
-  skip_to_end(edit world)
-  world.obey(:travel(:to(0)))
-  expect world.delivery.shown().picture() == world.exhibits[0].picture
-
-  // A delivery through the maze lasts long enough to make as many steps, after lying still for two
-  // seconds.
-  var watched = world_after([:lay_out(:maze)])
-  steps = world.status().span.present
-  usual = seconds_until(edit watched, now => now.status().span.present >= steps) - 2
-  expect (seconds_until(edit world, is_complete) - usual).abs() < 0.1
-}
-
-fn partly_skipped_world() -> World {
-  var world = world_after([:set_touring(false), skip])
-  for _ in 0..50 { _ = world.skip_on() }
-  world
-}
-
-test "a delivery can be watched to its end after a skip has been called off" {
-  set_time_limit(240s)
-  var world = partly_skipped_world()
-  world.obey(:travel(:stay))
-  expect 10 < seconds_until(edit world, is_complete) < 40
-}
-
 test "a second skip is as quick, whatever has happened since the first was called off" {
   set_time_limit(240s)
   var world = partly_skipped_world()
@@ -333,36 +329,4 @@ test "a second skip is as quick, whatever has happened since the first was calle
 
   skip_to_end(edit world)
   expect is_complete(world) and world.status().span.present < 3500
-}
-
-test "whatever the viewer has done, a skip delivers all that it can, and no grain leaves its room" {
-  set_time_limit(480s)
-  var world = new_world(), rng = random.new(each(0..4))
-  for _ in 0..8 {
-    if rng.chance(0.5) { world.obey(skip) }
-    for _ in 0..rng.below(10) { _ = (world.skip_on(), world.advance(0.1)) }
-    for command in any_action(edit rng) { world.obey(command) }
-  }
-
-  (before, walls, second) = (copy world.reports, copy world.walls, world.second)
-  world.obey(:travel(:to(rng.below(400))))
-  skip_to_end(edit world)
-  expect world.walls == walls and world.status().second == second
-  rooms = rooms_of(walls)
-  for grain, report in world.reports {
-    (cell, destination) = (reports.cell_in(report), world.delivery.destination_of(grain))
-    expect rooms[cell] == rooms[reports.cell_in(before[grain])]
-    expect cell == destination or rooms[cell] != rooms[destination]
-  }
-}
-
-test "once the tour has gone through all six pictures, every grain is in the cell that it began in" {
-  set_time_limit(480s)
-  var world = new_world()
-  for second in [1, 2, 3, 4, 5, 0] {
-    _ = seconds_until(edit world, now => now.second == second)
-    skip_to_end(edit world)
-  }
-
-  expect world.reports.map(reports.cell_in) == List.filled_by(cell_count, cell => u32(cell))
 }

@@ -1,19 +1,19 @@
-// Going back in time. The numbered cases are those of the ticket that asked for it.
+// Going back in time.
 import random { Rng }
 import shading { vec2 }
 import ./commands { Command, Tool, Travel }
 import ./grid { cell_at, cell_count }
-import ./helpers { any_action, any_place, line, rooms_of, world_after }
+import ./helpers {
+  any_action, any_place, is_complete, line, new_world, play_until, rooms_of, shows_exactly,
+  world_after,
+}
 import ./history { Span }
 import ./layouts { Layout }
 import ./masonry
-import ./pictures/gallery
 import ./reports
-import ./tracker
+import ./tracker { Tracker }
 import ./walls { Walls }
 import ./world { World }
-
-fn new_world() -> World { World(gallery.paint_all()) }
 
 fn go_to(edit world: World, step: Int) { world.obey(:travel(:to(step))) }
 
@@ -25,26 +25,32 @@ fn step_on_to(edit world: World, step: Int) {
   }
 }
 
-// Plays until something is so, and returns how many seconds that took.
-fn play_until(edit world: World, is_done: fn(World) -> Bool) -> F32 {
-  for frame in 0..6000 {
-    if is_done(world) { return F32(frame) / 50 }
-    _ = world.advance(0.02)
-  }
-
-  panic("it never happened")
-}
-
 fn count(world: World) -> (Int, Int) { (world.status().span.shown, world.status().span.present) }
 
-fn shows_exactly(world: World, exhibit: Int) -> Bool {
-  world.reports.map(reports.cell_in) == List.filled_by(cell_count, cell => u32(cell))
-    and world.first == exhibit
+fn scenery(world: World) -> (Text, Text?) {
+  (
+    world.exhibits[world.status().second].title,
+    world.status().layout.map(layout => Text(layout.title)),
+  )
 }
 
-fn is_delivered(world: World) -> Bool { world.status().summary == :delivered }
+fn walled_at_300() -> World {
+  var world = world_after([])
+  step_on_to(edit world, 300)
+  world.obey(line((96, 0), (96, 120)))
+  step_on_to(edit world, 600)
+  world
+}
 
-test "case 1: steps are made by hand, taken back, and made again" {
+fn are_left(world: World) -> List<Bool> {
+  world.reports.map(report => reports.place_in(report).x < 96)
+}
+
+fn followed(world: World) -> Tracker { world.tracker else panic("no grain is followed") }
+
+// ## Stepping and looking back
+
+test "steps are made by hand, taken back, and made again" {
   var world = new_world(), seen = List<List<u32>>()
   world.obey(:travel(:back))
   expect count(world) == (0, 0) and world.status().summary is none
@@ -66,19 +72,23 @@ test "case 1: steps are made by hand, taken back, and made again" {
   expect count(world) == (4, 4)
 }
 
-fn walled_at_300() -> World {
-  var world = world_after([])
-  step_on_to(edit world, 300)
-  world.obey(line((96, 0), (96, 120)))
-  step_on_to(edit world, 600)
-  world
+test "Step forward passes over steps that move nothing, and makes none once all is delivered" {
+  set_time_limit(120s)
+  var world = world_after([:set_touring(false), :send_to(0), :travel(:forward)])
+  expect count(world) == (0, 0) and world.delivery.is_finished()
+  world.obey(:stroke(:smear, vec2(90, 60), vec2(94, 60)))
+  while not world.delivery.is_finished() {
+    (before, steps) = (copy world.reports, count(world).1)
+    world.obey(:travel(:forward))
+    made = count(world).1 - steps
+    expect made == (if world.reports == before { 0 } else { 1 })
+    expect made == 1 or world.delivery.is_finished()
+  }
+
+  expect count(world).1 > 0 and is_complete(world)
 }
 
-fn are_left(world: World) -> List<Bool> {
-  world.reports.map(report => reports.place_in(report).x < 96)
-}
-
-test "case 3: a moment has the walls that its next step kept to" {
+test "a moment has the walls that its next step kept to" {
   set_time_limit(240s)
   var world = walled_at_300()
   go_to(edit world, 299)
@@ -93,7 +103,121 @@ test "case 3: a moment has the walls that its next step kept to" {
   }
 }
 
-test "case 4: a shake takes over, and a stroke that changes nothing doesn't" {
+test "a followed grain's trail starts afresh at a jump or a step back, and grows again" {
+  set_time_limit(240s)
+  var world = new_world()
+  step_on_to(edit world, 500)
+  world.obey(:stroke(:follow, vec2(60, 80), vec2(60, 80)))
+  grain = followed(world).grain
+  target = world.delivery.destination_of(grain)
+  expect followed(world).trail == [cell_at(60, 80)]
+  go_to(edit world, 0)
+  expect followed(world).trail == [grain] and world.delivery.destination_of(grain) == target
+
+  _ = play_until(edit world, now => count(now).0 >= 490)
+  trail = followed(world).trail
+  expect trail[0] == grain and trail.size > 20
+  for k in 1..trail.size { expect world.walls.allow_swap(trail[k - 1], trail[k]) }
+  world.obey(:travel(:back))
+  expect followed(world).trail == [Int(reports.cell_in(world.reports[grain]))]
+}
+
+test "the present and the 10,000 moments before it are kept" {
+  set_time_limit(480s)
+  var world = new_world()
+  _ = play_until(edit world, now => count(now).1 > 1900)
+  while count(world).1 < 2000 { _ = world.advance(0.005) }
+  at_2000 = copy world.reports
+  while count(world).1 < 11_980 { _ = world.advance(0.1) }
+  while count(world).1 < 12_000 { _ = world.advance(0.005) }
+  go_to(edit world, 0)
+  world.obey(:travel(:back))
+  expect world.status().span == Span { oldest: 2000, shown: 2000, present: 12_000 }
+  expect world.reports == at_2000
+  world.obey(:refill_from(3))
+  expect world.status().span == Span {} and shows_exactly(world, 3)
+}
+
+test "the tour's wait stands still in the past, whatever is done there short of taking over" {
+  set_time_limit(120s)
+  var world = world_after([:send_to(0), :stroke(:smear, vec2(90, 60), vec2(94, 60))])
+  _ = play_until(edit world, now => now.delivery.is_finished())
+  world.obey(:stop_following)
+  _ = world.advance(4)
+  world.obey(:travel(:rewind))
+  for _ in 0..60 { _ = world.advance(1) }
+  for command in [Command.stop_following, line((9, 9), (9, 9)), :set_touring(true)] {
+    world.obey(command)
+  }
+
+  go_to(edit world, count(world).1)
+  expect (play_until(edit world, now => now.second == 1) - 2).abs() < 0.05
+}
+
+test "a world that's looked back on goes on just as one that isn't" {
+  set_time_limit(240s)
+  var visited = new_world(), untouched = new_world(), rng = random.new(each(0..2))
+  for _ in 0..12 {
+    for command in any_action(edit rng) {
+      visited.obey(command)
+      untouched.obey(command)
+    }
+
+    for _ in 0..25 { _ = (visited.advance(0.1), untouched.advance(0.1)) }
+    present = count(visited).1
+    for _ in 0..5 {
+      go_to(edit visited, rng.below(present + 1))
+      visited.obey(:travel(:rewind))
+      _ = visited.advance(0.5)
+      if visited.is_looking_back() {
+        visited.obey(:stroke(:follow, vec2(0, 0), any_place(edit rng)))
+      }
+    }
+
+    go_to(edit visited, present)
+    expect sight_of(visited) == sight_of(untouched) and visited.status() == untouched.status()
+  }
+}
+
+// ## Playing and rewinding
+
+test "a whole delivery is rewound and played again, in the time that it first took" {
+  set_time_limit(240s)
+  var world = world_after([:set_touring(false)])
+  first_took = play_until(edit world, is_complete) - 2
+  total = count(world).1
+  expect 1600 < total < 1800
+  for _ in 0..600 { _ = world.advance(0.1) }
+  world.obey(:travel(:forward))
+  expect count(world) == (total, total)
+
+  world.obey(:travel(:rewind))
+  rewound_in = play_until(edit world, now => count(now).0 == 0)
+  _ = world.advance(1)
+  expect count(world) == (0, total) and shows_exactly(world, 0)
+  world.obey(:travel(:stay))
+  replayed_in = play_until(edit world, is_complete)
+  expect count(world) == (total, total)
+  expect (rewound_in - first_took).abs() < 0.1 and (replayed_in - first_took).abs() < 0.1
+}
+
+test "a replay changes the walls and pictures without a wait, and carries on live at the present" {
+  set_time_limit(240s)
+  var world = new_world()
+  _ = play_until(edit world, is_complete)
+  last_of_owl = count(world).1
+  _ = play_until(edit world, now => count(now).1 >= last_of_owl + 5)
+  go_to(edit world, last_of_owl - 1)
+  expect scenery(world) == ("Owl", "Gates")
+  expect play_until(edit world, now => count(now).0 >= last_of_owl) < 0.03
+  expect scenery(world) == ("Butterfly", "Rings")
+  expect play_until(edit world, now => count(now).1 > last_of_owl + 5) < 0.6
+  expect not world.is_looking_back()
+}
+
+// ## Taking over
+
+test "a shake takes over, and a stroke that changes nothing doesn't" {
   set_time_limit(240s)
   var world = walled_at_300()
   go_to(edit world, 299)
@@ -103,20 +227,25 @@ test "case 4: a shake takes over, and a stroke that changes nothing doesn't" {
   expect count(world) == (299, 600)
   world.obey(:shake)
   expect count(world) == (299, 299) and world.walls == Walls() and world.reports == before
-  _ = play_until(edit world, is_delivered)
+  _ = play_until(edit world, is_complete)
   expect world.status().second == 1
   _ = play_until(edit world, now => now.status().second == 2)
   expect world.walls == Walls()
 }
 
-fn scenery(world: World) -> (Text, Text?) {
-  (
-    world.exhibits[world.status().second].title,
-    world.status().layout.map(layout => Text(layout.title)),
-  )
+test "a shake that was under way is forgotten by taking over" {
+  set_time_limit(120s)
+  var world = world_after([:set_touring(false), :send_to(0), :shake])
+  step_on_to(edit world, 20)
+  go_to(edit world, 1)
+  world.obey(:lay_out(:open))
+
+  // One step from home, the grains need few to get back. A shake goes on for 220.
+  _ = play_until(edit world, is_complete)
+  expect world.status().span.present < 50
 }
 
-test "case 5: the tour waits while an earlier picture is shown, and goes on from one taken over" {
+test "the tour waits while an earlier picture is shown, and goes on from one taken over" {
   set_time_limit(240s)
   var world = new_world()
   _ = play_until(edit world, now => now.second == 2 and now.status().summary is some(:streaming(_)))
@@ -129,8 +258,8 @@ test "case 5: the tour waits while an earlier picture is shown, and goes on from
   go_to(edit world, 100)
   world.obey(:shake)
   _ = play_until(edit world, now => {
-    expect is_delivered(now) or scenery(now) == ("Owl", "Gates")
-    is_delivered(now)
+    expect is_complete(now) or scenery(now) == ("Owl", "Gates")
+    is_complete(now)
   })
 
   _ = play_until(edit world, now => now.status().second != 1)
@@ -150,97 +279,6 @@ test "walls that were chosen in the dropped steps still stop the tour from chang
   expect scenery(world) == ("Owl", "Gates")
 }
 
-test "a refill in the past keeps the present's walls and second picture" {
-  var world = new_world()
-  step_on_to(edit world, 5)
-  for command in [Command.lay_out(:maze), :send_to(4), :travel(:to(2)), :refill_from(3)] {
-    world.obey(command)
-  }
-
-  expect count(world) == (0, 0) and shows_exactly(world, 3)
-  expect scenery(world) == ("Sunflower", "Maze")
-}
-
-test "a shake that was under way is forgotten by taking over" {
-  set_time_limit(120s)
-  var world = world_after([:set_touring(false), :send_to(0), :shake])
-  step_on_to(edit world, 20)
-  go_to(edit world, 1)
-  world.obey(:lay_out(:open))
-
-  // One step from home, the grains need few to get back. A shake goes on for 220.
-  _ = play_until(edit world, is_delivered)
-  expect world.status().span.present < 50
-}
-
-test "Step forward passes over steps that move nothing, and makes none once all is delivered" {
-  set_time_limit(120s)
-  var world = world_after([:set_touring(false), :send_to(0), :travel(:forward)])
-  expect count(world) == (0, 0) and world.delivery.is_finished()
-  world.obey(:stroke(:smear, vec2(90, 60), vec2(94, 60)))
-  while not world.delivery.is_finished() {
-    (before, steps) = (copy world.reports, count(world).1)
-    world.obey(:travel(:forward))
-    made = count(world).1 - steps
-    expect made == (if world.reports == before { 0 } else { 1 })
-    expect made == 1 or world.delivery.is_finished()
-  }
-
-  expect count(world).1 > 0 and is_delivered(world)
-}
-
-// ## Playing and rewinding
-
-test "case 2: a whole delivery is rewound and played again, in the time that it first took" {
-  set_time_limit(240s)
-  var world = world_after([:set_touring(false)])
-  first_took = play_until(edit world, is_delivered) - 2
-  total = count(world).1
-  expect 1600 < total < 1800
-  for _ in 0..600 { _ = world.advance(0.1) }
-  world.obey(:travel(:forward))
-  expect count(world) == (total, total)
-
-  world.obey(:travel(:rewind))
-  rewound_in = play_until(edit world, now => count(now).0 == 0)
-  _ = world.advance(1)
-  expect count(world) == (0, total) and shows_exactly(world, 0)
-  world.obey(:travel(:stay))
-  replayed_in = play_until(edit world, is_delivered)
-  expect count(world) == (total, total)
-  expect (rewound_in - first_took).abs() < 0.1 and (replayed_in - first_took).abs() < 0.1
-}
-
-test "a replay changes the walls and pictures without a wait, and carries on live at the present" {
-  set_time_limit(240s)
-  var world = new_world()
-  _ = play_until(edit world, is_delivered)
-  last_of_owl = count(world).1
-  _ = play_until(edit world, now => count(now).1 >= last_of_owl + 5)
-  go_to(edit world, last_of_owl - 1)
-  expect scenery(world) == ("Owl", "Gates")
-  expect play_until(edit world, now => count(now).0 >= last_of_owl) < 0.03
-  expect scenery(world) == ("Butterfly", "Rings")
-  expect play_until(edit world, now => count(now).1 > last_of_owl + 5) < 0.6
-  expect not world.is_looking_back()
-}
-
-test "the tour's wait stands still in the past, whatever is done there short of taking over" {
-  set_time_limit(120s)
-  var world = world_after([:send_to(0), :stroke(:smear, vec2(90, 60), vec2(94, 60))])
-  _ = play_until(edit world, now => now.delivery.is_finished())
-  world.obey(:stop_following)
-  _ = world.advance(4)
-  world.obey(:travel(:rewind))
-  for _ in 0..60 { _ = world.advance(1) }
-  for command in [Command.stop_following, line((9, 9), (9, 9)), :set_touring(true)] {
-    world.obey(command)
-  }
-
-  go_to(edit world, count(world).1)
-  expect (play_until(edit world, now => now.second == 1) - 2).abs() < 0.05
-}
-
 test "taking over or refilling during a rewind plays forward, even before it has left the present" {
   command: Command =
     each(:shake, :lay_out(:maze), :send_to(3), :refill_from(2), line((1, 1), (9, 9)))
@@ -254,44 +292,18 @@ test "taking over or refilling during a rewind plays forward, even before it has
   expect shown == present and count(world).0 > shown and not world.status().is_rewinding
 }
 
-fn followed(world: World) -> tracker.Tracker { world.tracker else panic("no grain is followed") }
-
-test "case 7: a followed grain's trail starts afresh at a jump or a step back, and grows again" {
-  set_time_limit(240s)
+test "a refill in the past keeps the present's walls and second picture" {
   var world = new_world()
-  step_on_to(edit world, 500)
-  world.obey(:stroke(:follow, vec2(60, 80), vec2(60, 80)))
-  grain = followed(world).grain
-  target = world.delivery.destination_of(grain)
-  expect followed(world).trail == [cell_at(60, 80)]
-  go_to(edit world, 0)
-  expect followed(world).trail == [grain] and world.delivery.destination_of(grain) == target
+  step_on_to(edit world, 5)
+  for command in [Command.lay_out(:maze), :send_to(4), :travel(:to(2)), :refill_from(3)] {
+    world.obey(command)
+  }
 
-  _ = play_until(edit world, now => count(now).0 >= 490)
-  trail = followed(world).trail
-  expect trail[0] == grain and trail.size > 20
-  for k in 1..trail.size { expect world.walls.allow_swap(trail[k - 1], trail[k]) }
-  world.obey(:travel(:back))
-  expect followed(world).trail == [Int(reports.cell_in(world.reports[grain]))]
+  expect count(world) == (0, 0) and shows_exactly(world, 3)
+  expect scenery(world) == ("Sunflower", "Maze")
 }
 
-// ## However long, and whatever the viewer does
-
-test "case 6: the present and the 10,000 moments before it are kept" {
-  set_time_limit(480s)
-  var world = new_world()
-  _ = play_until(edit world, now => count(now).1 > 1900)
-  while count(world).1 < 2000 { _ = world.advance(0.005) }
-  at_2000 = copy world.reports
-  while count(world).1 < 11_980 { _ = world.advance(0.1) }
-  while count(world).1 < 12_000 { _ = world.advance(0.005) }
-  go_to(edit world, 0)
-  world.obey(:travel(:back))
-  expect world.status().span == Span { oldest: 2000, shown: 2000, present: 12_000 }
-  expect world.reports == at_2000
-  world.obey(:refill_from(3))
-  expect world.status().span == Span {} and shows_exactly(world, 3)
-}
+// ## Against a plain model of the past
 
 // All that the page draws from. The plain model of the past is a list of these.
 data Sight {
@@ -338,7 +350,7 @@ fn any_travel(edit rng: Rng, present: Int) -> Travel {
   }
 }
 
-// Whether a command takes over, in the ticket's words.
+// Whether a command takes over, in README.md's words.
 fn takes_over(command: Command, walls: Walls) -> Bool {
   var changed = copy walls
   match command {
@@ -349,6 +361,20 @@ fn takes_over(command: Command, walls: Walls) -> Bool {
   }
 
   changed != walls
+}
+
+// In the past, the world has to show the model's moment. At the present, the model takes note.
+fn compare(world: World, edit moments: List<Sight>, may_step: Bool = false) {
+  sight = sight_of(world)
+  (shown, present) = count(world)
+  if may_step and present == moments.size { moments.push(sight) }
+  expect present == moments.size - 1
+  if shown == present {
+    moments[present] = sight
+  } else {
+    expect sight == moments[shown]
+    expect world.status().summary == :looking_back(sight.reports.count(reports.is_delivered))
+  }
 }
 
 test "whatever the viewer does, each moment is shown as it last stood, and all are delivered" {
@@ -400,44 +426,5 @@ test "whatever the viewer does, each moment is shown as it last stood, and all a
     destination = world.delivery.destination_of(grain)
     expect reports.cell_in(report) == destination
       or rooms[reports.cell_in(report)] != rooms[destination]
-  }
-}
-
-// In the past, the world has to show the model's moment. At the present, the model takes note.
-fn compare(world: World, edit moments: List<Sight>, may_step: Bool = false) {
-  sight = sight_of(world)
-  (shown, present) = count(world)
-  if may_step and present == moments.size { moments.push(sight) }
-  expect present == moments.size - 1
-  if shown == present {
-    moments[present] = sight
-  } else {
-    expect sight == moments[shown]
-    expect world.status().summary == :looking_back(sight.reports.count(reports.is_delivered))
-  }
-}
-
-test "a world that's looked back on goes on just as one that isn't" {
-  set_time_limit(240s)
-  var visited = new_world(), untouched = new_world(), rng = random.new(each(0..2))
-  for _ in 0..12 {
-    for command in any_action(edit rng) {
-      visited.obey(command)
-      untouched.obey(command)
-    }
-
-    for _ in 0..25 { _ = (visited.advance(0.1), untouched.advance(0.1)) }
-    present = count(visited).1
-    for _ in 0..5 {
-      go_to(edit visited, rng.below(present + 1))
-      visited.obey(:travel(:rewind))
-      _ = visited.advance(0.5)
-      if visited.is_looking_back() {
-        visited.obey(:stroke(:follow, vec2(0, 0), any_place(edit rng)))
-      }
-    }
-
-    go_to(edit visited, present)
-    expect sight_of(visited) == sight_of(untouched) and visited.status() == untouched.status()
   }
 }

@@ -1,8 +1,8 @@
 import random { Rng }
 import shading { vec2 }
 import ../grid
+import ../helpers { new_world }
 import ../masonry
-import ../pictures/gallery
 import ../reports
 import ../world { World }
 
@@ -28,26 +28,26 @@ fn crossing_count(world: World) -> Int {
 
 test "the trail of a grain that doubles back round a wall goes round it too" {
   set_time_limit(120s)
-  var world = World(gallery.paint_all())
+  var world = new_world()
   world.obey(:stroke(:follow, vec2(23.5, 2.5), vec2(23.5, 2.5)))
   for _ in 0..1000 { _ = world.advance(0.016) }
   expect crossing_count(world) == 0
 }
 
-fn any_place(edit rng: Rng) -> Vec2 {
+fn any_place_on_tray(edit rng: Rng) -> Vec2 {
   vec2(F32(rng.float() * grid.width), F32(rng.float() * grid.height))
 }
 
 test "at any pace, a trail runs unbroken from where its grain was picked, and through no wall" {
   set_time_limit(240s)
-  var world = World(gallery.paint_all()), rng = random.new(1)
+  var world = new_world(), rng = random.new(1)
   for _ in 0..300 {
-    from = any_place(edit rng)
-    world.obey(:stroke(:wall, from, from + (any_place(edit rng) - vec2(96, 60)) / 6))
+    from = any_place_on_tray(edit rng)
+    world.obey(:stroke(:wall, from, from + (any_place_on_tray(edit rng) - vec2(96, 60)) / 6))
   }
 
   for _ in 0..30 {
-    picked = grid.cell_near(any_place(edit rng))
+    picked = grid.cell_near(any_place_on_tray(edit rng))
     grain = world.delivery.grain_in(picked)
     world.obey(:stroke(:follow, grid.center(picked), grid.center(picked)))
     for _ in 0..24 {
