@@ -71,7 +71,7 @@ fn districts_of(floor: Floor) -> PerCell<District> {
 }
 
 // Points the way that a grain should set off, and is as long as its journey. If the map shows no
-// way, the grain goes straight, and so presses against whatever wall has shut it out.
+// way, the grain goes straight, and so presses against whatever has walled it off.
 pub fn Atlas.way(self, floor: Floor, from: Cell, to: Cell) -> Vec2 {
   map = @maps[@districts[to]]
   here = map[from]

@@ -12,7 +12,7 @@ test "a grain makes for the gap, though its destination is just across the wall"
   expect way.x == 0 and 150 < way.y < 170
 }
 
-test "a grain goes straight when it's nearly there, or is shut out" {
+test "a grain goes straight when it's nearly there, or is walled off" {
   floor = Floor(divider(100, []))
   atlas = atlas_of(floor)
   expect atlas.way(floor, cell_at(20, 20), cell_at(23, 18)) == vec2(3, -2)

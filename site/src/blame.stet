@@ -1,6 +1,5 @@
-// Finds the walls that are to blame when grains are walled off. A room is what chambers.stet calls
-// a chamber.
-import ./chambers { Chambers }
+// Finds the walls that are to blame when grains are walled off.
+import ./rooms { Rooms }
 import ./floor { Floor }
 import ./grid { Cell, PerCell, are_neighbors, cell_count, column, width }
 import ./tray { Tray, is_one_step }
@@ -71,7 +70,7 @@ pub fn Blame.of(tray: Tray) -> Blame {
 
   claim (any a: Cell, b: Cell { result.walls.separate(a, b) }) == (tray.walled_off_count() > 0)
 
-  rooms = Chambers.of(Floor(tray.walls)).hearts
+  rooms = Rooms.of(Floor(tray.walls)).hearts
   sizes = sizes_of(rooms)
   proof sizes_are_counts(tray.walls, rooms)
   is_shut = find_shut(tray, rooms, sizes)

@@ -3,7 +3,7 @@
 import shading { Vec2 }
 import ./atlas { Atlas }
 import ./blame { Blame }
-import ./chambers { Chambers }
+import ./rooms { Rooms }
 import ./floor { Floor, unreachable }
 import ./front { Front }
 import ./grid { Cell, PerCell, cell_count }
@@ -28,10 +28,10 @@ type Tactic = stream | set | sort | wind_up
 
 // All that has been worked out from a tray, which is thrown away whenever that's disturbed.
 data Workings {
-  // Where each grain is making for, which is its destination unless it's stranded.
+  // Where each grain is making for, which is its destination unless it's walled off.
   goals: PerCell<Cell>,
-  // How many grains were found to be stranded.
-  stranded: Int = 0,
+  // How many grains were found to be walled off.
+  walled_off: Int = 0,
   floor: Floor,
   phase: Phase = :streaming(Progress {}),
   // There's a sorter from one sorting step to the next, since any other step would spoil it.
@@ -56,9 +56,9 @@ pub unique type Delivery {
 }
   // Until the front closes some cells, only the walls are in the way.
   claim if @workings.phase is :streaming(_) { @workings.floor.matches(@tray.walls) }
-  // The stranded grains have been counted by the time that the front sets off.
-  claim @workings.stranded == @tray.walled_off_count()
-    or (@workings.stranded == 0 and @workings.phase is :streaming(_))
+  // The walled-off grains have been counted by the time that the front sets off.
+  claim @workings.walled_off == @tray.walled_off_count()
+    or (@workings.walled_off == 0 and @workings.phase is :streaming(_))
   // Only a grain that's walled off makes for a borrowed place.
   claim every grain: Grain {
     @tray.is_walled_off(grain) or @workings.goals[grain] == @tray.destinations[grain]
@@ -189,7 +189,7 @@ fn Delivery.stop_setting(edit self) {
 pub type Summary =
   | streaming(mean_distance: Int)
   | arriving(delivered: Int)
-  | blocked(stranded: Int)
+  | walled_off(grains: Int)
   | delivered
   | looking_back(delivered: Int)
 
@@ -198,7 +198,7 @@ pub spec fn Summary.is_true_of(self, tray: Tray) -> Bool {
   (self is :looking_back(_) or (self == :delivered) == is_complete) and match self {
     :arriving(delivered) | :looking_back(delivered) =>
       delivered == grid.all_cells().count(cell => tray.destination_from(cell) == cell)
-    :blocked(stranded) => stranded == tray.walled_off_count() and stranded > 0
+    :walled_off(grains) => grains == tray.walled_off_count() and grains > 0
     // The distance is the mean of the straight lines, to the nearest cell.
     :streaming(distance) => {
       tenths = grid.all_cells().sum(cell => grid.tenths_apart(cell, tray.destination_from(cell)))
@@ -213,7 +213,7 @@ export fn Delivery.summary(self) -> Summary {
 
   delivered = @tray.delivered_count()
   if delivered == cell_count { return :delivered }
-  if @workings.stranded > 0 { return :blocked(@workings.stranded) }
+  if @workings.walled_off > 0 { return :walled_off(@workings.walled_off) }
 
   // While the grains have far to go, hardly any are delivered, so the distance says more.
   if @workings.phase is :setting(_) { return :arriving(delivered) }
@@ -239,7 +239,7 @@ export fn Delivery.is_finished(self) -> Bool {
     }
   }
 
-  claim if result { @summary() is :delivered | :blocked(_) }
+  claim if result { @summary() is :delivered | :walled_off(_) }
 
   @workings.phase is :setting(front) and front.open_cells().is_empty()
 }
@@ -321,20 +321,20 @@ fn Delivery.has_stalled(edit self, distance: F32) -> Bool {
   if edit @workings.phase is :streaming(progress) { progress.has_stalled(distance) } else { false }
 }
 
-// Grains that are shut out have piled up against a wall by now. They stream on to borrowed places
+// Grains that are walled off have piled up against a wall by now. They stream on to borrowed places
 // before the picture is set.
 fn Delivery.end_streaming(edit self) {
   proved require @workings.phase is :streaming(_)
 
-  chambers = Chambers.of(@workings.floor)
-  goals = chambers.goals(@tray)
+  rooms = Rooms.of(@workings.floor)
+  goals = rooms.goals(@tray)
   @workings.phase = if goals == @workings.goals {
-    :setting(Front(chambers))
+    :setting(Front(rooms))
   } else {
     :streaming(Progress {})
   }
 
-  @workings.stranded = chambers.stranded(@tray).size
+  @workings.walled_off = rooms.walled_off(@tray).size
   @workings.goals = goals
 }
 

@@ -81,14 +81,14 @@ test "every grain is delivered, and then none moves" {
   }
 }
 
-test "grains that are shut out are delivered once a gap opens" {
+test "grains that are walled off are delivered once a gap opens" {
   set_time_limit(120s)
   var delivery = crossing(divider(12, []))
   finish(edit delivery, 4000)
 
-  // The first twelve columns' grains are shut in, and as many others are shut out.
+  // The first twelve columns' grains are walled off, and so are the grains that belong there.
   expect delivery.tray.delivered_count() == cell_count - 2 * 12 * grid.height
-  expect delivery.summary() == :blocked(2 * 12 * grid.height)
+  expect delivery.summary() == :walled_off(2 * 12 * grid.height)
 
   delivery.set_walls(divider(12, List.filled_by(20, y => grid.Row(y))))
   expect not delivery.is_finished()
@@ -97,7 +97,7 @@ test "grains that are shut out are delivered once a gap opens" {
   expect delivery.tray.delivered_count() == cell_count
 }
 
-test "among scattered walls, each grain is delivered unless it's in another chamber" {
+test "among scattered walls, each grain is delivered unless it's in another room" {
   set_time_limit(240s)
   var walls = Walls(), rng = random.new(1)
   for cell in 0..cell_count {

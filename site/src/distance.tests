@@ -38,7 +38,7 @@ test "a gap that's opened on a paused page gives the distance that the grains re
   set_time_limit(240s)
   var world = world_after([:set_touring(false), line((-1, 60), (200, 60))])
   skip_to_end(edit world)
-  expect world.status().summary is some(:blocked(_))
+  expect world.status().summary is some(:walled_off(_))
   world.obey(:stroke(:gap, vec2(20, 60), vec2(20, 60)))
   _ = world.advance(0)
   expect checked_distance(world) == 49

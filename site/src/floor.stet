@@ -133,7 +133,7 @@ pub fn Floor.grow_from(self, starts: [Cell]) -> Growth {
   Growth { outward, seeds }
 }
 
-// A flood fills a whole chamber, so two cells that are joined have both been reached, or neither
+// A flood fills a whole room, so two cells that are joined have both been reached, or neither
 // has.
 pub spec fn Floor.is_between_floods(self, distances: PerCell<F32>) -> Bool {
   every a: Cell, b: Cell {
@@ -157,7 +157,7 @@ pub fn Floor.flood(self, start: Cell, edit distances: PerCell<F32>) -> List<Cell
     before[cell] == unreachable or identical(distances[cell], before[cell])
   }
 
-  // It never leaves the start's chamber.
+  // It never leaves the start's room.
   claim every is_inside: PerCell<Bool> {
     if @encloses(is_inside) {
       every cell in result { is_inside[cell] == is_inside[start] }

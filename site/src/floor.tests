@@ -24,7 +24,7 @@ test "a flood stops at a wall that has no gap" {
   expect distances.count(distance => distance == unreachable) == cell_count / 2
 }
 
-test "closing the cell in a gap shuts it both ways" {
+test "closing the cell in a gap blocks it both ways" {
   var floor = Floor(divider(96, [50]))
   floor.close(cell_at(96, 50))
   expect floor.is_closed(cell_at(96, 50)) and not floor.is_closed(cell_at(95, 50))

@@ -1,10 +1,10 @@
 // Finishes a picture, which traffic by itself never quite does.
 //
-// A front closes in on the heart of each chamber. Each cell on it sends for its own grain, and is
+// A front closes in on the heart of each room. Each cell on it sends for its own grain, and is
 // closed once that has come, so that nothing disturbs it again. A cell only closes after all of its
 // deeper neighbors, so the open cells stay connected. The deepest of them has the first claim on
 // each step, so its grain always gets nearer. That's why the work ends, whatever the walls.
-import ./chambers { Chambers }
+import ./rooms { Rooms }
 import ./floor { Floor }
 import ./grid { Cell, PerCell, cell_count }
 import ./plan { Plan }
@@ -21,11 +21,11 @@ pub type Front {
   last_searched: PerCell<Size> = List.filled(cell_count, 0),
 }
 
-pub fn Front.new(take chambers: Chambers) -> Front {
+pub fn Front.new(take rooms: Rooms) -> Front {
   claim every cell: Cell { result.open_cells().has(cell) }
 
-  open = List.filled_by(cell_count, cell => Cell(cell)).sorted_by(cell => -chambers.depths[cell])
-  Front { open, depths: chambers.depths }
+  open = List.filled_by(cell_count, cell => Cell(cell)).sorted_by(cell => -rooms.depths[cell])
+  Front { open, depths: rooms.depths }
 }
 
 pub fn Front.open_cells(self) -> [Cell] { @open }

@@ -14,7 +14,7 @@ pub view Headline(status: Status) {
       {shelf.exhibits[status.second].title}
     </h2>
     <div class="sentence" data-longest={describe(:looking_back(cell_count))}>
-      <p id="summary" class.warning={status.summary is some(:blocked(_))}>
+      <p id="summary" class.warning={status.summary is some(:walled_off(_))}>
         {describe(status.summary)}
       </p>
     </div>
@@ -27,7 +27,7 @@ fn describe(summary: Summary?) -> Text {
     :streaming(distance) =>
       "On their way, with {distance.with_noun("cell", "cells")} to go on average"
     :arriving(delivered) => "{delivered.with_commas()} of {cell_count.with_commas()} delivered"
-    :blocked(stranded) => "{stranded.with_commas()} grains are walled off. Open a gap!"
+    :walled_off(grains) => "{grains.with_commas()} grains are walled off. Open a gap!"
     :delivered => "Every pixel delivered"
     :looking_back(delivered) => "Looking back, with {describe(:arriving(delivered))}"
   }
@@ -35,4 +35,4 @@ fn describe(summary: Summary?) -> Text {
 
 expect describe(:arriving(1234)) == "1,234 of 23,040 delivered"
 expect describe(:looking_back(1234)) == "Looking back, with 1,234 of 23,040 delivered"
-expect describe(:blocked(2880)) == "2,880 grains are walled off. Open a gap!"
+expect describe(:walled_off(2880)) == "2,880 grains are walled off. Open a gap!"

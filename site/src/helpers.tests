@@ -21,7 +21,7 @@ pub fn divider(x: Column, gaps: [Row]) -> Walls {
   walls
 }
 
-// A plain model of the chambers, which shares no code with them. Each cell gets the number of the
+// A plain model of the rooms, which shares no code with them. Each cell gets the number of the
 // first cell that it has a way to.
 pub fn rooms_of(walls: Walls) -> PerCell<Cell> {
   var rooms = List.filled_by(cell_count, cell => Cell(cell))
@@ -41,7 +41,7 @@ pub fn rooms_of(walls: Walls) -> PerCell<Cell> {
   rooms
 }
 
-pub fn chamber_count(walls: Walls) -> Int { Set.of(rooms_of(walls)).size }
+pub fn room_count(walls: Walls) -> Int { Set.of(rooms_of(walls)).size }
 
 // ## Commands
 
@@ -49,7 +49,7 @@ pub fn line(from: (F32, F32), to: (F32, F32)) -> Command {
   :stroke(:wall, vec2(from.0, from.1), vec2(to.0, to.1))
 }
 
-// One slanting wall that's gone over twice, which shuts in some cells that it hides.
+// One slanting wall that's gone over twice, which hides some tiny rooms.
 pub fn doubled_wall() -> List<Command> { [line((40, 30), (150, 90)), line((40, 31), (150, 89))] }
 
 // The four sides of a box, from one corner to the opposite one.
@@ -154,7 +154,7 @@ pub fn checked_frame(edit world: World, rooms: [Cell]) -> Int {
   expect leaked == 0
   summary = world.status().summary else return walled_off
   expect (summary == :delivered) == (delivered == cell_count)
-  if summary is :blocked(count) { expect count == walled_off }
+  if summary is :walled_off(count) { expect count == walled_off }
   if summary is :arriving(count) { expect count == delivered }
   walled_off
 }
@@ -166,7 +166,8 @@ pub fn finish(edit world: World, most_seconds: Int) -> Int {
     walled_off = checked_frame(edit world, rooms)
     if not world.delivery.is_finished() { continue }
     expect world.delivery.tray.delivered_count() == cell_count - walled_off
-    expect world.status().summary == if walled_off == 0 { :delivered } else { :blocked(walled_off) }
+    expect world.status().summary
+      == if walled_off == 0 { :delivered } else { :walled_off(walled_off) }
     return walled_off
   }
 

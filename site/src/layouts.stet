@@ -1,4 +1,4 @@
-// Ready-made walls. None of them shuts any grain out.
+// Ready-made walls. None of them walls any grain off.
 import math { tau }
 import shading { Vec2, direction, vec2 }
 import ./grid

@@ -1,8 +1,8 @@
-import ./helpers { chamber_count }
+import ./helpers { room_count }
 
 test "each layout leaves the tray in one piece" {
   for layout in Layout.all {
-    expect chamber_count(layout.walls()) == 1
+    expect room_count(layout.walls()) == 1
     expect (layout.walls() == Walls()) == (layout == :open)
   }
 }

@@ -1,6 +1,6 @@
 import math
 import random
-import ./helpers { chamber_count, divider }
+import ./helpers { room_count, divider }
 
 test "an upright stroke builds a wall between two columns" {
   var walls = Walls()
@@ -20,7 +20,7 @@ test "a stroke from the top to the bottom leaks nowhere, whatever its slant" {
   bend = vec2(each(2, 96, 190), each(1, 60))
   build(edit walls, vec2(each(5, 100), 0), bend)
   build(edit walls, bend, vec2(150, height))
-  expect chamber_count(walls) >= 2
+  expect room_count(walls) >= 2
 }
 
 test "a stroke along the rim builds nothing" {
@@ -136,7 +136,7 @@ test "a stroke right across the tray leaks nowhere, however far off its ends are
   reach = shading.direction(F32(degrees) * math.tau / 360) * 300
   var walls = Walls()
   build(edit walls, middle - reach, middle + reach)
-  expect chamber_count(walls) == 2
+  expect room_count(walls) == 2
 }
 
 test "any stroke adds the same wall to those that stand, and removes none" (

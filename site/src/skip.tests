@@ -123,7 +123,7 @@ test "with grains walled off, a skip ends on their count, and the tour makes its
   var world = world_after(doubled_wall()), untouched = world_after(doubled_wall())
   _ = play_until(edit untouched, now => now.delivery.is_finished())
   skip_to_end(edit world)
-  expect world.status().summary == :blocked(106) and world.reports == untouched.reports
+  expect world.status().summary == :walled_off(106) and world.reports == untouched.reports
   expect world.reports.count(reports.is_delivered) == cell_count - 106
   expect is_about(play_until(edit world, now => now.second == 2), 20)
 }

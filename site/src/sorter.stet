@@ -3,7 +3,7 @@
 // It halves the floor, gets each grain into the half that has its destination, and then does the
 // same within each half, until the parts are single cells. Streams stall when neighbors all want to
 // go the same way, but this takes about as long whatever the pictures are.
-import ./chambers { Chambers }
+import ./rooms { Rooms }
 import ./exchange { Exchange }
 import ./floor { Floor }
 import ./grid { Cell, PerCell, cell_count, cells_where }
@@ -16,7 +16,7 @@ pub type Sorter { seeds: PerCell<Cell>, exchange: Exchange }
 
 // It never finishes if a grain is walled off.
 pub fn Sorter.new(floor: Floor, tray: Tray) -> Sorter {
-  halving(Chambers.of(floor).hearts, floor, tray)
+  halving(Rooms.of(floor).hearts, floor, tray)
 }
 
 pub fn Sorter.plan(edit self, floor: Floor, tray: Tray, edit plan: Plan) {

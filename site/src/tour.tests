@@ -95,7 +95,7 @@ test "with the tour off, a delivery that's held up stays as it is" {
   var world = world_after(doubled_wall() + [Command.set_touring(false)])
   expect finish(edit world, 60) == 106
   run_for(edit world, 120)
-  expect world.status().summary == :blocked(106) and world.exhibits[world.second].title == "Owl"
+  expect world.status().summary == :walled_off(106) and world.exhibits[world.second].title == "Owl"
 }
 
 test "however a delivery ends, the tour goes on when it has been left alone for its wait" {

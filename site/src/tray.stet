@@ -103,7 +103,7 @@ pub spec fn Tray.is_walled_off(self, grain: Grain) -> Bool {
 
 pub spec fn Tray.walled_off_count(self) -> Int { @grains.count(grain => @is_walled_off(grain)) }
 
-// A step can't free a grain, or shut one out.
+// A step can't free a grain, or wall one off.
 pub proof fn stay_walled_off(before: Tray, after: Tray) {
   require before.walls == after.walls, before.destinations == after.destinations
   require is_one_step(before.grains, after.grains, before.walls),

@@ -11,7 +11,7 @@ fn drag_box(tab: BrowserTab, a: (F64, F64), b: (F64, F64)) {
   tab.pointer_up()
 }
 
-test "a wall that shuts grains off is marked at once, and stays so, while the others are plain" {
+test "a shut room's wall is marked at once, and stays so, while the others are plain" {
   set_time_limit(240s)
   tab = open_with_gpu()
   tab.click("No walls")

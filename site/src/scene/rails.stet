@@ -1,4 +1,4 @@
-// How the walls look: ivory rails that stand a little above the grains. Those that shut grains off
+// How the walls look: ivory rails that stand a little above the grains. Those that are marked
 // are thicker, and in the warning color.
 import gpu
 import graphics { RenderPass }
