@@ -9,7 +9,7 @@ import widgets/tooltips { Tooltips }
 import ./controls
 import ./headline { Headline }
 import ./keys
-import ./scene/marks
+import ./scene/outlines
 import ./scene/scene { Scene }
 import ./shelf
 import ./sidebar { Sidebar }
@@ -81,7 +81,7 @@ fn animate(edit world: World, canvas: HTMLCanvasElement) {
     if @status.is_rewinding and @status.span.shown == @status.span.oldest { controls.pause() }
     scene.follow(world, steps + F32(replace(edit skipped_steps, 0)), seconds, controls.is_paused)
     graphics.resize_to_display(canvas)
-    brush = controls.pointer.map(center => marks.brush_of(controls.tool, center)) else []
+    brush = controls.pointer.map(center => outlines.brush_of(controls.tool, center)) else []
     scene.draw(canvas, brush, controls.shows_currents)
   }
 }

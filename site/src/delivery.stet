@@ -2,15 +2,15 @@
 // heavy work, so the page runs it as Wasm, which is why its methods are marked `export`.
 import shading { Vec2 }
 import ./atlas { Atlas }
-import ./blame { Blame }
-import ./rooms { Rooms }
 import ./floor { Floor, unreachable }
 import ./front { Front }
 import ./grid { Cell, PerCell, cell_count }
 import ./history { History, Note, Span }
+import ./marks { Marks }
 import ./matching
 import ./plan { Plan }
 import ./reports { Report, reports_from }
+import ./rooms { Rooms }
 import ./smear { Smear }
 import ./sorter { Sorter }
 import ./traffic { Traffic }
@@ -103,7 +103,7 @@ export fn Delivery.earlier_reports(self, steps: Size) -> PerCell<Report> {
 }
 
 export fn Delivery.walls(self) -> Walls { @shown().walls }
-export fn Delivery.blame(self) -> Blame { Blame.of(@shown()) }
+export fn Delivery.marks(self) -> Marks { Marks.of(@shown()) }
 export fn Delivery.delivered_count(self) -> Int { @shown().delivered_count() }
 
 export fn Delivery.grain_in(self, cell: Cell) -> Grain { @shown().grains[cell] }
@@ -130,7 +130,7 @@ export fn Delivery.show(edit self, step: Size) -> Bool {
   spec before = (old self).shown()
   claim @has_present_of(old self) and @span().shown == step
   claim result
-    or (@shown().walls == before.walls and blame.shut_cells(@shown()) == blame.shut_cells(before))
+    or (@shown().walls == before.walls and marks.shut_cells(@shown()) == marks.shut_cells(before))
 
   @history.show(step, @tray)
 }
@@ -251,7 +251,7 @@ export fn Delivery.step(edit self, note: Note = Note {}, is_hurried: Bool = fals
   claim (@tray.colors, @tray.walls) == old (@tray.colors, @tray.walls)
   claim @tray.destinations == old @tray.destinations
   claim is_one_step(old @tray.grains, @tray.grains, @tray.walls)
-  claim blame.shut_cells(@tray) == blame.shut_cells(old @tray)
+  claim marks.shut_cells(@tray) == marks.shut_cells(old @tray)
   claim @history.past is none
   claim if @tray.grains == old @tray.grains {
     identical(@history, old @history)
@@ -264,7 +264,7 @@ export fn Delivery.step(edit self, note: Note = Note {}, is_hurried: Bool = fals
   grains = copy @tray.grains
   @tray.step(plan)
   proof tray.stay_walled_off(before, @tray)
-  proof blame.stay_shut(before, @tray)
+  proof marks.stay_shut(before, @tray)
   if @tray.grains != grains { @history.add(grains, @tray, note, proof_only(before)) }
   @smear.tick()
 }

@@ -172,14 +172,14 @@ pub fn Floor.flood(self, start: Cell, edit distances: PerCell<F32>) -> List<Cell
     invariant @spreads(reached)
       and @has_gone_on_from(reached, done)
       and only_fills(reached, before, distances)
-    invariant if done == 0 { reached.size == 1 } else { are_marked(reached, distances, done) }
+    invariant if done == 0 { reached.size == 1 } else { are_measured(reached, distances, done) }
 
     proof pigeonhole_in_range(reached, cell => cell, 0, cell_count)
     cell = reached[done]
     across = min(distances[@next(cell, left)], distances[@next(cell, right)])
     along = min(distances[@next(cell, up)], distances[@next(cell, down)])
     proof if done > 0 {
-      has_marked_neighbor(self, reached, done, before, distances, across, along)
+      has_measured_neighbor(self, reached, done, before, distances, across, along)
     }
 
     distances[cell] = if done == 0 { 0 } else { arrival(across, along) }
@@ -188,7 +188,7 @@ pub fn Floor.flood(self, start: Cell, edit distances: PerCell<F32>) -> List<Cell
       invariant @spreads(reached)
         and @has_gone_on_from(reached, done)
         and only_fills(reached, before, distances)
-      invariant are_marked(reached, distances, done + 1)
+      invariant are_measured(reached, distances, done + 1)
       invariant every passed in 0..side { reached.has(@next(cell, passed)) }
 
       proof are_not_unreachable(reached, distances, done + 1)

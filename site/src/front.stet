@@ -4,10 +4,10 @@
 // closed once that has come, so that nothing disturbs it again. A cell only closes after all of its
 // deeper neighbors, so the open cells stay connected. The deepest of them has the first claim on
 // each step, so its grain always gets nearer. That's why the work ends, whatever the walls.
-import ./rooms { Rooms }
 import ./floor { Floor }
 import ./grid { Cell, PerCell, cell_count }
 import ./plan { Plan }
+import ./rooms { Rooms }
 
 // Only the deepest cell searches more cells than this for its grain, which bounds a step's work.
 const short_search = 2000

@@ -2,8 +2,8 @@
 //
 // A moment keeps the swaps of the step that came next, and not its grains. They're found by undoing
 // steps from the present, or from one of the few moments that do keep them.
-import ./blame { shut_cells }
 import ./grid { Cell, PerCell }
+import ./marks { shut_cells }
 import ./sides { Sides }
 import ./tour { WallChooser }
 import ./tray { Grain, Tray, is_one_step }
@@ -251,7 +251,7 @@ pub fn History.show(edit self, step: Size, present: Tray) -> ignorable Bool {
   proof if is_alike {
     earlier = min(step, @span().shown)
     leads_on(self, present, earlier)
-    blame.stay_shut(@true_tray(earlier, present), @true_tray(earlier + 1, present))
+    marks.stay_shut(@true_tray(earlier, present), @true_tray(earlier + 1, present))
   }
 
   @past = past

@@ -3,11 +3,11 @@
 // It halves the floor, gets each grain into the half that has its destination, and then does the
 // same within each half, until the parts are single cells. Streams stall when neighbors all want to
 // go the same way, but this takes about as long whatever the pictures are.
-import ./rooms { Rooms }
 import ./exchange { Exchange }
 import ./floor { Floor }
 import ./grid { Cell, PerCell, cell_count, cells_where }
 import ./plan { Plan }
+import ./rooms { Rooms }
 import ./tray { Tray }
 
 // Each half is known by the cell that it was grown from, which is its seed. A sorter is only good

@@ -94,7 +94,7 @@ test "a moment has the walls that its next step kept to" {
   go_to(edit world, 299)
   expect world.walls == Walls() and world.status().layout == :open
   go_to(edit world, 300)
-  expect masonry.pieces(world.walls).size == 120 and world.delivery.blame().walls == world.walls
+  expect masonry.pieces(world.walls).size == 120 and world.delivery.marks().walls == world.walls
   expect world.status().layout is none
   left = are_left(world)
   for step in 301..=600 {

@@ -1,12 +1,12 @@
 // What the viewer watches and changes: the pictures in play, the walls, and how fast steps come.
 // This file has the state and what always holds of it. Each job has a part of its own, in world/.
 import shading { mix, smoothstep }
-import ./blame { shut_cells }
 import ./commands { Command, Tool, Travel }
 import ./delivery { Delivery, Summary }
 import ./grid { Cell, PerCell }
 import ./history { History, Note, Span }
 import ./layouts { Catalog, Layout }
+import ./marks { shut_cells }
 import ./masonry
 import ./matching { are_in_rank, keep_contrast }
 import ./pictures/gallery { Exhibit }

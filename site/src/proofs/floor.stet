@@ -38,17 +38,17 @@ proof fn leaves_room(done: Int, nearer: F32, next: F32) {
 }
 
 proof fn are_not_unreachable(reached: [Cell], distances: PerCell<F32>, done: Int) {
-  require 0 <= done <= cell_count + 1, are_marked(reached, distances, done)
+  require 0 <= done <= cell_count + 1, are_measured(reached, distances, done)
   claim every cell in reached { 0 <= distances[cell] < unreachable }
 }
 
-spec fn are_marked(reached: [Cell], distances: PerCell<F32>, done: Int) -> Bool {
+spec fn are_measured(reached: [Cell], distances: PerCell<F32>, done: Int) -> Bool {
   every cell in reached {
     0 <= distances[cell] and F64(distances[cell]) <= farthest(done)
   }
 }
 
-proof fn has_marked_neighbor(
+proof fn has_measured_neighbor(
   floor: Floor,
   reached: [Cell],
   done: Int,
@@ -60,7 +60,7 @@ proof fn has_marked_neighbor(
   require 0 < done < reached.size <= cell_count,
     floor.spreads(reached),
     floor.is_between_floods(before)
-  require only_fills(reached, before, distances), are_marked(reached, distances, done)
+  require only_fills(reached, before, distances), are_measured(reached, distances, done)
   require identical(
     across,
     min(distances[floor.next(reached[done], left)], distances[floor.next(reached[done], right)]),

@@ -3,8 +3,8 @@
 import gpu
 import graphics { RenderPass }
 import shading { Quad, Rgb, Vec2, rgb, smoothstep, srgb, vec2 }
-import ../blame { Blame }
 import ../grid { Cell }
+import ../marks { Marks }
 import ../masonry { Post, distance_to_line }
 import ../walls { Walls }
 
@@ -23,17 +23,17 @@ data Rail { from: Vec2, to: Vec2 }
 
 pub type Rails { plain: gpu.Buffer<Rail>, marked: gpu.Buffer<Rail>, spots: gpu.Buffer<Rail> }
 
-pub fn Rails.new(walls: Walls, blame: Blame) -> Rails {
+pub fn Rails.new(walls: Walls, marks: Marks) -> Rails {
   pieces = masonry.pieces(walls)
   var plain = List<Rail>(), marked = List<Rail>()
   for k, rail in smoothed(pieces) {
-    if masonry.has_piece(blame.walls, pieces[k]) { marked.push(rail) } else { plain.push(rail) }
+    if masonry.has_piece(marks.walls, pieces[k]) { marked.push(rail) } else { plain.push(rail) }
   }
 
   Rails {
     plain: gpu.Buffer.of(plain),
     marked: gpu.Buffer.of(marked),
-    spots: gpu.Buffer.of(blame.small_rooms.map(spot_on)),
+    spots: gpu.Buffer.of(marks.small_rooms.map(spot_on)),
   }
 }
 

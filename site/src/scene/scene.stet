@@ -5,7 +5,7 @@ import shading { Camera2d, Vec2, gray, vec2 }
 import ../grid
 import ../world { World }
 import ./beads { Beads, wake_steps }
-import ./marks { Mark, draw_marks, marks_of }
+import ./outlines { Outline, draw_outlines, outlines_of }
 import ./rails { Rails }
 
 const camera = Camera2d { top_left: Vec2.zero(), size: vec2(grid.width, grid.height) }
@@ -18,7 +18,7 @@ pub type Scene {
   skip_turns: Size,
   rails: Rails,
   walls_edition: Size,
-  tracking: List<Mark> = [],
+  tracking: List<Outline> = [],
 }
 
 pub fn Scene.new(world: World) -> Scene {
@@ -27,7 +27,7 @@ pub fn Scene.new(world: World) -> Scene {
     filling: world.filling,
     jumps: world.jumps,
     skip_turns: world.skip_turns,
-    rails: Rails(world.walls, world.delivery.blame()),
+    rails: Rails(world.walls, world.delivery.marks()),
     walls_edition: world.walls_edition,
   }
 }
@@ -36,7 +36,7 @@ pub fn Scene.new(world: World) -> Scene {
 pub fn Scene.follow(edit self, world: World, steps: F32, seconds: F32, is_paused: Bool) {
   if @filling != world.filling { self = Scene(world) }
   if @walls_edition != world.walls_edition {
-    (@rails, @walls_edition) = (Rails(world.walls, world.delivery.blame()), world.walls_edition)
+    (@rails, @walls_edition) = (Rails(world.walls, world.delivery.marks()), world.walls_edition)
   }
 
   // Beads only glide while steps are being played. A past that's paused is shown exactly.
@@ -52,20 +52,20 @@ pub fn Scene.follow(edit self, world: World, steps: F32, seconds: F32, is_paused
   if replace(edit @skip_turns, world.skip_turns) != world.skip_turns { @beads.land(world.reports) }
 
   @tracking = if world.tracker is some(tracker) {
-    marks_of(tracker, grid.center(world.delivery.destination_of(tracker.grain)))
+    outlines_of(tracker, grid.center(world.delivery.destination_of(tracker.grain)))
   } else {
     []
   }
 }
 
-pub fn Scene.draw(self, canvas: HTMLCanvasElement, brush: [Mark], shows_currents: Bool) {
+pub fn Scene.draw(self, canvas: HTMLCanvasElement, brush: [Outline], shows_currents: Bool) {
   frame = Frame(canvas)
   pixel_size = camera.size.y / F32(frame.height)
   frame.render_to_screen(gray(0.01), (edit pass) => {
     pass.camera = camera
     @beads.draw(edit pass, pixel_size, shows_currents)
     @rails.draw(edit pass, pixel_size)
-    draw_marks(edit pass, @tracking, pixel_size)
-    draw_marks(edit pass, brush, pixel_size)
+    draw_outlines(edit pass, @tracking, pixel_size)
+    draw_outlines(edit pass, brush, pixel_size)
   })
 }

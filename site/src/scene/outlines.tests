@@ -12,9 +12,9 @@ fn straddle(a: Vec2, b: Vec2, from: Vec2, to: Vec2) -> Bool {
   (a - from).dot(across) * (b - from).dot(across) <= 0
 }
 
-fn trail_lines(world: World) -> List<Mark> {
+fn trail_lines(world: World) -> List<Outline> {
   tracker = world.tracker else panic("no grain is being followed")
-  marks_of(tracker, Vec2.zero()).filter(mark => mark.radius == 0)
+  outlines_of(tracker, Vec2.zero()).filter(outline => outline.radius == 0)
 }
 
 // How often the followed grain's trail, as it's drawn, meets a piece of wall.

@@ -1,18 +1,19 @@
-// Finds the walls that are to blame when grains are walled off.
-import ./rooms { Rooms }
+// Finds the walls to mark when grains are walled off, so that the viewer can see where to open a
+// gap.
 import ./floor { Floor }
 import ./grid { Cell, PerCell, are_neighbors, cell_count, column, width }
+import ./rooms { Rooms }
 import ./tray { Tray, is_one_step }
 import ./walls { Walls }
 
-part proofs/blame
+part proofs/marks
 
 // A room with more cells than this is at least five cells across, so its walls are easy to find.
 const small_room_cells = 16
 
 // `walls` has just the pieces that are marked. `small_rooms` has each cell of each shut room
 // that's too small to be found by its walls alone.
-pub data Blame { walls: Walls, small_rooms: List<Cell> }
+pub data Marks { walls: Walls, small_rooms: List<Cell> }
 
 // The number of cells in the room that this one is in.
 spec fn room_size(walls: Walls, cell: Cell) -> Int {
@@ -49,7 +50,7 @@ pub spec fn shut_cells(tray: Tray) -> List<Bool> {
   grid.all_cells().map(cell => is_in_shut_room(tray, cell))
 }
 
-pub fn Blame.of(tray: Tray) -> Blame {
+pub fn Marks.of(tray: Tray) -> Marks {
   // A piece is marked just when it's between a shut room and another room.
   claim every a: Cell, b: Cell {
     result.walls.separate(a, b)
@@ -74,8 +75,8 @@ pub fn Blame.of(tray: Tray) -> Blame {
   sizes = sizes_of(rooms)
   proof sizes_are_counts(tray.walls, rooms)
   is_shut = find_shut(tray, rooms, sizes)
-  proof blames_just_when_walled_off(tray, rooms)
-  Blame {
+  proof marks_just_when_walled_off(tray, rooms)
+  Marks {
     walls: walls_round(is_shut, rooms),
     small_rooms: List
       .filled_by(cell_count, cell => Cell(cell))
@@ -143,21 +144,21 @@ fn first_largest(rooms: PerCell<Cell>, is_holding: PerCell<Bool>, sizes: PerCell
 // The pieces that stand between a shut room and another room.
 fn walls_round(is_shut: PerCell<Bool>, rooms: PerCell<Cell>) -> Walls {
   claim every a: Cell, b: Cell {
-    result.separate(a, b) == (are_neighbors(a, b) and is_blamed(a, b, is_shut, rooms))
+    result.separate(a, b) == (are_neighbors(a, b) and is_marked(a, b, is_shut, rooms))
   }
 
   Walls {
     right_of: List.filled_by(
       cell_count,
-      cell => column(cell) < width - 1 and is_blamed(cell, cell + 1, is_shut, rooms),
+      cell => column(cell) < width - 1 and is_marked(cell, cell + 1, is_shut, rooms),
     ),
     below: List.filled_by(
       cell_count,
-      cell => cell + width < cell_count and is_blamed(cell, cell + width, is_shut, rooms),
+      cell => cell + width < cell_count and is_marked(cell, cell + width, is_shut, rooms),
     ),
   }
 }
 
-fn is_blamed(a: Cell, b: Cell, is_shut: PerCell<Bool>, rooms: PerCell<Cell>) -> Bool {
+fn is_marked(a: Cell, b: Cell, is_shut: PerCell<Bool>, rooms: PerCell<Cell>) -> Bool {
   rooms[a] != rooms[b] and (is_shut[a] or is_shut[b])
 }

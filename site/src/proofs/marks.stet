@@ -1,5 +1,5 @@
 // Why the marks follow the rule, why there's always one to show, and why no step changes them.
-part of blame
+part of marks
 
 spec fn are_rooms(rooms: PerCell<Cell>, walls: Walls) -> Bool {
   every a: Cell, b: Cell { (rooms[a] != rooms[b]) == walls.cut_off(a, b) }
@@ -82,14 +82,14 @@ proof fn has_no_edge(rooms: PerCell<Cell>, room: Cell, cell: Cell) {
   }
 }
 
-spec fn has_blame(tray: Tray, rooms: PerCell<Cell>) -> Bool {
+spec fn has_mark(tray: Tray, rooms: PerCell<Cell>) -> Bool {
   any a: Cell, b: Cell {
     are_neighbors(a, b) and rooms[a] != rooms[b] and is_in_shut_room(tray, a)
   }
 }
 
 // Of two rooms that hold walled-off grains, one outranks the other, which is then shut.
-proof fn blames_one_of_two(tray: Tray, rooms: PerCell<Cell>, shut: Cell, rival: Cell) {
+proof fn marks_one_of_two(tray: Tray, rooms: PerCell<Cell>, shut: Cell, rival: Cell) {
   require are_rooms(rooms, tray.walls), rooms[shut] != rooms[rival]
   require holds_walled_off(tray, shut), holds_walled_off(tray, rival)
   claim any cell: Cell {
@@ -105,20 +105,20 @@ proof fn blames_one_of_two(tray: Tray, rooms: PerCell<Cell>, shut: Cell, rival: 
   prove outranks(tray.walls, first, second) or outranks(tray.walls, second, first)
 }
 
-proof fn blames_for(tray: Tray, rooms: PerCell<Cell>, outsider: Cell) {
+proof fn marks_for(tray: Tray, rooms: PerCell<Cell>, outsider: Cell) {
   require are_rooms(rooms, tray.walls), rooms[outsider] != rooms[tray.destination_from(outsider)]
-  claim has_blame(tray, rooms)
+  claim has_mark(tray, rooms)
 
   home = tray.destination_from(outsider)
   has_one_too_many(tray, rooms, outsider)
-  blames_one_of_two(tray, rooms, outsider, home)
+  marks_one_of_two(tray, rooms, outsider, home)
   prove every a: Cell, b: Cell {
     if rooms[a] == rooms[b] { is_in_shut_room(tray, a) == is_in_shut_room(tray, b) }
   } by {
     if rooms[a] == rooms[b] { share_a_room(tray, rooms, a, b) }
   }
 
-  if not has_blame(tray, rooms) {
+  if not has_mark(tray, rooms) {
     room = if is_in_shut_room(tray, home) { rooms[home] } else { rooms[outsider] }
     has_no_edge(rooms, room, home)
     has_no_edge(rooms, room, outsider)
@@ -136,18 +136,18 @@ proof fn share_a_room(tray: Tray, rooms: PerCell<Cell>, a: Cell, b: Cell) {
   }
 }
 
-proof fn blames_just_when_walled_off(tray: Tray, rooms: PerCell<Cell>) {
+proof fn marks_just_when_walled_off(tray: Tray, rooms: PerCell<Cell>) {
   require are_rooms(rooms, tray.walls)
-  claim has_blame(tray, rooms) == (tray.walled_off_count() > 0)
+  claim has_mark(tray, rooms) == (tray.walled_off_count() > 0)
 
   prove every cell: Cell {
     tray.is_walled_off(tray.grains[cell]) == (rooms[cell] != rooms[tray.destination_from(cell)])
   }
 
   prove every cell: Cell {
-    if rooms[cell] != rooms[tray.destination_from(cell)] { has_blame(tray, rooms) }
+    if rooms[cell] != rooms[tray.destination_from(cell)] { has_mark(tray, rooms) }
   } by {
-    blames_for(tray, rooms, cell)
+    marks_for(tray, rooms, cell)
   }
 
   prove every cell: Cell {
