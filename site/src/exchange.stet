@@ -4,7 +4,7 @@
 // own. Each link owes a number of far-bound grains, and pays one whenever it can swap one forward
 // for a near-bound grain. The debts lead from the far-bound grains that are in a near half to the
 // cells that they should fill, so somewhere along them there's always a swap to make.
-import ./floor { Floor, Side, down, left, right, up }
+import ./floor { Floor, Side, down, left, opposite, right, up }
 import ./grid { Cell, PerCell, cell_count, cells_where }
 import ./plan { Plan }
 
@@ -43,9 +43,9 @@ pub fn Exchange.new(
 ) -> Exchange {
   surplus = List.filled_by(cell_count, cell => one_if(is_far_bound[cell]) - one_if(is_far[cell]))
   squares = cells_where(cell => {
-    opposite = cell + grid.width + 1
-    parts.next(parts.next(cell, right), down) == opposite
-      and parts.next(parts.next(cell, down), right) == opposite
+    diagonal = cell + grid.width + 1
+    parts.next(parts.next(cell, right), down) == diagonal
+      and parts.next(parts.next(cell, down), right) == diagonal
   })
 
   misplaced = surplus.count(extra => extra > 0)
@@ -101,7 +101,7 @@ fn Exchange.debt(self, cell: Cell, side: Side) -> i32 { @debts[4 * cell + side] 
 
 fn Exchange.add_debt(edit self, cell: Cell, side: Side, amount: i32) {
   @debts[4 * cell + side] += amount
-  @debts[4 * @parts.next(cell, side) + (side + 2) % 4] -= amount
+  @debts[4 * @parts.next(cell, side) + opposite(side)] -= amount
 }
 
 // Passes each surplus toward the nearest cell that's short, for as far as the links have room.

@@ -11,13 +11,15 @@ pub const down: Side = 1
 pub const left: Side = 2
 pub const up: Side = 3
 
+pub fn opposite(side: Side) -> Side { (side + 2) % 4 }
+
 // The distance to a cell that there's no way to.
 pub const unreachable: F32 = 1e9
 
 // A cell has a link for each of its sides. One that's blocked leads back to the cell itself.
 pub type Floor { links: List<u16> } where links.size == 4 * cell_count
   claim every link in @links { link < cell_count }
-  // Each link has another that leads back.
+  // Each link has another that leads back. This doesn't call `opposite`, so that it checks it.
   claim every cell: Cell, side: Side {
     other = @links[cell * 4 + side]
     other == cell or @links[other * 4 + (side + 2) % 4] == cell
@@ -86,13 +88,13 @@ pub fn Floor.close(edit self, cell: Cell) {
   for side in 0..4 {
     invariant every a: Cell, any_side: Side {
       was = (old @links)[a * 4 + any_side]
-      is_cut = (a == cell and any_side < side) or (was == cell and (any_side + 2) % 4 < side)
+      is_cut = (a == cell and any_side < side) or (was == cell and opposite(any_side) < side)
       @links[a * 4 + any_side] == if is_cut { a } else { was }
     }
 
     neighbor = @next(cell, side)
     if neighbor == cell { continue }
-    @links[neighbor * 4 + (side + 2) % 4] = u16(neighbor)
+    @links[neighbor * 4 + opposite(side)] = u16(neighbor)
     @links[cell * 4 + side] = u16(cell)
   }
 }

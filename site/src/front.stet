@@ -24,7 +24,7 @@ pub type Front {
 pub fn Front.new(take rooms: Rooms) -> Front {
   claim every cell: Cell { result.open_cells().has(cell) }
 
-  open = List.filled_by(cell_count, cell => Cell(cell)).sorted_by(cell => -rooms.depths[cell])
+  open = grid.cells_in_order().sorted_by(cell => -rooms.depths[cell])
   Front { open, depths: rooms.depths }
 }
 

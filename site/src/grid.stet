@@ -36,6 +36,7 @@ pub spec fn are_distinct(cells: [Cell]) -> Bool {
   every i in 0..cells.size, j in 0..i { cells[i] != cells[j] }
 }
 
+// Claims use this, so that they share nothing with the code, which uses `cells_in_order`.
 pub spec fn all_cells() -> List<Cell> { range_list(0, cell_count).map(cell => Cell(cell)) }
 
 // A list with a place for each cell, and none twice, leaves none out.
@@ -46,6 +47,13 @@ pub proof fn covers_all(cells: PerCell<Cell>) {
   }
 
   pigeonhole_in_range(cells, cell => cell, 0, cell_count)
+}
+
+// All the cells, in reading order.
+pub fn cells_in_order() -> PerCell<Cell> {
+  claim result == all_cells()
+
+  List.filled_by(cell_count, cell => Cell(cell))
 }
 
 pub fn cells_where(is_wanted: fn(Cell) -> Bool) -> List<Cell> {
@@ -63,7 +71,7 @@ pub fn cells_by(key: fn(Cell) -> Int) -> PerCell<Cell> {
   claim every i in 0..cell_count, j in 0..i { key(result[j]) <= key(result[i]) }
 
   keys = List.filled_by(cell_count, cell => key(cell))
-  List.filled_by(cell_count, cell => Cell(cell)).sorted_by(cell => keys[cell])
+  cells_in_order().sorted_by(cell => keys[cell])
 }
 
 // Places are measured in cells, from the grid's top left corner.

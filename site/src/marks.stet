@@ -78,8 +78,7 @@ pub fn Marks.of(tray: Tray) -> Marks {
   proof marks_just_when_walled_off(tray, rooms)
   Marks {
     walls: walls_round(is_shut, rooms),
-    small_rooms: List
-      .filled_by(cell_count, cell => Cell(cell))
+    small_rooms: grid.cells_in_order()
       .filter(cell => is_shut[cell] and sizes[rooms[cell]] <= small_room_cells),
   }
 }

@@ -9,7 +9,7 @@ pub type Plan { pub readonly partners: PerCell<Cell> }
 pub fn Plan.new() -> Plan {
   claim every cell: Cell { result.is_free(cell) }
 
-  Plan { partners: List.filled_by(cell_count, cell => Cell(cell)) }
+  Plan { partners: grid.cells_in_order() }
 }
 
 pub fn Plan.is_free(self, cell: Cell) -> Bool { @partners[cell] == cell }

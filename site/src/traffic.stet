@@ -2,7 +2,7 @@
 // free neighbor that it would do best to swap with.
 import random
 import shading { Vec2, vec2 }
-import ./floor { Floor, Side }
+import ./floor { Floor, Side, opposite }
 import ./grid { Cell, PerCell, cell_count }
 import ./plan { Plan }
 
@@ -15,7 +15,7 @@ const right_of_way: F32 = 0.8
 pub type Traffic { wish_x: PerCell<F32>, wish_y: PerCell<F32>, turns: PerCell<Cell>, dice: u32 = 1 }
 
 pub fn Traffic.new() -> Traffic {
-  var turns = List.filled_by(cell_count, cell => Cell(cell))
+  var turns = grid.cells_in_order()
   var rng = random.new(1)
   rng.shuffle(edit turns)
   still = List.filled(cell_count, F32(0))
@@ -81,7 +81,7 @@ fn Traffic.plan_by(edit self, floor: Floor, edit plan: Plan, score: fn(Move, Mov
       neighbor = floor.next(cell, side)
       is_onward = @wish_x[cell] * step_x[side] + @wish_y[cell] * step_y[side] > 0.5
       if not is_onward or neighbor == cell or not plan.is_free(neighbor) { continue }
-      total = score(@move(cell, side), @move(neighbor, (side + 2) % 4)) + @draw_luck()
+      total = score(@move(cell, side), @move(neighbor, opposite(side))) + @draw_luck()
       if total > best_score { (best, best_score) = (neighbor, total) }
     }
 

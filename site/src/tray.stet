@@ -32,7 +32,7 @@ pub fn Tray.new(first: Picture) -> Tray {
     result.grains[cell] == cell and result.destinations[cell] == cell
   }
 
-  cells = List.filled_by(cell_count, cell => Cell(cell))
+  cells = grid.cells_in_order()
   Tray { grains: cells, colors: first, destinations: cells, walls: Walls() }
 }
 
