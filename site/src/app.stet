@@ -6,6 +6,7 @@ import site
 import uploads { DropZone }
 import widgets/toasts { ToastList }
 import widgets/tooltips { Tooltips }
+import ./brush
 import ./controls
 import ./headline { Headline }
 import ./keys
@@ -81,8 +82,8 @@ fn animate(edit world: World, canvas: HTMLCanvasElement) {
     if @status.is_rewinding and @status.span.shown == @status.span.oldest { controls.pause() }
     scene.follow(world, steps + F32(replace(edit skipped_steps, 0)), seconds, controls.is_paused)
     graphics.resize_to_display(canvas)
-    brush = controls.pointer.map(center => outlines.brush_of(controls.tool, center)) else []
-    scene.draw(canvas, brush, controls.shows_currents)
+    brush_outlines = brush.place.map(center => outlines.brush_of(controls.tool, center)) else []
+    scene.draw(canvas, brush_outlines, controls.shows_currents)
   }
 }
 
@@ -108,16 +109,13 @@ view Page() {
         aria-label="A tray of colored grains, which are sorting themselves into a picture"
         aria-describedby="key-hint"
         on.mount={@screen = element}
-        on.pointerdown={controls.press(event)}
-        on.pointermove={controls.move(event)}
-        on.pointerup={controls.release(event)}
-        on.pointercancel={controls.release(event)}
-        on.pointerleave={
-          controls.notice_release(event)
-          controls.leave()
-        }
-        on.keydown={controls.steer(event)}
-        on.blur={controls.leave()}
+        on.pointerdown={brush.press(event)}
+        on.pointermove={brush.move(event)}
+        on.pointerup={brush.release(event)}
+        on.pointercancel={brush.release(event)}
+        on.pointerleave={brush.leave(event)}
+        on.keydown={brush.steer(event)}
+        on.blur={brush.put_away()}
       ></canvas>
       if @has_gpu == false {
         <p role="alert">"This page needs a browser that has WebGPU."</p>
