@@ -2,7 +2,15 @@
 
 @palette { color: #f5b04c; gray: cool }
 
-:root { color-scheme: dark; --font-size: 14px; --least-tray-height: 122px; }
+:root {
+  color-scheme: dark;
+  --font-size: 14px;
+  /* A pixel for each of the 120 rows, and two to spare, so the tray is never under 192 wide. */
+  --least-tray-height: 122px;
+  /* With the controls below it, the tray leaves this much of the window's height for the headline
+     and the timeline's first row of buttons. */
+  --height-beyond-tray: 7.5rem;
+}
 html, body { margin: 0; background: #0c0c14; }
 
 main {
@@ -82,7 +90,7 @@ aside header { display: flex; justify-content: space-between; align-items: cente
   /* Otherwise a photo's thumbnail could bring a scroll bar, and so narrow the tray. */
   html { overflow-y: scroll; }
   main { display: flex; flex-direction: column; padding: 0.6rem; }
-  .stage { width: 100%; aspect-ratio: 1.6; max-height: max(var(--least-tray-height), 100svh - 7.5rem); }
+  .stage { width: 100%; aspect-ratio: 1.6; max-height: max(var(--least-tray-height), 100svh - var(--height-beyond-tray)); }
   .timeline input { flex-basis: 100%; order: 1; margin: 0; }
   .toolbar { gap: 0.5rem; }
   .hint, #key-hint { flex-basis: 100%; order: 1; }

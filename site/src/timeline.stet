@@ -1,6 +1,7 @@
 // The row under the tray that pauses it, and moves it back and forth in time.
 import icons { Icon }
 import ./controls
+import ./finger { Finger, SliderEvent }
 import ./history { Span }
 
 // A slider says nothing when one of these leaves it where it was, but it should still pause.
@@ -45,20 +46,14 @@ pub view Timeline(span: Span, is_rewinding: Bool, is_skipping: Bool) {
   </div>
 }
 
-// A browser moves a slider as soon as a finger lands on it, before it knows whether that finger is
-// going to scroll. So the step that it landed on waits until it's lifted, or is dragged along.
-type Finger = undecided(x: F64, y: F64, step: Int?) | scrolling
-
-// A finger that has moved no more than this many pixels may still be tapping.
-const tap_reach = 10.0
-
+// The handlers only say what has happened, and finger.stet has the rule for what comes of it.
 view Slider(span: Span, count: Str) {
-  var finger: Finger? = none
+  var finger = Finger.absent
 
-  fn go_ahead() {
-    some(:undecided(_, _, landed_on)) = @finger else return
-    @finger = none
-    if landed_on is some(step) { controls.move_in_time(:to(step)) } else { controls.pause() }
+  fn hear(happened: SliderEvent) {
+    (next, travel) = @finger.after(happened)
+    @finger = next
+    if travel is some(wanted) { controls.move_in_time(wanted) }
   }
 
   <input
@@ -68,33 +63,20 @@ view Slider(span: Span, count: Str) {
     min={span.oldest}
     max={span.present}
     value={span.shown}
-    on.input={match @finger {
-      none => controls.move_in_time(:to(value))
-      some(:undecided(x, y, _)) => @finger = :undecided(x, y, value)
-      some(:scrolling) => {}
-    }}
-    on.pointerdown={
-      @finger = :undecided(event.client_x, event.client_y, none)
-      if not (event.touch or event.pen) { go_ahead() }
-    }
-    on.pointermove={
-      some(:undecided(x, y, _)) = @finger else return
-      (across, down) = ((event.client_x - x).abs(), (event.client_y - y).abs())
-      if max(across, down) <= tap_reach { return }
-      if across > down { go_ahead() } else { @finger = :scrolling }
-    }
-    on.pointerup={
-      go_ahead()
-      @finger = none
-    }
-    // A finger that the browser has taken over sends no pointerup, but may still move the slider.
-    on.pointercancel={@finger = :scrolling}
-    on.touchend={@finger = none}
-    on.touchcancel={@finger = none}
-    on.keydown={
-      @finger = none
-      if slider_keys.has(event.key) { controls.pause() }
-    }
+    on.input={hear(:slid(value))}
+    on.pointerdown={hear(
+      if event.touch or event.pen {
+        :finger_landed(event.client_x, event.client_y)
+      } else {
+        :pressed
+      }
+    )}
+    on.pointermove={hear(:pointer_moved(event.client_x, event.client_y))}
+    on.pointerup={hear(:pointer_lifted)}
+    on.pointercancel={hear(:scroll_began)}
+    on.touchend={hear(:touch_ended)}
+    on.touchcancel={hear(:touch_ended)}
+    on.keydown={hear(if slider_keys.has(event.key) { :pressed } else { :touch_ended })}
   />
 }
 
