@@ -1,9 +1,10 @@
 // How the page opens, and how it gets by without its GPU. Its other tests are in page/, by subject.
 import random
-import test_tabs { open_tab, role, wait }
+import test_tabs { becomes_true, open_tab, role, wait }
 import ./grid { cell_at }
 import ./page/helpers {
-  drag, draw_frame, expect_picture, is_wall, open_with_gpu, picture_of, shows,
+  is_marked, point_at, step_count, summary, summary_after_skip, title, drag, draw_frame,
+  expect_picture, is_wall, open_with_gpu, picture_of, shows,
 }
 
 with test_tabs
@@ -21,6 +22,39 @@ test "the first walls are drawn, with their gates open" {
   draw_frame(tab)
   expect is_wall(tab, 10, 60) and is_wall(tab, 150, 60)
   expect not is_wall(tab, 33, 60) and not is_wall(tab, 10, 62)
+}
+
+test "README.md's first visit goes just as it's written" {
+  set_time_limit(1200s)
+  tab = open_with_gpu()
+  expect becomes_true(40s, () => summary(tab) == "Every pixel delivered")
+  expect becomes_true(7s, () => title(tab) == "Sunset into Butterfly")
+
+  tab.press("p")
+  for label in ["No walls", "Start from Sunset", "Turn into Owl"] { tab.click(label) }
+  expect step_count(tab) == "Step 0 of 0" and title(tab) == "Sunset into Owl"
+
+  // The loop goes round the sun, and ends across its own start.
+  point_at(tab, 85, 25)
+  tab.pointer_down()
+  for (x, y) in [(140.0, 25.0), (140.0, 70.0), (90.0, 70.0), (90.0, 20.0)] { point_at(tab, x, y) }
+  tab.pointer_up()
+  draw_frame(tab)
+  expect is_marked(tab, 140, 50)
+  tab.press("e")
+  expect summary_after_skip(tab).ends_with(" grains are walled off. Open a gap!")
+
+  tab.press("g")
+  drag(tab, (115.0, 25.0), (115.0, 25.0))
+  draw_frame(tab)
+  expect is_wall(tab, 140, 50)
+  tab.press("e")
+  expect summary_after_skip(tab) == "Every pixel delivered"
+
+  tab.press("r")
+  wait(1s)
+  tab.press("p")
+  expect summary(tab).starts_with("Looking back") and tab.is_visible("Play")
 }
 
 test "a browser without WebGPU is told so" {
