@@ -22,7 +22,7 @@ fn World.make_steps(edit self, occasion: Occasion) -> Size {
       and journey.stops.size == 1 + result
   }
 
-  claim Delivery.step.calls.size == result
+  claim Delivery.step.calls.size == result and @delivery.history.grows_from(old @delivery.history)
   claim (@delivery.tray.destinations, @delivery.tray.walls) == (before.destinations, before.walls)
   claim if (old @delivery).is_finished() { @delivery.tray == before }
   claim not @is_looking_back() and @tracker?.grain == old @tracker?.grain
